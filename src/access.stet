@@ -8,6 +8,7 @@ import server/http { SignedIn, Staff }
 import server/members_sql
 import server/row_ids
 import server/tables
+import server/verbs
 
 // ## Callers
 
@@ -15,7 +16,13 @@ import server/tables
 pub type Role = reviewer | lead | manager | admin
 pub Role is Json
 
+pub fn role_ranked(rank: Int) -> Role {
+  Role.all.get(rank) else panic("only this program's roles are ever stored")
+}
+
 pub type Person = SignedIn<Text>
+pub type Lead = verbs.HasRole<Text, 1>
+pub type Admin = Staff<Text>
 
 pub const accounts = members_sql.Accounts {}
 

@@ -1,0 +1,36 @@
+// Helpers for scenes, which run the real server beside an empty database, on a simulated network
+// and clock.
+import json
+import keys { FakeKeys }
+import server/db { Schema }
+import server/scenarios { Reply, TestClient, anonymous, as_user }
+import server/test_db
+import ./access { Role }
+import ./database
+import ./main
+
+// The test database accepts any client, so its password is empty.
+pub fn database_keys() -> FakeKeys { FakeKeys.with_keys([("DATABASE_URL", "".bytes)]) }
+
+pub fn with_server(scene: fn()) {
+  admin_settings: [Str] = ["ADMIN_NAME=admin", "ADMIN_PASSWORD=the password of admin"]
+  test_db.run(main.main, database.Migrations.steps, settings: admin_settings, scene)
+}
+
+pub fn password_of(name: Str) -> Text { "the password of {name}" }
+
+pub fn try_login(name: Str, password: Str) -> Reply {
+  anonymous().post("/login", json.object().put("name", name).put("password", password).finish())
+}
+
+pub fn signed_in(name: Str) -> TestClient {
+  as_user(name).with_login(try_login(name, password_of(name)))
+}
+
+pub data Colleague { id: Text, client: TestClient }
+
+pub fn add_person(admin: TestClient, name: Str, role: Role) -> Colleague {
+  body = json.object().put("name", name).put("role", role).put("password", password_of(name))
+  id = admin.post("/people", body.finish()).text_at("id")
+  Colleague { id, client: signed_in(name) }
+}
