@@ -41,3 +41,12 @@ pub Queues is row_ids.Table {
 }
 
 pub fn queues(_: Person) -> sql.Rows<Queues> { Queues.rows().read_only() }
+
+// ## Products
+
+pub type Products {}
+Products is tables.Shared { name = "product" }
+
+pub fn products(_: Person) -> sql.Rows<Products> { Products.rows().read_only() }
+
+pub fn products_to_edit(_: Lead) -> sql.Writable<Products, sql.Everyone> { Products.rows() }

@@ -22,5 +22,6 @@ pub Migrations is db.Schema {
         insert into queue (name) values ('default')
         """,
     ),
+    db.step("create_product", "create table product (name text primary key, band jsonb not null)"),
   ]
 }

@@ -13,11 +13,13 @@ import server/session_sql
 import ./access { Role }
 import ./database
 import ./people
+import ./products
 import ./queues
 
 fn add_routes(edit router: http.Router<Text>) {
   people.add_routes(edit router)
   queues.add_routes(edit router)
+  products.add_routes(edit router)
   router.health("/healthz", () => true)
 }
 
