@@ -3,6 +3,7 @@
 
 import json { Json }
 import sql
+import server/api_keys_sql
 import server/auth
 import server/http { SignedIn, Staff }
 import server/members_sql
@@ -26,8 +27,12 @@ pub type Admin = Staff<Text>
 
 pub const accounts = members_sql.Accounts {}
 
+// A person sends a session's token, and a rack sends its key. A key only works on a route whose
+// options ask for one.
 pub fn sign_in(request: http.SignInRequest) -> auth.SignIn<Text> {
-  members_sql.identify_caller(request, accounts)
+  by_session = members_sql.identify_caller(request, accounts)
+  if by_session is not :unknown { return by_session }
+  api_keys_sql.by_api_key(request.bearer(), members_sql.account_of)
 }
 
 // ## Queues
@@ -50,3 +55,17 @@ Products is tables.Shared { name = "product" }
 pub fn products(_: Person) -> sql.Rows<Products> { Products.rows().read_only() }
 
 pub fn products_to_edit(_: Lead) -> sql.Writable<Products, sql.Everyone> { Products.rows() }
+
+// ## Racks
+
+pub type Racks {}
+Racks is tables.Shared { name = "rack" }
+
+pub Racks is row_ids.Table {
+  Key = Int
+  fn column() -> row_ids.Column { Racks.whole().ids_in("id") }
+}
+
+pub fn racks(_: Person) -> sql.Rows<Racks> { Racks.rows().read_only() }
+
+pub fn racks_to_edit(_: Admin) -> sql.Writable<Racks, sql.Everyone> { Racks.rows() }

@@ -1,4 +1,5 @@
 // The tables. Every statement in the program is checked against them when it's tested.
+import server/api_keys_sql
 import server/db
 import server/idempotency_sql
 import server/members_sql
@@ -23,5 +24,10 @@ pub Migrations is db.Schema {
         """,
     ),
     db.step("create_product", "create table product (name text primary key, band jsonb not null)"),
+    api_keys_sql.create_table,
+    db.step(
+      "create_rack",
+      "create table rack (id bigserial primary key, name text not null unique, slots bigint not null)",
+    ),
   ]
 }

@@ -34,3 +34,15 @@ pub fn add_person(admin: TestClient, name: Str, role: Role) -> Colleague {
   id = admin.post("/people", body.finish()).text_at("id")
   Colleague { id, client: signed_in(name) }
 }
+
+pub const new_key: Str = `{"label":"controller","password":"the password of admin"}`
+
+pub data TestRack { id: Int, key_id: Text, client: TestClient }
+
+pub fn add_rack(admin: TestClient, name: Str, slots: Int = 8) -> TestRack {
+  id = admin.post("/racks", json.object().put("name", name).put("slots", slots).finish())
+    .int_at("id")
+  key = admin.post("/racks/{id}/keys", new_key)
+  client = as_user("rack {name}").with_header("authorization", "Bearer {key.text_at("key")}")
+  TestRack { id, key_id: key.text_at("id"), client }
+}

@@ -15,11 +15,13 @@ import ./database
 import ./people
 import ./products
 import ./queues
+import ./racks
 
 fn add_routes(edit router: http.Router<Text>) {
   people.add_routes(edit router)
   queues.add_routes(edit router)
   products.add_routes(edit router)
+  racks.add_routes(edit router)
   router.health("/healthz", () => true)
 }
 

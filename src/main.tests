@@ -3,7 +3,7 @@ import server/scenarios { anonymous }
 import ./lab { signed_in, try_login, with_server }
 
 with scenarios
-with Keys, keys.KeyChecks = lab.database_keys()
+with keys.Keys, keys.KeyChecks = lab.database_keys()
 
 test "a new lab has an admin and the default queue" {
   with_server(() => {

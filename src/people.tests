@@ -3,7 +3,7 @@ import server/scenarios { as_user }
 import ./lab { signed_in, try_login, with_server }
 
 with scenarios
-with Keys, keys.KeyChecks = lab.database_keys()
+with keys.Keys, keys.KeyChecks = lab.database_keys()
 
 test "only an admin adds people, and each name is used once" {
   with_server(() => {

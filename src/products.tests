@@ -3,7 +3,7 @@ import server/scenarios
 import ./lab { signed_in, with_server }
 
 with scenarios
-with Keys, keys.KeyChecks = lab.database_keys()
+with keys.Keys, keys.KeyChecks = lab.database_keys()
 
 test "a lead sets a product's band, and replaces it" {
   with_server(() => {
