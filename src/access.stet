@@ -1,10 +1,12 @@
 // Who is calling, and which rows they may reach. A statement takes each table from one of these
 // functions, so every test of a caller's role is here.
 
+import error
 import json { Json }
 import sql
 import server/api_keys_sql
 import server/auth
+import server/db { Tx }
 import server/http { SignedIn, Staff }
 import server/members_sql
 import server/row_ids
@@ -35,6 +37,19 @@ pub fn sign_in(request: http.SignInRequest) -> auth.SignIn<Text> {
   api_keys_sql.by_api_key(request.bearer(), members_sql.account_of)
 }
 
+// A rack that has sent one of its keys, to a path that names it.
+pub check OwnRack { pub readonly id: Int, pub readonly slots: Int }
+
+// This holds the key until the transaction ends, so nothing is saved under one that's been revoked.
+pub fn own_rack(edit tx: Tx, caller: SignedIn<Text>, id: Int) -> OwnRack {
+  if api_keys_sql.lock_device(edit tx, caller) != "{id}" {
+    fail error.forbidden("this key belongs to another rack")
+  }
+
+  slots = tx.one<Int>("select slots from {Racks.rows()} where id = {id}")
+  OwnRack { id, slots: slots else panic("a key's rack is never deleted") }
+}
+
 // ## Queues
 
 pub type Queues {}
@@ -54,6 +69,8 @@ Products is tables.Shared { name = "product" }
 
 pub fn products(_: Person) -> sql.Rows<Products> { Products.rows().read_only() }
 
+pub fn products_for(_: OwnRack) -> sql.Rows<Products> { Products.rows().read_only() }
+
 pub fn products_to_edit(_: Lead) -> sql.Writable<Products, sql.Everyone> { Products.rows() }
 
 // ## Racks
@@ -69,3 +86,15 @@ pub Racks is row_ids.Table {
 pub fn racks(_: Person) -> sql.Rows<Racks> { Racks.rows().read_only() }
 
 pub fn racks_to_edit(_: Admin) -> sql.Writable<Racks, sql.Everyone> { Racks.rows() }
+
+// ## Readings
+
+pub type Readings {}
+Readings is tables.Shared { name = "reading" }
+
+pub fn readings(_: Person) -> sql.Rows<Readings> { Readings.rows().read_only() }
+
+// A write of another rack's row fails with 403.
+pub fn readings_of(rack: OwnRack) -> sql.Writable<Readings, sql.Everyone> {
+  Readings.rows().restrict_to("rack_id = {rack.id}")
+}

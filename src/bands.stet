@@ -14,6 +14,8 @@ pub data Measures is Row {
   cycles: Int? = none,
 }
 
+pub Measures is Json
+
 // Both bounds are inclusive.
 pub data Bounds { min: Int, max: Int } where min <= max, "min can't be above max"
 

@@ -29,5 +29,23 @@ pub Migrations is db.Schema {
       "create_rack",
       "create table rack (id bigserial primary key, name text not null unique, slots bigint not null)",
     ),
+    db.step(
+      "create_reading",
+      """
+        create table reading (
+          id bigserial primary key,
+          rack_id bigint not null references rack,
+          slot bigint not null,
+          product text not null references product,
+          temp_mc bigint,
+          current_ma bigint,
+          voltage_mv bigint,
+          cycles bigint,
+          out_of_band text[] not null,
+          received_at timestamptz not null default now());
+        create index reading_by_rack on reading (rack_id, id);
+        create index reading_by_slot on reading (rack_id, slot, id)
+        """,
+    ),
   ]
 }

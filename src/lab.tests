@@ -46,3 +46,14 @@ pub fn add_rack(admin: TestClient, name: Str, slots: Int = 8) -> TestRack {
   client = as_user("rack {name}").with_header("authorization", "Bearer {key.text_at("key")}")
   TestRack { id, key_id: key.text_at("id"), client }
 }
+
+// Each reading is a JSON object.
+pub fn TestRack.post(self, readings: [Text]) -> Reply {
+  @client.post("/racks/{@id}/readings", "\{\"readings\":[{readings.join(",")}]}")
+}
+
+// Adds PSU-1 and FAN, which pass from 0 to 80 °C and from 11 to 13 V.
+pub fn add_products(lead: TestClient) {
+  band = `{"temp_mc":{"min":0,"max":80000},"voltage_mv":{"min":11000,"max":13000}}`
+  for name in ["PSU-1", "FAN"] { expect lead.put("/products/{name}", band).status() == 204 }
+}

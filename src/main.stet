@@ -16,12 +16,14 @@ import ./people
 import ./products
 import ./queues
 import ./racks
+import ./readings
 
 fn add_routes(edit router: http.Router<Text>) {
   people.add_routes(edit router)
   queues.add_routes(edit router)
   products.add_routes(edit router)
   racks.add_routes(edit router)
+  readings.add_routes(edit router)
   router.health("/healthz", () => true)
 }
 

@@ -15,7 +15,7 @@ pub fn add_routes(edit router: http.Router<Text>) {
   router.change("PUT /products/:name*", set_band)
 }
 
-data Product is Json, Row { name: Text, band: json.AsText<Band> }
+pub data Product is Json, Row { name: Text, band: json.AsText<Band> }
 
 fn list_products(person: Person, paging: owned.Wanted<100>) -> Page<Product> {
   db.page<Product>(access.products(person), "name", paging.page())
