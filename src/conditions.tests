@@ -1,0 +1,57 @@
+fn psu(measures: Measures) -> filters.Record {
+  Facts { rack_id: 2, rack: "North", slot: 3, product: "PSU-1", measures }.record()
+}
+
+test "each field has its own value" {
+  record = psu(Measures { temp_mc: 4, current_ma: 5, voltage_mv: 6, cycles: 7 })
+  condition = parse("""
+    rack_id = 2 and rack = 'North' and slot = 3 and product = 'PSU-1'
+    and temp_mc = 4 and current_ma = 5 and voltage_mv = 6 and cycles = 7
+    """)
+  expect condition.matches(record) == some(true)
+}
+
+test "the spec's example matches a hot supply" {
+  condition = parse("product starts_with 'PSU' and temp_mc > 85000")
+  expect condition.matches(psu(Measures { temp_mc: 85_001 })) == some(true)
+  expect condition.matches(psu(Measures { temp_mc: 85_000 })) == some(false)
+}
+
+test "a condition that hangs on a missing measure is undecided, even when it's negated" {
+  field = each("temp_mc", "current_ma", "voltage_mv", "cycles")
+  text = each("{field} > 1", "not {field} > 1", "{field} != 1", "{field} not in (1, 2)")
+  expect parse("slot = 3 and {text}").matches(psu(Measures {})) is none
+}
+
+test "a missing measure doesn't matter if the rest decides" {
+  expect parse("cycles > 1 or slot = 3").matches(psu(Measures {})) == some(true)
+  expect parse("cycles > 1 and slot = 4").matches(psu(Measures {})) == some(false)
+}
+
+test "a condition that could never be decided is refused" {
+  text = each(
+    "",
+    "temp_mc >",
+    "temp > 1",
+    "slot = 3 or temp > 1",
+    "^slot = 1",
+    "board.serial = 'x'",
+    "temp_mc",
+    "temp_mc = null",
+    "temp_mc > 'hot'",
+    "temp_mc > 2027-01-01",
+    "product = slot",
+    "slot contains 1",
+    "slot in (3, 'x')",
+  )
+  expect parse(text) fails error.Error { status: 400, .. }
+}
+
+test "a condition that's accepted decides a failure that has all of its measures" {
+  left = each("rack", "slot", "temp_mc", "'a'", "1")
+  right = each("product", "cycles", "'%a'", "-1", "0.5", "1e999", "true", "(1, 2.5)", "('a')", "()")
+  comparison = each("=", "!=", "<", ">=", "contains", "starts_with", "not like", "in")
+  condition = parse("{left} {comparison} {right}") catch error.Error { status: 400, .. } { return }
+  record = psu(Measures { temp_mc: 4, current_ma: 5, voltage_mv: 6, cycles: 7 })
+  expect condition.matches(record) is not none
+}
