@@ -60,7 +60,23 @@ pub Queues is row_ids.Table {
   fn column() -> row_ids.Column { Queues.whole().ids_in("id") }
 }
 
-pub fn queues(_: Person) -> sql.Rows<Queues> { Queues.rows().read_only() }
+pub type Reviewers {}
+Reviewers is tables.Shared { name = "queue_reviewer" }
+
+// Leads and those above them work every queue, so one with no reviewers still reaches someone.
+fn works_every_queue(role: Role) -> Bool { role != :reviewer }
+
+pub fn queues(person: Person) -> sql.Rows<Queues> {
+  every_queue = Queues.rows().read_only()
+  if works_every_queue(role_ranked(person.role)) { return every_queue }
+  every_queue.where("""
+    id in (select seat.queue_id from {Reviewers.rows()} seat where seat.person_id = {person.id})
+    """)
+}
+
+pub fn queues_to_edit(_: Lead) -> sql.Writable<Queues, sql.Everyone> { Queues.rows() }
+
+pub fn reviewers_to_edit(_: Lead) -> sql.Writable<Reviewers, sql.Everyone> { Reviewers.rows() }
 
 // ## Products
 

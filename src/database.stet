@@ -47,5 +47,15 @@ pub Migrations is db.Schema {
         create index reading_by_slot on reading (rack_id, slot, id)
         """,
     ),
+    db.step(
+      "create_queue_reviewer",
+      """
+        create table queue_reviewer (
+          queue_id bigint not null references queue,
+          person_id text not null references st_member,
+          primary key (queue_id, person_id));
+        create index queue_reviewer_by_person on queue_reviewer (person_id, queue_id)
+        """,
+    ),
   ]
 }

@@ -57,3 +57,7 @@ pub fn add_products(lead: TestClient) {
   band = `{"temp_mc":{"min":0,"max":80000},"voltage_mv":{"min":11000,"max":13000}}`
   for name in ["PSU-1", "FAN"] { expect lead.put("/products/{name}", band).status() == 204 }
 }
+
+pub fn add_queue(lead: TestClient, name: Str) -> Int {
+  lead.post("/queues", json.object().put("name", name).finish()).int_at("id")
+}
