@@ -114,3 +114,17 @@ pub fn readings(_: Person) -> sql.Rows<Readings> { Readings.rows().read_only() }
 pub fn readings_of(rack: OwnRack) -> sql.Writable<Readings, sql.Everyone> {
   Readings.rows().restrict_to("rack_id = {rack.id}")
 }
+
+// ## Rules
+
+pub type Rules {}
+Rules is tables.Shared { name = "rule" }
+
+pub Rules is row_ids.Table {
+  Key = Int
+  fn column() -> row_ids.Column { Rules.whole().ids_in("id") }
+}
+
+pub fn rules(_: Person) -> sql.Rows<Rules> { Rules.rows().read_only() }
+
+pub fn rules_to_edit(_: Lead) -> sql.Writable<Rules, sql.Everyone> { Rules.rows() }

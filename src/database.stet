@@ -57,5 +57,17 @@ pub Migrations is db.Schema {
         create index queue_reviewer_by_person on queue_reviewer (person_id, queue_id)
         """,
     ),
+    db.step(
+      "create_rule",
+      """
+        create table rule (
+          id bigserial primary key,
+          name text not null,
+          condition text not null,
+          priority bigint not null,
+          queue_id bigint not null references queue,
+          deleted boolean not null default false)
+        """,
+    ),
   ]
 }

@@ -61,3 +61,16 @@ pub fn add_products(lead: TestClient) {
 pub fn add_queue(lead: TestClient, name: Str) -> Int {
   lead.post("/queues", json.object().put("name", name).finish()).int_at("id")
 }
+
+pub fn rule_json(condition: Str, priority: Int, queue_id: Int) -> Text {
+  json.object()
+    .put("name", "a rule")
+    .put("condition", condition)
+    .put("priority", priority)
+    .put("queue_id", queue_id)
+    .finish()
+}
+
+pub fn add_rule(lead: TestClient, condition: Str, priority: Int, queue_id: Int) -> Int {
+  lead.post("/rules", rule_json(condition, priority, queue_id)).int_at("id")
+}

@@ -17,6 +17,7 @@ import ./products
 import ./queues
 import ./racks
 import ./readings
+import ./rules
 
 fn add_routes(edit router: http.Router<Text>) {
   people.add_routes(edit router)
@@ -24,6 +25,7 @@ fn add_routes(edit router: http.Router<Text>) {
   products.add_routes(edit router)
   racks.add_routes(edit router)
   readings.add_routes(edit router)
+  rules.add_routes(edit router)
   router.health("/healthz", () => true)
 }
 
