@@ -38,7 +38,9 @@ pub fn sign_in(request: http.SignInRequest) -> auth.SignIn<Text> {
 }
 
 // A rack that has sent one of its keys, to a path that names it.
-pub check OwnRack { pub readonly id: Int, pub readonly slots: Int }
+pub check OwnRack { pub readonly id: Int, pub readonly name: Text, pub readonly slots: Int }
+
+data RackRow is sql.Row { id: Int, name: Text, slots: Int }
 
 // This holds the key until the transaction ends, so nothing is saved under one that's been revoked.
 pub fn own_rack(edit tx: Tx, caller: SignedIn<Text>, id: Int) -> OwnRack {
@@ -46,8 +48,8 @@ pub fn own_rack(edit tx: Tx, caller: SignedIn<Text>, id: Int) -> OwnRack {
     fail error.forbidden("this key belongs to another rack")
   }
 
-  slots = tx.one<Int>("select slots from {Racks.rows()} where id = {id}")
-  OwnRack { id, slots: slots else panic("a key's rack is never deleted") }
+  rack = tx.find<RackRow>(Racks.rows(), id) else panic("a key's rack is never deleted")
+  OwnRack { id, name: rack.name, slots: rack.slots }
 }
 
 // ## Queues
@@ -128,3 +130,23 @@ pub Rules is row_ids.Table {
 pub fn rules(_: Person) -> sql.Rows<Rules> { Rules.rows().read_only() }
 
 pub fn rules_to_edit(_: Lead) -> sql.Writable<Rules, sql.Everyone> { Rules.rows() }
+
+pub fn rules_for_dispatch() -> sql.Rows<Rules> { Rules.rows().read_only() }
+
+// ## Failures
+
+pub type Failures {}
+Failures is tables.Shared { name = "failure" }
+
+pub Failures is row_ids.Table {
+  Key = Int
+  fn column() -> row_ids.Column { Failures.whole().ids_in("id") }
+}
+
+// Those in the queues that this person works.
+pub fn failures(person: Person) -> sql.Writable<Failures, sql.Everyone> {
+  Failures.rows().where("queue_id in (select worked.id from {queues(person)} worked)")
+}
+
+// Every queue's, with no caller. package.stet lets only dispatch.stet call this.
+pub fn failures_for_dispatch() -> sql.Writable<Failures, sql.Everyone> { Failures.rows() }

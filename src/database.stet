@@ -69,5 +69,34 @@ pub Migrations is db.Schema {
           deleted boolean not null default false)
         """,
     ),
+    // A failure has one queue, and a slot has at most one failure that isn't closed. Every reading
+    // that's out of band belongs to a failure.
+    db.step(
+      "create_failure",
+      """
+        create table failure (
+          id bigserial primary key,
+          rack_id bigint not null references rack,
+          rack text not null,
+          slot bigint not null,
+          product text not null references product,
+          temp_mc bigint,
+          current_ma bigint,
+          voltage_mv bigint,
+          cycles bigint,
+          out_of_band text[] not null,
+          opened_at timestamptz not null default now(),
+          queue_id bigint not null references queue,
+          rule_id bigint references rule,
+          undecided_rule_ids bigint[] not null,
+          status text not null default 'open' check (status in ('open', 'claimed', 'closed')));
+        create unique index one_failure_per_slot on failure (rack_id, slot) where status <> 'closed';
+        alter table reading
+          add column failure_id bigint references failure,
+          add constraint failing_reading_has_failure
+            check ((failure_id is not null) = (cardinality(out_of_band) > 0));
+        create index reading_by_failure on reading (failure_id, id) where failure_id is not null
+        """,
+    ),
   ]
 }

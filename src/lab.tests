@@ -74,3 +74,21 @@ pub fn rule_json(condition: Str, priority: Int, queue_id: Int) -> Text {
 pub fn add_rule(lead: TestClient, condition: Str, priority: Int, queue_id: Int) -> Int {
   lead.post("/rules", rule_json(condition, priority, queue_id)).int_at("id")
 }
+
+// Runs a scene with the admin, the two products and the rack "A".
+pub fn with_lab(scene: fn(TestClient, TestRack)) {
+  with_server(() => {
+    admin = signed_in("admin")
+    add_products(admin)
+    scene(admin, add_rack(admin, "A"))
+  })
+}
+
+// A reading of the temperature alone.
+pub fn hot(slot: Int, temp_mc: Int, product: Str = "PSU-1") -> Text {
+  json.object().put("slot", slot).put("product", product).put("temp_mc", temp_mc).finish()
+}
+
+pub fn queues_of(lead: TestClient, failure_ids: [Int]) -> List<Int> {
+  failure_ids.map(id => lead.get("/failures/{id}").int_at("queue_id"))
+}

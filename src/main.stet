@@ -12,6 +12,7 @@ import server/session
 import server/session_sql
 import ./access { Role }
 import ./database
+import ./failures
 import ./people
 import ./products
 import ./queues
@@ -26,6 +27,7 @@ fn add_routes(edit router: http.Router<Text>) {
   racks.add_routes(edit router)
   readings.add_routes(edit router)
   rules.add_routes(edit router)
+  failures.add_routes(edit router)
   router.health("/healthz", () => true)
 }
 

@@ -9,6 +9,8 @@ import server/owned
 import server/verbs { Verbs }
 import ./access { OwnRack, Person }
 import ./bands { Band, Measure, Measures }
+import ./conditions { Facts }
+import ./dispatch
 import ./names { Name }
 import ./products { Product }
 
@@ -25,20 +27,50 @@ type Batch = List<NewReading> where it.size <= 1_000, "can't have more than 1,00
 data Post is Json { readings: Batch }
 data Receipt is Json { logged: Int, failing: Int }
 
-// A reading and the measures of it that are out of band.
-data Judged is Row { slot: Int, product: Text, measures: Measures, out_of_band: List<Measure> }
+data LogEntry is Row {
+  rack_id: Int,
+  slot: Int,
+  product: Text,
+  measures: Measures,
+  out_of_band: List<Measure>,
+  failure_id: Int?,
+}
 
-data LogEntry is Row { rack_id: Int, reading: Judged }
-
-// A post is logged whole or not at all.
+// A post is logged whole or not at all, along with the failures that it opens.
 fn log_readings(caller: SignedIn<Text>, edit tx: Tx, rack_id: Int, post: Post) -> Created<Receipt> {
   rack = access.own_rack(edit tx, caller, rack_id)
-  named = post.readings.map(reading => reading.product)
+  var entries = judge(edit tx, rack, post.readings)
+  breaches = entries.filter(is_failing).map(entry => {
+    facts = Facts {
+      rack_id,
+      rack: rack.name,
+      slot: entry.slot,
+      product: entry.product,
+      measures: entry.measures,
+    }
+
+    dispatch.Breach { facts, out_of_band: entry.out_of_band }
+  })
+
+  failure_ids = dispatch.failures_for(edit tx, rack.id, breaches)
+  for edit entry in entries {
+    if is_failing(entry) { entry.failure_id = failure_ids.get(entry.slot) }
+  }
+
+  _ = tx.insert_all(access.readings_of(rack), entries)
+  Created(Receipt { logged: entries.size, failing: breaches.size })
+}
+
+fn is_failing(entry: LogEntry) -> Bool { not entry.out_of_band.is_empty() }
+
+// Holds each reading against its product's band.
+fn judge(edit tx: Tx, rack: OwnRack, readings: [NewReading]) -> List<LogEntry> {
+  named = readings.map(reading => reading.product)
   known = tx.all<Product>("select * from {access.products_for(rack)} where name = any({named})")
   bands_by_product = Map.of(known, product => (product.name, product.band.value))
 
-  var judged = List<Judged>()
-  for at, reading in post.readings {
+  var entries = List<LogEntry>()
+  for at, reading in readings {
     if not 1 <= reading.slot <= rack.slots {
       fail error.with_field(
         error.forbidden("isn't one of this rack's slots"),
@@ -48,15 +80,17 @@ fn log_readings(caller: SignedIn<Text>, edit tx: Tx, rack_id: Int, post: Post) -
 
     band = bands_by_product.get(reading.product)
       else fail error.with_field(error.bad_request("has no band"), "readings[{at}].product")
-    measures = reading.measures.value
-    out_of_band = band.breaches(measures)
-    judged.push(Judged { slot: reading.slot, product: reading.product, measures, out_of_band })
+    entries.push(LogEntry {
+      rack_id: rack.id,
+      slot: reading.slot,
+      product: reading.product,
+      measures: reading.measures.value,
+      out_of_band: band.breaches(reading.measures.value),
+      failure_id: none,
+    })
   }
 
-  entries = judged.map(reading => LogEntry { rack_id: rack.id, reading })
-  _ = tx.insert_all(access.readings_of(rack), entries)
-  failing = judged.count(reading => not reading.out_of_band.is_empty())
-  Created(Receipt { logged: judged.size, failing })
+  entries
 }
 
 data Reading is Row {
@@ -69,17 +103,19 @@ data Reading is Row {
   voltage_mv: Int?,
   cycles: Int?,
   out_of_band: List<Measure>,
+  failure_id: Int?,
   received_at: Moment,
 }
 
 Reading is Json { writes_null = true }
 
-data Wanted is http.Query { rack_id: Int? = none, slot: Int? = none }
+data Wanted is http.Query { rack_id: Int? = none, slot: Int? = none, failure_id: Int? = none }
 
 // Newest first.
 fn list_readings(person: Person, wanted: Wanted, paging: owned.Wanted<500>) -> Page<Reading> {
   var rows = access.readings(person)
   if wanted.rack_id is some(rack_id) { rows = rows.where("rack_id = {rack_id}") }
+  if wanted.failure_id is some(failure_id) { rows = rows.where("failure_id = {failure_id}") }
   if wanted.slot is some(slot) {
     error.check(wanted.rack_id is not none, "a slot needs its rack_id")
     rows = rows.where("slot = {slot}")

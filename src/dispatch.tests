@@ -1,0 +1,76 @@
+import keys
+import tasks
+import server/scenarios
+import server/test_db
+import ./lab { hot, with_lab }
+
+with scenarios
+with keys.Keys, keys.KeyChecks = lab.database_keys()
+
+test "a failing slot goes to the queue of its best rule, or else to the default queue" {
+  with_lab((admin, rack) => {
+    (thermal, power) = (lab.add_queue(admin, "thermal"), lab.add_queue(admin, "power"))
+    _ = lab.add_rule(admin, "product = 'PSU-1'", 1, power)
+    best = lab.add_rule(admin, "product starts_with 'PSU' and temp_mc > 85000", 5, thermal)
+    _ = lab.add_rule(admin, "temp_mc > 85000", 5, power)
+    expect admin.delete("/rules/{lab.add_rule(admin, "true", 9, power)}").status() == 204
+
+    _ = rack.post([hot(1, 85_001), hot(2, 85_000), hot(3, 85_000, "FAN"), hot(4, 80_000)])
+    expect admin.get("/failures/1").int_at("rule_id") == best
+    expect admin.get("/failures/3").json_at("rule_id") == "null"
+    expect lab.queues_of(admin, [1, 2, 3]) == [thermal, power, 1]
+    expect admin.get("/failures/4").status() == 404
+  })
+}
+
+test "a failure's record names the rule that lacked a field, which doesn't take it" {
+  with_lab((admin, rack) => {
+    rule = lab.add_rule(admin, "not current_ma < 500", 9, lab.add_queue(admin, "power"))
+    _ = rack.post([hot(1, 90_000), `{"slot":2,"product":"FAN","temp_mc":-1,"current_ma":500}`])
+    expect lab.queues_of(admin, [1, 2]) == [1, 2]
+    expect admin.get("/failures/1").json_at("undecided_rule_ids") == "[{rule}]"
+    expect admin.get("/failures/2").json_at("undecided_rule_ids") == "[]"
+  })
+}
+
+test "a slot that keeps failing has one failure, which holds each failing reading" {
+  with_lab((admin, rack) => {
+    _ = rack.post([hot(1, 81_000), hot(1, 82_000)])
+    _ = rack.post([hot(1, 70_000), hot(1, 83_000)])
+    _ = lab.add_rack(admin, "B").post([hot(1, 84_000)])
+    expect admin.get("/failures/1").int_at("temp_mc") == 81_000
+    expect admin.get("/readings?failure_id=1").int_at("items.size") == 3
+    expect admin.get("/failures/2").text_at("rack") == "B"
+    expect admin.get("/failures/3").status() == 404
+  })
+}
+
+test "posts that arrive together open one failure for a slot" {
+  with_lab((admin, rack) => {
+    statuses = tasks.map_index(4, at => rack.post([hot(1, 90_000 + at)]).status())
+    expect statuses.all(status => status == 201)
+    expect test_db.rows("select id from failure").size == 1
+    expect admin.get("/readings").int_at("items.size") == 4
+  })
+}
+
+test "a retry logs nothing twice, even if a reply is lost" {
+  with_lab((admin, rack) => {
+    retrying = lab.TestRack { ..rack, client: rack.client.with_header("idempotency-key", "k") }
+    _ = simulate(only: [:lost_reply], () => retrying.post([hot(1, 90_000)]))
+    expect retrying.post([hot(1, 90_000)]).body == `{"logged":1,"failing":1}`
+    expect admin.get("/readings").int_at("items.size") == 1
+    expect test_db.rows("select id from failure").size == 1
+  })
+}
+
+test "a reviewer only sees a failure that's in one of their queues" {
+  with_lab((admin, rack) => {
+    ann = lab.add_person(admin, "ann", :reviewer)
+    _ = rack.post([hot(1, 90_000)])
+    _ = admin.put("/queues/{lab.add_queue(admin, "other")}/reviewers/{ann.id}", "")
+    expect ann.client.get("/failures/1").status() == 404
+    _ = admin.put("/queues/1/reviewers/{ann.id}", "")
+    expect ann.client.get("/failures/1").status() == 200
+  })
+}
