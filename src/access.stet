@@ -12,6 +12,7 @@ import server/members_sql
 import server/row_ids
 import server/tables
 import server/verbs
+import ./review
 
 // ## Callers
 
@@ -146,6 +147,11 @@ pub Failures is row_ids.Table {
 // Those in the queues that this person works.
 pub fn failures(person: Person) -> sql.Writable<Failures, sql.Everyone> {
   Failures.rows().where("queue_id in (select worked.id from {queues(person)} worked)")
+}
+
+// A lead can free a failure whose reviewer is away.
+pub fn actor(person: Person) -> review.Actor {
+  review.Actor { id: person.id, may_release_others: works_every_queue(role_ranked(person.role)) }
 }
 
 // Every queue's, with no caller. package.stet lets only dispatch.stet call this.

@@ -1,6 +1,7 @@
 // The tables. Every statement in the program is checked against them when it's tested.
 import server/api_keys_sql
 import server/db
+import server/db_rules
 import server/idempotency_sql
 import server/members_sql
 import server/session_sql
@@ -97,6 +98,21 @@ pub Migrations is db.Schema {
             check ((failure_id is not null) = (cardinality(out_of_band) > 0));
         create index reading_by_failure on reading (failure_id, id) where failure_id is not null
         """,
+    ),
+    db.step(
+      "add_failure_review",
+      """
+        alter table failure
+          add column reviewer_id text references st_member,
+          add column closed_at timestamptz,
+          add column note text,
+          add constraint only_open_has_no_reviewer check ((reviewer_id is null) = (status = 'open'))
+        """,
+    ),
+    db_rules.on_update(
+      "claimed_stays_and_closed_is_final",
+      "failure",
+      "old.status = 'open' or (old.status = 'claimed' and new.queue_id = old.queue_id)",
     ),
   ]
 }

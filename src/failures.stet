@@ -2,18 +2,21 @@
 import error
 import json { Json }
 import sql { Row }
-import server/db
+import server/db { Tx }
 import server/http
+import server/row
 import server/row_ids { Id }
 import server/verbs { Verbs }
 import ./access { Failures, Person }
 import ./bands { Measure }
+import ./review { Refusal, Review, Status, Step }
 
-pub fn add_routes(edit router: http.Router<Text>) { router.read("GET /failures/:id", show_failure) }
-
-pub type Status = open | claimed | closed
-pub Status is Json
-pub Status is Row
+pub fn add_routes(edit router: http.Router<Text>) {
+  router.read("GET /failures/:id", show_failure)
+  router.change("POST /failures/:id/claim", claim_failure)
+  router.change("POST /failures/:id/release", release_failure)
+  router.change("POST /failures/:id/close", close_failure)
+}
 
 // The measures are those of the reading that opened it.
 pub data Failure is Row {
@@ -32,10 +35,49 @@ pub data Failure is Row {
   rule_id: Int?,
   undecided_rule_ids: List<Int>,
   status: Status,
+  reviewer_id: Text?,
+  closed_at: Moment?,
+  note: Text?,
 }
 
 pub Failure is Json { writes_null = true }
 
 fn show_failure(person: Person, id: Int) -> Failure {
   error.found(db.find<Failure>(access.failures(person), id))
+}
+
+fn claim_failure(person: Person, edit tx: Tx, id: Int) -> Failure {
+  take_step(person, edit tx, id, :claiming)
+}
+
+fn release_failure(person: Person, edit tx: Tx, id: Int) -> Failure {
+  take_step(person, edit tx, id, :releasing)
+}
+
+type Note = Text where it.char_count() <= 2_000, "can't be over 2,000 characters"
+data Verdict is Json { note: Note? = none }
+
+fn close_failure(person: Person, edit tx: Tx, id: Int, verdict: Verdict) -> Failure {
+  take_step(person, edit tx, id, :closing, verdict.note)
+}
+
+fn take_step(person: Person, edit tx: Tx, id: Int, step: Step, note: Text? = none) -> Failure {
+  failures = access.failures(person)
+  failure = error.found(tx.find<Failure>(failures, id))
+  before = Review { status: failure.status, reviewer_id: failure.reviewer_id }
+  next = before.after(step, access.actor(person)) catch refusal { fail error_for(refusal) }
+  row.required(tx.execute_one<Failure>("""
+    update {failures}
+    set status = {next.status}, reviewer_id = {next.reviewer_id}, note = {note},
+      closed_at = case when {next.status == :closed} then now() end
+    where id = {id} returning *
+    """))
+}
+
+fn error_for(refusal: Refusal) -> error.Error {
+  match refusal {
+    :already_closed => error.conflict("it has been closed", code: "already_closed")
+    :claimed_by_another => error.conflict("someone else has claimed it", code: "claimed_by_another")
+    :not_claimed => error.conflict("nobody has claimed it", code: "not_claimed")
+  }
 }

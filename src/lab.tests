@@ -92,3 +92,9 @@ pub fn hot(slot: Int, temp_mc: Int, product: Str = "PSU-1") -> Text {
 pub fn queues_of(lead: TestClient, failure_ids: [Int]) -> List<Int> {
   failure_ids.map(id => lead.get("/failures/{id}").int_at("queue_id"))
 }
+
+pub fn add_reviewer(admin: TestClient, name: Str, queue_id: Int) -> Colleague {
+  reviewer = add_person(admin, name, :reviewer)
+  expect admin.put("/queues/{queue_id}/reviewers/{reviewer.id}", "").status() == 204
+  reviewer
+}

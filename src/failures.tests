@@ -1,0 +1,85 @@
+import keys
+import tasks
+import server/scenarios
+import server/test_db
+import ./lab { hot, with_lab }
+
+with scenarios
+with keys.Keys, keys.KeyChecks = lab.database_keys()
+
+test "a claimed failure is its reviewer's to close, and then it's final" {
+  with_lab((admin, rack) => {
+    (ann, bo) = (lab.add_reviewer(admin, "ann", 1), lab.add_reviewer(admin, "bo", 1))
+    _ = rack.post([hot(1, 90_000)])
+    expect ann.client.post("/failures/1/claim", "").text_at("reviewer_id") == ann.id
+    expect ann.client.post("/failures/1/claim", "").status() == 200
+    expect bo.client.post("/failures/1/claim", "").text_at("code") == "claimed_by_another"
+    expect bo.client.post("/failures/1/release", "").status() == 409
+    expect bo.client.post("/failures/1/close", "\{}").status() == 409
+    expect admin.post("/failures/1/close", "\{}").status() == 409
+
+    closed = ann.client.post("/failures/1/close", `{"note":"cold joint"}`)
+    expect closed.text_at("status") == "closed" and closed.is_time_near("closed_at", 0s)
+    expect ann.client.post("/failures/1/close", `{"note":"no"}`).text_at("code") == "already_closed"
+    expect bo.client.get("/failures/1").text_at("note") == "cold joint"
+  })
+}
+
+test "its reviewer or a lead can release a failure" {
+  with_lab((admin, rack) => {
+    ann = lab.add_reviewer(admin, "ann", 1).client
+    lead = lab.add_person(admin, "lee", :lead).client
+    _ = rack.post([hot(1, 90_000)])
+    expect ann.post("/failures/1/release", "").text_at("code") == "not_claimed"
+    for releaser in [ann, lead] {
+      expect ann.post("/failures/1/claim", "").status() == 200
+      released = releaser.post("/failures/1/release", "")
+      expect released.text_at("status") == "open" and released.json_at("reviewer_id") == "null"
+    }
+  })
+}
+
+test "a reviewer can't touch a failure in another queue" {
+  with_lab((admin, rack) => {
+    ann = lab.add_reviewer(admin, "ann", lab.add_queue(admin, "other")).client
+    _ = rack.post([hot(1, 90_000)])
+    for step in ["claim", "release", "close"] {
+      expect ann.post("/failures/1/{step}", "\{}").status() == 404
+    }
+  })
+}
+
+test "when two reviewers claim at once, one gets it" {
+  with_lab((admin, rack) => {
+    reviewers = [lab.add_reviewer(admin, "ann", 1), lab.add_reviewer(admin, "bo", 1)]
+    _ = rack.post([hot(1, 90_000)])
+    statuses = tasks.map_index(2, at => reviewers[at].client.post("/failures/1/claim", "").status())
+    expect statuses.sorted() == [200, 409]
+    winner = reviewers[if statuses[0] == 200 { 0 } else { 1 }]
+    expect admin.get("/failures/1").text_at("reviewer_id") == winner.id
+  })
+}
+
+test "a slot that fails again after its failure was closed gets a new one" {
+  with_lab((admin, rack) => {
+    _ = rack.post([hot(1, 90_000)])
+    expect admin.post("/failures/1/close", "\{}").status() == 200
+    _ = rack.post([hot(1, 91_000)])
+    expect admin.get("/failures/2").int_at("temp_mc") == 91_000
+  })
+}
+
+test "the database refuses to move a claimed failure, or to change a closed one" {
+  with_lab((admin, rack) => {
+    _ = lab.add_queue(admin, "other")
+    _ = rack.post([hot(1, 90_000), hot(2, 90_000), hot(3, 90_000)])
+    _ = admin.post("/failures/2/claim", "")
+    _ = admin.post("/failures/3/close", "\{}")
+    with db.Pool = db.new_pool(), db.Db = test_db.of_scene() {
+      expect db.execute("update failure set queue_id = 2 where id = 1") == 1
+      expect db.execute("update failure set queue_id = 2 where id = 2") fails error.Error { .. }
+      expect db.execute("update failure set note = 'x' where id = 3") fails error.Error { .. }
+      expect db.execute("update failure set slot = 2 where id = 1") fails error.Error { .. }
+    }
+  })
+}
