@@ -134,6 +134,11 @@ pub fn rules_to_edit(_: Lead) -> sql.Writable<Rules, sql.Everyone> { Rules.rows(
 
 pub fn rules_for_dispatch() -> sql.Rows<Rules> { Rules.rows().read_only() }
 
+pub type Rulebook {}
+Rulebook is tables.Shared { name = "rulebook" }
+
+pub fn rulebook_for_dispatch() -> sql.Writable<Rulebook, sql.Everyone> { Rulebook.rows() }
+
 // ## Failures
 
 pub type Failures {}

@@ -3,6 +3,7 @@ import server/api_keys_sql
 import server/db
 import server/db_rules
 import server/idempotency_sql
+import server/jobs_sql
 import server/members_sql
 import server/session_sql
 
@@ -113,6 +114,17 @@ pub Migrations is db.Schema {
       "claimed_stays_and_closed_is_final",
       "failure",
       "old.status = 'open' or (old.status = 'claimed' and new.queue_id = old.queue_id)",
+    ),
+    jobs_sql.create_calls_table,
+    // The rulebook's one row counts the changes to the rules.
+    db.step(
+      "create_rulebook",
+      """
+        create table rulebook (id boolean primary key default true check (id), version bigint not null);
+        insert into rulebook (version) values (1);
+        alter table failure add column rules_version bigint not null default 0;
+        create index open_failure_by_version on failure (rules_version, id) where status = 'open'
+        """,
     ),
   ]
 }

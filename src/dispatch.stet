@@ -1,10 +1,19 @@
 // Opens failures and puts them in queues. Nothing else chooses a failure's queue.
+//
+// Each failure records the version of the rules that routed it, and a job routes the open ones
+// whose version is behind. So the job keeps no place of its own, and is safe to repeat or to run
+// twice.
 import sql { Row }
 import server/db { Tx }
+import server/jobs
+import server/jobs_sql
+import server/row
 import ./access
 import ./bands { Measure }
 import ./conditions { Facts }
 import ./routing { Routing, Rule }
+
+// ## The rules in force
 
 data StoredRule is Row { id: Int, priority: Int, queue_id: Int, condition: Text }
 
@@ -20,10 +29,22 @@ fn load_rules(edit tx: Tx) -> List<Rule> {
   })
 }
 
+fn current_version(edit tx: Tx) -> Int {
+  row.required(tx.one<Int>("select version from {access.rulebook_for_dispatch()}"))
+}
+
+// Call this in each transaction that adds, edits or deletes a rule.
+pub fn rules_changed(edit tx: Tx) {
+  tx.must_change("update {access.rulebook_for_dispatch()} set version = version + 1")
+  request_rerouting(edit tx)
+}
+
+// ## New failures
+
 // A reading that's out of band.
 pub data Breach is Row { facts: Facts, out_of_band: List<Measure> }
 
-data NewFailure is Row { breach: Breach, routing: Routing }
+data NewFailure is Row { breach: Breach, routing: Routing, rules_version: Int }
 data InSlot is Row { id: Int, slot: Int }
 
 // Makes sure that each of these slots of one rack has a failure that isn't closed, and returns its
@@ -34,12 +55,16 @@ pub fn failures_for(edit tx: Tx, rack_id: Int, breaches: [Breach]) -> Map<Int, I
   existing = unclosed_in(edit tx, rack_id, slots)
   if slots.all(slot => existing.has(slot)) { return existing }
 
-  rules = load_rules(edit tx)
+  (rules, rules_version) = (load_rules(edit tx), current_version(edit tx))
   var covered = Set.of(existing.keys()), opened = List<NewFailure>()
   for breach in breaches {
     if covered.has(breach.facts.slot) { continue }
     covered.add(breach.facts.slot)
-    opened.push(NewFailure { breach, routing: routing.route(rules, breach.facts.record()) })
+    opened.push(NewFailure {
+      breach,
+      routing: routing.route(rules, breach.facts.record()),
+      rules_version,
+    })
   }
 
   _ = tx.insert_all(access.failures_for_dispatch(), opened)
@@ -52,4 +77,57 @@ fn unclosed_in(edit tx: Tx, rack_id: Int, slots: [Int]) -> Map<Int, Int> {
     where rack_id = {rack_id} and slot = any({slots}) and status <> 'closed'
     """)
   Map.of(found, failure => (failure.slot, failure.id))
+}
+
+// ## Routing again
+
+type Rerouting {}
+Rerouting is jobs_sql.Queue<Text> { name = "rerouting" }
+
+// Call this after releasing a claim too, since the rules may have changed while it was held.
+pub fn request_rerouting(edit tx: Tx) { Rerouting {}.add(edit tx, "lab", "open failures") }
+
+// A job is never given up, or failures would be left in the wrong queues.
+pub fn run_rerouting() {
+  options = jobs.Options { waits: jobs.doubling(1s, 1m), give_up: :not_ever, max_concurrent: 1 }
+  Rerouting {}.run_calls(:exact, (_: Text, _: jobs.Job<Text>) => reroute(), options)
+}
+
+// A small batch seldom conflicts with a reviewer's claim, and a few fit well in a try's time
+// limits.
+const batch_size = 100
+const batches_per_try = 10
+
+fn reroute() {
+  for _ in 0..batches_per_try {
+    if db.transaction(reroute_batch) < batch_size { return }
+  }
+
+  fail jobs.again_in(0s)
+}
+
+data Stale is Row { id: Int, facts: Facts }
+
+// Returns how many failures it routed. The transaction is serializable, so if one of them is
+// claimed meanwhile, either this or the claim runs again.
+fn reroute_batch(edit tx: Tx) -> Int {
+  (failures, version) = (access.failures_for_dispatch(), current_version(edit tx))
+  stale = tx.all<Stale>("""
+    select * from {failures} where status = 'open' and rules_version < {version}
+    order by rules_version, id limit {batch_size}
+    """)
+  if stale.is_empty() { return 0 }
+
+  rules = load_rules(edit tx)
+  for failure in stale {
+    routed = routing.route(rules, failure.facts.record())
+    tx.must_change("""
+      update {failures}
+      set queue_id = {routed.queue_id}, rule_id = {routed.rule_id},
+        undecided_rule_ids = {routed.undecided_rule_ids}::bigint[], rules_version = {version}
+      where id = {failure.id}
+      """)
+  }
+
+  stale.size
 }

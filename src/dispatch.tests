@@ -1,8 +1,8 @@
 import keys
 import tasks
-import server/scenarios
+import server/scenarios { becomes_true, consistently, kill, set_peer, start, wait }
 import server/test_db
-import ./lab { hot, with_lab }
+import ./lab { hot, queues_of, rule_json, with_lab }
 
 with scenarios
 with keys.Keys, keys.KeyChecks = lab.database_keys()
@@ -18,7 +18,7 @@ test "a failing slot goes to the queue of its best rule, or else to the default 
     _ = rack.post([hot(1, 85_001), hot(2, 85_000), hot(3, 85_000, "FAN"), hot(4, 80_000)])
     expect admin.get("/failures/1").int_at("rule_id") == best
     expect admin.get("/failures/3").json_at("rule_id") == "null"
-    expect lab.queues_of(admin, [1, 2, 3]) == [thermal, power, 1]
+    expect queues_of(admin, [1, 2, 3]) == [thermal, power, 1]
     expect admin.get("/failures/4").status() == 404
   })
 }
@@ -27,7 +27,7 @@ test "a failure's record names the rule that lacked a field, which doesn't take 
   with_lab((admin, rack) => {
     rule = lab.add_rule(admin, "not current_ma < 500", 9, lab.add_queue(admin, "power"))
     _ = rack.post([hot(1, 90_000), `{"slot":2,"product":"FAN","temp_mc":-1,"current_ma":500}`])
-    expect lab.queues_of(admin, [1, 2]) == [1, 2]
+    expect queues_of(admin, [1, 2]) == [1, 2]
     expect admin.get("/failures/1").json_at("undecided_rule_ids") == "[{rule}]"
     expect admin.get("/failures/2").json_at("undecided_rule_ids") == "[]"
   })
@@ -72,5 +72,72 @@ test "a reviewer only sees a failure that's in one of their queues" {
     expect ann.client.get("/failures/1").status() == 404
     _ = admin.put("/queues/1/reviewers/{ann.id}", "")
     expect ann.client.get("/failures/1").status() == 200
+  })
+}
+
+test "open failures follow a rule that's added, edited or deleted, and the others stay" {
+  with_lab((admin, rack) => {
+    (thermal, power) = (lab.add_queue(admin, "thermal"), lab.add_queue(admin, "power"))
+    _ = rack.post([hot(1, 90_000), hot(2, 90_000), hot(3, 90_000)])
+    rule = lab.add_rule(admin, "temp_mc > 85000", 0, thermal)
+    expect becomes_true(5s, () => queues_of(admin, [1, 2, 3]) == [thermal, thermal, thermal])
+
+    _ = admin.post("/failures/2/claim", "")
+    _ = admin.post("/failures/3/close", "\{}")
+    _ = admin.put("/rules/{rule}", rule_json("temp_mc > 85000", 0, power))
+    expect becomes_true(5s, () => queues_of(admin, [1, 2, 3]) == [power, thermal, thermal])
+
+    _ = admin.put("/rules/{rule}", rule_json("cycles > 5", 0, power))
+    expect becomes_true(5s, () => queues_of(admin, [1, 2, 3]) == [1, thermal, thermal])
+    expect admin.get("/failures/1").json_at("undecided_rule_ids") == "[{rule}]"
+
+    _ = admin.delete("/rules/{rule}")
+    expect becomes_true(5s, () => admin.get("/failures/1").json_at("undecided_rule_ids") == "[]")
+    expect consistently(5s, () => queues_of(admin, [2, 3]) == [thermal, thermal])
+
+    _ = admin.post("/failures/2/release", "")
+    expect becomes_true(5s, () => queues_of(admin, [2]) == [1])
+  })
+}
+
+fn count_in(queue_id: Int) -> Int {
+  test_db.rows("select id from failure where queue_id = {queue_id}").size
+}
+
+test "a backlog too long for one try is all routed, despite a kill and an outage" {
+  set_time_limit(120s)
+  with_lab((admin, _) => {
+    rack = lab.add_rack(admin, "B", slots: 1_100)
+    for half in 0..2 {
+      _ = rack.post(List.filled_by(550, at => hot(half * 550 + at + 1, 90_000)))
+    }
+
+    _ = lab.add_rule(admin, "true", 0, lab.add_queue(admin, "thermal"))
+    kill()
+    start([])
+    set_peer("sql", :down)
+    wait(30s)
+    set_peer("sql", :ok)
+    expect becomes_true(5m, () => count_in(2) == 1_100)
+  })
+}
+
+test "a failure that's posted or claimed as a rule changes ends in the right queue" {
+  set_time_limit(120s)
+  with_lab((admin, rack) => {
+    thermal = lab.add_queue(admin, "thermal")
+    _ = rack.post([hot(1, 90_000)])
+    replies = simulate(only: [], () => tasks.map_index(3, at => match at {
+      0 => admin.post("/rules", rule_json("true", 0, thermal))
+      1 => rack.post([hot(2, 90_000)])
+      else => admin.post("/failures/1/claim", "")
+    }))
+
+    expect replies.map(reply => reply.status()) == [201, 201, 200]
+
+    wait(5s)
+    expect queues_of(admin, [1]) == [replies[2].int_at("queue_id")]
+    expect admin.get("/readings?rack_id={rack.id}&slot=2").int_at("items.size") == 1
+    expect test_db.rows("select queue_id from failure where slot = 2") == [["{thermal}"]]
   })
 }

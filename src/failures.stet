@@ -9,6 +9,7 @@ import server/row_ids { Id }
 import server/verbs { Verbs }
 import ./access { Failures, Person }
 import ./bands { Measure }
+import ./dispatch
 import ./review { Refusal, Review, Status, Step }
 
 pub fn add_routes(edit router: http.Router<Text>) {
@@ -51,6 +52,7 @@ fn claim_failure(person: Person, edit tx: Tx, id: Int) -> Failure {
 }
 
 fn release_failure(person: Person, edit tx: Tx, id: Int) -> Failure {
+  dispatch.request_rerouting(edit tx)
   take_step(person, edit tx, id, :releasing)
 }
 

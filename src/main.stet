@@ -12,6 +12,7 @@ import server/session
 import server/session_sql
 import ./access { Role }
 import ./database
+import ./dispatch
 import ./failures
 import ./people
 import ./products
@@ -28,6 +29,7 @@ fn add_routes(edit router: http.Router<Text>) {
   readings.add_routes(edit router)
   rules.add_routes(edit router)
   failures.add_routes(edit router)
+  router.background(dispatch.run_rerouting)
   router.health("/healthz", () => true)
 }
 

@@ -10,6 +10,7 @@ import server/row_ids { Id }
 import server/verbs { Verbs }
 import ./access { Lead, Person, Rules }
 import ./conditions
+import ./dispatch
 import ./names { Name }
 import ./queues { Queue }
 
@@ -59,6 +60,7 @@ fn add_rule(lead: Lead, edit tx: Tx, new: NewRule) -> Created<SavedRule> {
     fail error.conflict("there can't be more than {max_rules} rules", code: "too_many_rules")
   }
 
+  dispatch.rules_changed(edit tx)
   Created(row.required(tx.execute_one<SavedRule>("""
     insert into {rules} (name, condition, priority, queue_id)
     values ({new.name}, {new.condition}, {new.priority}, {new.queue_id}) returning *
@@ -68,6 +70,7 @@ fn add_rule(lead: Lead, edit tx: Tx, new: NewRule) -> Created<SavedRule> {
 // The rule keeps its id, and so its age.
 fn edit_rule(lead: Lead, edit tx: Tx, id: Int, new: NewRule) -> SavedRule {
   check_rule(lead, edit tx, new)
+  dispatch.rules_changed(edit tx)
   error.found(tx.execute_one<SavedRule>("""
     update {access.rules_to_edit(lead)}
     set name = {new.name}, condition = {new.condition}, priority = {new.priority},
@@ -77,6 +80,7 @@ fn edit_rule(lead: Lead, edit tx: Tx, id: Int, new: NewRule) -> SavedRule {
 }
 
 fn delete_rule(lead: Lead, edit tx: Tx, id: Int) {
+  dispatch.rules_changed(edit tx)
   tx.must_change(
     "update {access.rules_to_edit(lead)} set deleted = true where id = {id} and not deleted"
   )
