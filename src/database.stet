@@ -126,5 +126,12 @@ pub Migrations is db.Schema {
         create index open_failure_by_version on failure (rules_version, id) where status = 'open'
         """,
     ),
+    db.step(
+      "index_failure_by_queue",
+      """
+        create index failure_by_queue on failure (queue_id, id);
+        create index backlog_by_queue on failure (queue_id, id) where status <> 'closed'
+        """,
+    ),
   ]
 }

@@ -20,6 +20,7 @@ import ./queues
 import ./racks
 import ./readings
 import ./rules
+import ./search
 
 fn add_routes(edit router: http.Router<Text>) {
   people.add_routes(edit router)
@@ -30,6 +31,7 @@ fn add_routes(edit router: http.Router<Text>) {
   rules.add_routes(edit router)
   failures.add_routes(edit router)
   router.background(dispatch.run_rerouting)
+  search.add_routes(edit router)
   router.health("/healthz", () => true)
 }
 

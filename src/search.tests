@@ -1,0 +1,68 @@
+import keys
+import server/scenarios { TestClient }
+import ./lab { hot, with_lab }
+
+with scenarios
+with keys.Keys, keys.KeyChecks = lab.database_keys()
+
+// Follows the default queue's pages to the end, two failures at a time.
+fn slots_found(client: TestClient, search: Str = "", sort: Str = "") -> List<Int> {
+  path = "/queues/1/failures?limit=2&search={search.percent_encode()}&sort={sort}"
+  var slots = List<Int>(), after = ""
+  loop {
+    page = client.get("{path}&after={after}")
+    for at in 0..page.int_at("items.size") { slots.push(page.int_at("items.{at}.slot")) }
+    if not page.contains(`"next":"`) { return slots }
+    after = page.text_at("next")
+  }
+}
+
+const undervolted: Str = `{"slot":5,"product":"FAN","voltage_mv":9000}`
+
+test "a reviewer pages through their queue, oldest first or by their own search and sort" {
+  with_lab((admin, rack) => {
+    ann = lab.add_reviewer(admin, "ann", 1).client
+    _ = rack.post([
+      hot(4, 90_000),
+      hot(2, 95_000, "FAN"),
+      hot(3, 90_000),
+      hot(1, 90_000),
+      undervolted,
+    ])
+    expect slots_found(ann) == [4, 2, 3, 1, 5]
+    expect slots_found(ann, sort: "-temp_mc") == [2, 1, 3, 4, 5]
+    expect slots_found(ann, sort: "temp_mc,slot") == [1, 3, 4, 2, 5]
+    expect slots_found(ann, "product starts_with 'PSU' and slot > 1", "slot") == [3, 4]
+    expect slots_found(ann, "temp_mc = null") == [5]
+    expect slots_found(ann, "product = 'x\\' or 1=1 --'").is_empty()
+
+    _ = ann.post("/failures/2/claim", "")
+    _ = admin.post("/failures/3/claim", "")
+    _ = ann.post("/failures/1/close", "\{}")
+    expect slots_found(ann, "reviewer_id = $me") == [2]
+    expect slots_found(ann) == [2, 3, 1, 5]
+    expect ann.get("/queues/1/failures?include_closed=true").int_at("items.size") == 5
+  })
+}
+
+test "no search reaches past its queue" {
+  with_lab((admin, rack) => {
+    ann = lab.add_reviewer(admin, "ann", 1).client
+    other = lab.add_queue(admin, "other")
+    _ = lab.add_rule(admin, "slot = 2", 0, other)
+    _ = rack.post([hot(1, 90_000), hot(2, 90_000)])
+    expect slots_found(ann, "slot = 2 or true") == [1] and slots_found(admin) == [1]
+    expect ann.get("/queues/{other}/failures").status() == 404
+    expect admin.get("/queues/99/failures").status() == 404
+  })
+}
+
+test "a bad search, sort or cursor gets 400" {
+  with_lab((admin, _) => {
+    for query in [
+      "search=temp%3E1", "search=slot%3D'x'", "search=(", "sort=temp", "after=x", "limit=0",
+    ] {
+      expect admin.get("/queues/1/failures?{query}").status() == 400
+    }
+  })
+}
