@@ -154,6 +154,29 @@ pub fn failures(person: Person) -> sql.Writable<Failures, sql.Everyone> {
   Failures.rows().where("queue_id in (select worked.id from {queues(person)} worked)")
 }
 
+// What a person has claimed in one queue.
+pub fn claims_in(_: Lead, person_id: Str, queue_id: Int) -> sql.Writable<Failures, sql.Everyone> {
+  claims_of(person_id).where("queue_id = {queue_id}")
+}
+
+// What a person has claimed, and can't reach with this new role or once they're disabled.
+pub fn claims_out_of_reach(
+  _: Admin,
+  person_id: Str,
+  role: Role,
+  disabled: Bool,
+) -> sql.Writable<Failures, sql.Everyone> {
+  if disabled { return claims_of(person_id) }
+  if works_every_queue(role) { return claims_of(person_id).where("false") }
+  claims_of(person_id).where("""
+    queue_id not in (select seat.queue_id from {Reviewers.rows()} seat where seat.person_id = {person_id})
+    """)
+}
+
+fn claims_of(person_id: Str) -> sql.Writable<Failures, sql.Everyone> {
+  Failures.rows().where("status = 'claimed' and reviewer_id = {person_id}")
+}
+
 // A lead can free a failure whose reviewer is away.
 pub fn actor(person: Person) -> review.Actor {
   review.Actor { id: person.id, may_release_others: works_every_queue(role_ranked(person.role)) }

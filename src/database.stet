@@ -133,5 +133,9 @@ pub Migrations is db.Schema {
         create index backlog_by_queue on failure (queue_id, id) where status <> 'closed'
         """,
     ),
+    db.step(
+      "index_failure_by_reviewer",
+      "create index claim_by_reviewer on failure (reviewer_id) where status = 'claimed'",
+    ),
   ]
 }

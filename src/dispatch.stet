@@ -8,7 +8,7 @@ import server/db { Tx }
 import server/jobs
 import server/jobs_sql
 import server/row
-import ./access
+import ./access { Failures }
 import ./bands { Measure }
 import ./conditions { Facts }
 import ./routing { Routing, Rule }
@@ -86,6 +86,12 @@ Rerouting is jobs_sql.Queue<Text> { name = "rerouting" }
 
 // Call this after releasing a claim too, since the rules may have changed while it was held.
 pub fn request_rerouting(edit tx: Tx) { Rerouting {}.add(edit tx, "lab", "open failures") }
+
+// Opens failures again when their reviewer can no longer reach them, so that someone else can.
+pub fn release_all(edit tx: Tx, claims: sql.Writable<Failures, sql.Everyone>) {
+  released = tx.execute_and_count("update {claims} set status = 'open', reviewer_id = null")
+  if released > 0 { request_rerouting(edit tx) }
+}
 
 // A job is never given up, or failures would be left in the wrong queues.
 pub fn run_rerouting() {

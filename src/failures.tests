@@ -1,6 +1,6 @@
 import keys
 import tasks
-import server/scenarios
+import server/scenarios { TestClient, becomes_true }
 import server/test_db
 import ./lab { hot, with_lab }
 
@@ -81,5 +81,45 @@ test "the database refuses to move a claimed failure, or to change a closed one"
       expect db.execute("update failure set note = 'x' where id = 3") fails error.Error { .. }
       expect db.execute("update failure set slot = 2 where id = 1") fails error.Error { .. }
     }
+  })
+}
+
+fn statuses_of(lead: TestClient, ids: [Int]) -> List<Text> {
+  ids.map(id => lead.get("/failures/{id}").text_at("status"))
+}
+
+test "someone who loses a queue loses their claims in it, and those are routed again" {
+  with_lab((admin, rack) => {
+    other = lab.add_queue(admin, "other")
+    rule = lab.add_rule(admin, "slot = 1", 0, other)
+    ann = lab.add_reviewer(admin, "ann", 1)
+    _ = admin.put("/queues/{other}/reviewers/{ann.id}", "")
+    _ = rack.post(List.filled_by(4, at => hot(at + 1, 90_000)))
+    for id in 1..=2 { _ = ann.client.post("/failures/{id}/claim", "") }
+    _ = ann.client.post("/failures/3/close", "\{}")
+    _ = admin.post("/failures/4/claim", "")
+    _ = admin.delete("/rules/{rule}")
+
+    _ = admin.delete("/queues/{other}/reviewers/{ann.id}")
+    expect statuses_of(admin, [1, 2, 3, 4]) == ["open", "claimed", "closed", "claimed"]
+    expect becomes_true(5s, () => lab.queues_of(admin, [1]) == [1])
+
+    _ = admin.put("/people/{ann.id}/access", `{"role":"reviewer","disabled":true}`)
+    expect statuses_of(admin, [1, 2, 3, 4]) == ["open", "open", "closed", "claimed"]
+  })
+}
+
+test "a lead who becomes a reviewer keeps only the claims in their own queues" {
+  with_lab((admin, rack) => {
+    _ = lab.add_rule(admin, "slot = 1", 0, lab.add_queue(admin, "other"))
+    lee = lab.add_person(admin, "lee", :lead)
+    _ = admin.put("/queues/1/reviewers/{lee.id}", "")
+    _ = rack.post([hot(1, 90_000), hot(2, 90_000)])
+    for id in 1..=2 { _ = lee.client.post("/failures/{id}/claim", "") }
+
+    _ = admin.put("/people/{lee.id}/access", `{"role":"manager","disabled":false}`)
+    expect statuses_of(admin, [1, 2]) == ["claimed", "claimed"]
+    _ = admin.put("/people/{lee.id}/access", `{"role":"reviewer","disabled":false}`)
+    expect statuses_of(admin, [1, 2]) == ["open", "claimed"]
   })
 }
