@@ -7,5 +7,6 @@ limits src/main.stet
 
   // One file says which rows a statement can reach. Plain SQL can reach any (stet doc POSTGRES).
   only src/access may use server/tables
-  only src/dispatch may use src/access.failures_for_dispatch, src/access.rules_for_dispatch, src/access.rulebook_for_dispatch
+  only src/dispatch may use src/access.failures_for_dispatch, src/access.readings_for_dispatch
+  only src/dispatch may use src/access.rules_for_dispatch, src/access.rulebook_for_dispatch
   nobody may use db.unchecked

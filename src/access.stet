@@ -118,6 +118,8 @@ pub fn readings_of(rack: OwnRack) -> sql.Writable<Readings, sql.Everyone> {
   Readings.rows().restrict_to("rack_id = {rack.id}")
 }
 
+pub fn readings_for_dispatch() -> sql.Writable<Readings, sql.Everyone> { Readings.rows() }
+
 // ## Rules
 
 pub type Rules {}

@@ -79,6 +79,25 @@ fn unclosed_in(edit tx: Tx, rack_id: Int, slots: [Int]) -> Map<Int, Int> {
   Map.of(found, failure => (failure.slot, failure.id))
 }
 
+// Call this once a failure has been closed. If the slot was loaded with another product meanwhile,
+// and that failed too, the verdict wasn't about it. So its readings move to a failure of their own.
+pub fn open_successor(edit tx: Tx, closed_id: Int) {
+  (readings, failures) = (access.readings_for_dispatch(), access.failures_for_dispatch())
+  first = tx.one<Breach>("""
+    select reading.*, failure.rack from {readings} join {failures} on failure.id = reading.failure_id
+    where failure.id = {closed_id} and reading.product <> failure.product
+    order by reading.id limit 1
+    """)
+    else return
+
+  successor = failures_for(edit tx, first.facts.rack_id, [first]).get(first.facts.slot)
+  tx.execute("""
+    update {readings} set failure_id = {successor}
+    where failure_id = {closed_id}
+      and product <> (select closed.product from {failures} closed where closed.id = {closed_id})
+    """)
+}
+
 // ## Routing again
 
 type Rerouting {}

@@ -60,7 +60,9 @@ type Note = Text where it.char_count() <= 2_000, "can't be over 2,000 characters
 data Verdict is Json { note: Note? = none }
 
 fn close_failure(person: Person, edit tx: Tx, id: Int, verdict: Verdict) -> Failure {
-  take_step(person, edit tx, id, :closing, verdict.note)
+  closed = take_step(person, edit tx, id, :closing, verdict.note)
+  dispatch.open_successor(edit tx, id)
+  closed
 }
 
 fn take_step(person: Person, edit tx: Tx, id: Int, step: Step, note: Text? = none) -> Failure {

@@ -123,3 +123,22 @@ test "a lead who becomes a reviewer keeps only the claims in their own queues" {
     expect statuses_of(admin, [1, 2]) == ["open", "claimed"]
   })
 }
+
+test "another product that fails in the same slot isn't closed with the first" {
+  with_lab((admin, rack) => {
+    fans = lab.add_queue(admin, "fans")
+    _ = lab.add_rule(admin, "product = 'FAN'", 0, fans)
+    _ = rack.post([hot(1, 90_000), hot(1, 91_000, "FAN"), hot(1, 92_000), hot(1, 93_000, "FAN")])
+    expect admin.get("/failures/2").status() == 404
+
+    _ = admin.post("/failures/1/close", "\{}")
+    successor = admin.get("/failures/2")
+    expect successor.int_at("queue_id") == fans and successor.int_at("temp_mc") == 91_000
+    for id in 1..=2 {
+      expect admin.get("/readings?failure_id={id}").int_at("items.size") == 2
+    }
+
+    _ = admin.post("/failures/2/close", "\{}")
+    expect admin.get("/failures/3").status() == 404
+  })
+}
