@@ -26,6 +26,7 @@ pub fn role_ranked(rank: Int) -> Role {
 
 pub type Person = SignedIn<Text>
 pub type Lead = verbs.HasRole<Text, 1>
+pub type Manager = verbs.HasRole<Text, 2>
 pub type Admin = Staff<Text>
 
 pub const accounts = members_sql.Accounts {}

@@ -11,6 +11,7 @@ import server/members
 import server/session
 import server/session_sql
 import ./access { Role }
+import ./backlog
 import ./database
 import ./dispatch
 import ./failures
@@ -32,6 +33,7 @@ fn add_routes(edit router: http.Router<Text>) {
   failures.add_routes(edit router)
   router.background(dispatch.run_rerouting)
   search.add_routes(edit router)
+  backlog.add_routes(edit router)
   router.health("/healthz", () => true)
 }
 
