@@ -4,7 +4,9 @@
 // whose version is behind. So the job keeps no place of its own, and is safe to repeat or to run
 // twice.
 import sql { Row }
+import tasks
 import server/db { Tx }
+import server/http
 import server/jobs
 import server/jobs_sql
 import server/row
@@ -12,6 +14,13 @@ import ./access { Failures }
 import ./bands { Measure }
 import ./conditions { Facts }
 import ./routing { Routing, Rule }
+
+// Hundreds of long rules take milliseconds for each failure, and a transaction only lets its core's
+// other requests run while it waits for the database. So failures are saved a few at a time.
+const batch_size = 25
+
+// For a route that may open failures. With a time limit, `cpu` applies to each batch.
+pub const may_route = http.Options { time_limit: 2m, cpu: 5s }
 
 // ## The rules in force
 
@@ -55,19 +64,22 @@ pub fn failures_for(edit tx: Tx, rack_id: Int, breaches: [Breach]) -> Map<Int, I
   existing = unclosed_in(edit tx, rack_id, slots)
   if slots.all(slot => existing.has(slot)) { return existing }
 
-  (rules, rules_version) = (load_rules(edit tx), current_version(edit tx))
-  var covered = Set.of(existing.keys()), opened = List<NewFailure>()
+  var covered = Set.of(existing.keys()), openers = List<Breach>()
   for breach in breaches {
     if covered.has(breach.facts.slot) { continue }
     covered.add(breach.facts.slot)
-    opened.push(NewFailure {
-      breach,
-      routing: routing.route(rules, breach.facts.record()),
-      rules_version,
-    })
+    openers.push(breach)
   }
 
-  _ = tx.insert_all(access.failures_for_dispatch(), opened)
+  (rules, rules_version) = (load_rules(edit tx), current_version(edit tx))
+  for batch in openers.chunks(batch_size) {
+    opened = batch.map(breach => {
+      NewFailure { breach, routing: routing.route(rules, breach.facts.record()), rules_version }
+    })
+
+    _ = tx.insert_all(access.failures_for_dispatch(), opened)
+  }
+
   unclosed_in(edit tx, rack_id, slots)
 }
 
@@ -114,14 +126,17 @@ pub fn release_all(edit tx: Tx, claims: sql.Writable<Failures, sql.Everyone>) {
 
 // A job is never given up, or failures would be left in the wrong queues.
 pub fn run_rerouting() {
-  options = jobs.Options { waits: jobs.doubling(1s, 1m), give_up: :not_ever, max_concurrent: 1 }
+  options = jobs.Options {
+    waits: jobs.doubling(1s, 1m),
+    give_up: :not_ever,
+    max_concurrent: 1,
+    limits: tasks.Limits { cpu: :total(1m) },
+  }
+
   Rerouting {}.run_calls(:exact, (_: Text, _: jobs.Job<Text>) => reroute(), options)
 }
 
-// A small batch seldom conflicts with a reviewer's claim, and a few fit well in a try's time
-// limits.
-const batch_size = 100
-const batches_per_try = 10
+const batches_per_try = 40
 
 fn reroute() {
   for _ in 0..batches_per_try {

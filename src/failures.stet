@@ -16,7 +16,7 @@ pub fn add_routes(edit router: http.Router<Text>) {
   router.read("GET /failures/:id", show_failure)
   router.change("POST /failures/:id/claim", claim_failure)
   router.change("POST /failures/:id/release", release_failure)
-  router.change("POST /failures/:id/close", close_failure)
+  router.with(dispatch.may_route, group => group.change("POST /failures/:id/close", close_failure))
 }
 
 // The measures are those of the reading that opened it.

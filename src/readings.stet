@@ -16,7 +16,13 @@ import ./products { Product }
 
 pub fn add_routes(edit router: http.Router<Text>) {
   // A rack may not retry, so a post is finished even if the server is busy and the rack has gone.
-  from_racks = http.Options { caller_kinds: ["device"], max_body: 2 << 20, slow: :finish }
+  from_racks = http.Options {
+    ..dispatch.may_route,
+    caller_kinds: ["device"],
+    max_body: 2 << 20,
+    slow: :finish,
+  }
+
   router.with(from_racks, group => group.change("POST /racks/:rack_id/readings", log_readings))
   router.read("GET /readings", list_readings)
 }

@@ -23,7 +23,7 @@ pub fn add_routes(edit router: http.Router<Text>) {
 }
 
 // Every rule is tried on each new failure, so these bound the work that one post can cause.
-const max_rules = 500
+const max_rules = 200
 type Condition = Text where it.size <= 1_000, "can't be over 1,000 bytes"
 
 // A deleted rule is kept, because failures' records may name it.

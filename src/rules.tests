@@ -45,11 +45,11 @@ test "a rule with a bad condition or queue is refused, whether it's new or edite
   })
 }
 
-test "there's room for 500 rules, not counting those that were deleted" {
+test "there's room for 200 rules, not counting those that were deleted" {
   set_time_limit(120s)
   with_server(() => {
     admin = signed_in("admin")
-    for _ in 0..499 { _ = lab.add_rule(admin, "true", 0, 1) }
+    for _ in 0..199 { _ = lab.add_rule(admin, "true", 0, 1) }
     last = lab.add_rule(admin, "true", 0, 1)
     expect admin.post("/rules", rule_json("true", 0, 1)).status() == 409
     expect admin.delete("/rules/{last}").status() == 204

@@ -45,6 +45,8 @@ fn searchable(take rows: sql.Rows<Failures>) -> db_query.Table {
   )
 }
 
+const limits = db_query.Limits { max_terms: 50 }
+
 data Found is Row { id: Int }
 
 fn search_queue(
@@ -68,7 +70,7 @@ fn search_queue(
   var sort = filters.parse_sort(wanted.sort)
   for edit key in sort { key.null_is_smallest = key.descending }
 
-  query = db_query.build("failures", search, sort, _ => searchable(copy rows))
+  query = db_query.build("failures", search, sort, _ => searchable(copy rows), limits)
   found = query.page_in<Found>(edit tx, paging.page())
 
   // db_query can't return a list, so the records are read separately, from the same snapshot.
