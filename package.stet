@@ -1,12 +1,13 @@
 stet 55 sha384:26ddffcae810c9e652173bd82c143449b901fbec22662ef3d37be99e9c436ea6b13803723d2f2c6d0cbd96cded67af8a
 
-// All that this program may access. If its code needs more, stet check says what to add.
+// All that this program may access.
 limits src/main.stet
   may listen on ($HOST or 127.0.0.1):($PORT or 8080)
   may connect to $DATABASE_URL
 
-  // One file says which rows a statement can reach. Plain SQL can reach any (stet doc POSTGRES).
+  // One file says which rows a statement can reach. Plain SQL can reach any.
   only src/access may use server/tables
   only src/dispatch may use src/access.failures_for_dispatch, src/access.readings_for_dispatch
   only src/dispatch may use src/access.rules_for_dispatch, src/access.rulebook_for_dispatch
+  only src/access may use members.allowed_by_app
   nobody may use db.unchecked

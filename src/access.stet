@@ -8,6 +8,7 @@ import server/api_keys_sql
 import server/auth
 import server/db { Tx }
 import server/http { SignedIn, Staff }
+import server/members
 import server/members_sql
 import server/row_ids
 import server/tables
@@ -37,6 +38,15 @@ pub fn sign_in(request: http.SignInRequest) -> auth.SignIn<Text> {
   by_session = members_sql.identify_caller(request, accounts)
   if by_session is not :unknown { return by_session }
   api_keys_sql.by_api_key(request.bearer(), members_sql.account_of)
+}
+
+// An admin can shut out another who has left, but not themselves, so the lab always has one.
+pub fn permission_over(admin: Admin, person_id: Str) -> members.Permission {
+  if person_id == admin.id {
+    fail error.forbidden("an admin can't change their own access")
+  }
+
+  members.allowed_by_app()
 }
 
 // A rack that has sent one of its keys, to a path that names it.

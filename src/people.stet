@@ -90,10 +90,8 @@ fn reset_password(admin: Admin, edit tx: Tx, reset: (Text, members.PasswordHash)
 
 data Access is Json { role: Role, disabled: Bool }
 
-// The library refuses an admin's change to another admin, so the lab can't lose its last one.
-// That's why the role is set last: it may make this person one.
 fn set_access(admin: Admin, edit tx: Tx, id: Str, wanted: Access) {
-  permission = members.as_staff(admin)
+  permission = access.permission_over(admin, id)
   if wanted.disabled {
     members.disable(edit tx, id, permission, accounts)
   } else {

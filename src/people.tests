@@ -1,4 +1,5 @@
 import keys
+import tasks
 import server/scenarios { as_user }
 import ./lab { signed_in, try_login, with_server }
 
@@ -49,5 +50,23 @@ test "a new password or a logout ends a session" {
     again = signed_in("ann")
     expect again.post("/logout", "").status() == 204
     expect again.get("/queues").status() == 401
+  })
+}
+
+test "an admin can shut out another, but two who try at once leave one" {
+  set_time_limit(120s)
+  with_server(() => {
+    first = signed_in("admin")
+    admins = [
+      lab.Colleague { id: first.get("/people").text_at("items.0.id"), client: first },
+      lab.add_person(first, "ada", :admin),
+    ]
+    statuses = simulate(only: [], () => tasks.map_index(2, at => {
+      path = "/people/{admins[1 - at].id}/access"
+      admins[at].client.put(path, `{"role":"admin","disabled":true}`).status()
+    }))
+
+    expect statuses.count(status => status == 204) == 1
+    expect admins.count(admin => admin.client.get("/people").status() == 200) == 1
   })
 }
