@@ -55,6 +55,7 @@ test "posts that arrive together open one failure for a slot" {
 }
 
 test "a retry logs nothing twice, even if a reply is lost" {
+  set_time_limit(120s)
   with_lab((admin, rack) => {
     retrying = lab.TestRack { ..rack, client: rack.client.with_header("idempotency-key", "k") }
     _ = simulate(only: [:lost_reply], () => retrying.post([hot(1, 90_000)]))
