@@ -10,6 +10,9 @@
   measure is neither below nor above its band. A rule that names a field that doesn't exist is
   refused when it's saved.
 - **Is a higher priority a larger number?** Yes.
+- **Who says which product is in a slot?** The rack, in each reading. If the product has no band, the
+  whole post is refused, so a lead has to set the band before the run starts.
+- **May a manager edit rules?** Yes. Roles are ranked, so a manager may do all that a lead may.
 
 ## What must always hold
 1. A reading fails exactly when one of its measures is below the band's lower bound or above its
@@ -18,5 +21,32 @@
 3. A failure goes to the queue of the highest-priority rule that matches it, with ties going to the
    oldest rule, or to the default queue if none matches. When the rules change, open failures follow.
 4. A rule that can't decide a failure never takes it, and the failure's record names that rule.
-5. A failure that I've claimed stays mine, and stays in its queue, however the rules change.
+5. A failure that I've claimed stays mine until it's released, and stays in its queue, however the rules change.
 6. A rack can only write readings for its own slots.
+
+## Other rules
+- A post is logged whole or not at all. A slot outside 1 to the rack's `slots` gets 403.
+- A reading's time is when the server received it.
+- A new band applies to later readings only. It needs bounds for at least one measure.
+- A failure stays until someone closes it, even if its slot recovers. The slot's next failing reading
+  after that opens a new one.
+- If another product fails in a slot that has an unclosed failure, its readings are attached to that
+  one, and get a failure of their own when it's closed.
+- Adding or deleting a rule re-routes open failures too. That takes a moment, and a failure that's
+  claimed meanwhile stays where it was.
+- An edited rule keeps its age. A deleted one can still be read by its id, since records name it.
+- A rule is undecided only if its answer hangs on the missing field, so `cycles > 5 or slot = 1`
+  matches slot 1 without `cycles`. A rule can't test for null.
+- A failure names every undecided rule, even one below the rule that took it.
+- `contains`, `starts_with` and `like` ignore the case of ASCII letters, and `=` doesn't.
+- An open failure can be closed without a claim.
+- A claim can be released by its reviewer, or by a lead or above. It's also released when its reviewer
+  is taken off the queue, is disabled, or gets a role that can't reach it. It's then routed again.
+- A queue is listed oldest first unless it's sorted, and missing values sort last either way.
+- A backlog is a queue's open and claimed failures. Its sheet is read in batches, so a failure that
+  arrives or leaves during the download may or may not be in it.
+- Anyone who's signed in can read every reading, rule, product and rack.
+- An admin can't change their own role or disable themselves, nor set an admin's password.
+- People, racks, products, queues, readings and failures are never deleted.
+- Limits: 200 rules of 1,000 bytes each, 10,000 slots in a rack, 1,000 readings in a post, 50 terms
+  and 10 seconds for a search, 100 characters in a name and 2,000 in a note.

@@ -1,4 +1,89 @@
 # Burn-in failure review queues
 
-An HTTP service that logs a burn-in lab's slot readings in Postgres, and routes each failing slot to
-one queue of reviewers by saved rules.
+An HTTP service for a burn-in lab. Racks post their slots' readings, each failing slot is routed to
+one queue by the leads' rules, and reviewers claim and close the failures there. It keeps its data
+in Postgres 14 or later, and any number of copies can share the database.
+
+## Running it
+`stet build` writes the program to tmp/main. It makes its own tables, and listens on 127.0.0.1:8080
+unless you set HOST and PORT. Set HOSTS to the names that it's called by.
+
+    export DATABASE_URL=postgres://user:password@localhost/burnin
+    ADMIN_NAME=admin ADMIN_PASSWORD='choose a long secret' tmp/main
+
+Then, from another shell:
+
+    api=http://127.0.0.1:8080
+    field() { python3 -c "import json, sys; print(json.load(sys.stdin)['$1'])"; }
+    token=$(curl -s $api/login --json '{"name": "admin", "password": "choose a long secret"}' | field token)
+    admin() { curl -s -H "Authorization: Bearer $token" "$@"; }
+
+    admin -X PUT $api/products/PSU-1 --json '{"temp_mc": {"min": 0, "max": 80000}}'
+    admin $api/queues --json '{"name": "thermal"}'
+    admin $api/rules --json '{"name": "hot supplies", "priority": 10, "queue_id": 2,
+      "condition": "product starts_with \"PSU\" and temp_mc > 85000"}'
+    admin $api/racks --json '{"name": "A", "slots": 64}'
+    key=$(admin $api/racks/1/keys --json '{"label": "controller", "password": "choose a long secret"}' | field key)
+
+    curl -s -H "Authorization: Bearer $key" $api/racks/1/readings --json '{"readings": [
+      {"slot": 7, "product": "PSU-1", "temp_mc": 91000, "current_ma": 850, "voltage_mv": 12010, "cycles": 40}]}'
+
+    admin -G $api/queues/2/failures --data-urlencode 'search=status = "open"' -d sort=-temp_mc
+    admin -X POST $api/failures/1/claim
+    admin $api/queues/2/backlog.csv
+    admin $api/failures/1/close --json '{"note": "cold joint"}'
+
+## Routes
+The roles are reviewer, lead, manager and admin, and each may do all that those before it may. A
+reviewer works only the queues that they're on, and the others work every queue.
+
+| Who | Route | Body or query |
+|-|-|-|
+| Anyone | `POST /login` | `name`, `password` |
+| A rack's key | `POST /racks/:id/readings` | `readings`, each with a `slot`, a `product` and any of the measures |
+| Reviewer | `GET /queues/:id/failures` | `search`, `sort`, `include_closed` |
+| | `GET /failures/:id`, and `POST` to its `/claim`, `/release` or `/close` | `/close` takes `{}` or a `note` |
+| | `GET /readings` | `rack_id`, `slot`, `failure_id` |
+| | `GET /queues`, `/rules`, `/rules/:id`, `/products`, `/racks` | |
+| | `POST /logout`, `PUT /password` | `/password` takes `old_password`, `password` |
+| Lead | `PUT /products/:name` | a `min` and a `max` for any of the measures |
+| | `POST /rules`, `PUT /rules/:id`, `DELETE /rules/:id` | `name`, `condition`, `priority`, `queue_id` |
+| | `POST /queues` | `name` |
+| | `GET /people`, `GET /queues/:id/reviewers` | |
+| | `PUT` or `DELETE /queues/:id/reviewers/:person_id` | |
+| Manager | `GET /queues/:id/backlog.csv` | |
+| Admin | `POST /people` | `name`, `role`, `password` |
+| | `PUT /people/:id/access`, `PUT /people/:id/password` | `role` and `disabled`, or `password` |
+| | `POST /racks` | `name`, `slots` |
+| | `GET` or `POST /racks/:id/keys`, `DELETE /racks/:id/keys/:key_id` | `label`, and the admin's `password` |
+
+The measures are `temp_mc`, `current_ma`, `voltage_mv` and `cycles`. A list takes a `limit`, and the
+last page's `next` as `after`, though people and keys come all at once. A rack should send an
+`Idempotency-Key` header, so that a post which it retries is logged once.
+
+A rule's condition can name the measures, `product`, `rack`, `rack_id` and `slot`. It can use `=`,
+`!=`, `<`, `<=`, `>`, `>=`, `in (…)`, `contains`, `starts_with`, `like`, `and`, `or`, `not` and
+parentheses. A search can also name `id`, `status`, `rule_id`, `reviewer_id`, `note`, `opened_at` and
+`closed_at`, and say `cycles = null` or `reviewer_id = $me`. A sort is a list of those fields, as in
+`-temp_mc,slot`. A failure's `rule_id` is the rule that took it, and `undecided_rule_ids` are those
+that couldn't decide.
+
+## What's proved, and what's tested
+**Proved,** of the functions that make these decisions:
+- Given a band, a reading fails exactly when a measure is below its lower bound or above its upper.
+- Given the rules, a failure goes to the highest-priority one that matches, then to the oldest, and
+  to the default queue only if none matches.
+- A rule that can't decide never takes a failure, and exactly those rules are named.
+- Only its reviewer can close a claimed failure, nobody else can claim it, and a closed one is final.
+
+**Checked by the database on every write:**
+- A slot has at most one failure that isn't closed, and that has exactly one queue.
+- Each reading that's marked out of band belongs to a failure.
+- A claimed failure doesn't change its queue, and a closed one doesn't change at all.
+
+**Only tested:**
+- Finding the right band and rules, saving the decisions above, and whether a condition matches or
+  is undecided. The queues are compared with a plain model, over generated sequences of actions.
+- That open failures follow a change to the rules, through races, kills and outages, and with two
+  copies of the server.
+- That a rack only writes its own slots, who may call and see what, searching, and the sheet.
