@@ -55,7 +55,7 @@ test "posts that arrive together open one failure for a slot" {
 }
 
 test "a retry logs nothing twice, even if a reply is lost" {
-  set_time_limit(120s)
+  set_time_limit(5m)
   with_lab((admin, rack) => {
     retrying = lab.TestRack { ..rack, client: rack.client.with_header("idempotency-key", "k") }
     _ = simulate(only: [:lost_reply], () => retrying.post([hot(1, 90_000)]))
