@@ -34,9 +34,27 @@ fn Facts.value_of(self, field: Field) -> Value? {
   }
 }
 
+spec fn has_number(record: filters.Record, name: Str, number: Int?) -> Bool {
+  match number {
+    none => not record.has(name)
+    some(read) => record.get(name) is some(:int(value)) and value == read
+  }
+}
+
+spec fn has_text(record: filters.Record, name: Str, text: Str) -> Bool {
+  record.get(name) is some(:text(value)) and value == text
+}
+
 // A measure that wasn't reported is left out. As a null it would make `not temp_mc > 85000` true,
 // where such a rule has to be undecided.
 pub fn Facts.record(self) -> filters.Record {
+  claim has_number(result, "rack_id", @rack_id) and has_text(result, "rack", @rack)
+  claim has_number(result, "slot", @slot) and has_text(result, "product", @product)
+  claim has_number(result, "temp_mc", @measures.temp_mc)
+  claim has_number(result, "current_ma", @measures.current_ma)
+  claim has_number(result, "voltage_mv", @measures.voltage_mv)
+  claim has_number(result, "cycles", @measures.cycles)
+
   var record = filters.Record()
   for field in Field.all {
     if @value_of(field) is some(value) { record[field.name] = value }

@@ -55,3 +55,75 @@ test "a condition that's accepted decides a failure that has all of its measures
   record = psu(Measures { temp_mc: 4, current_ma: 5, voltage_mv: 6, cycles: 7 })
   expect condition.matches(record) is not none
 }
+
+// ## Conditions against a plain version
+
+type Level = Int where 0 <= it <= 2
+type Operator = less | at_most | equal | unequal | at_least | greater
+type Sensor = temp_mc | current_ma | voltage_mv | cycles
+
+type Question =
+  | compare(Sensor, Operator, Level)
+  | among(Sensor, Level, Level)
+  | negated(Question)
+  | both(Question, Question)
+  | either(Question, Question)
+
+table symbol_of(operator: Operator) -> Str {
+  :less     => "<"
+  :at_most  => "<="
+  :equal    => "="
+  :unequal  => "!="
+  :at_least => ">="
+  :greater  => ">"
+}
+
+fn Question.written(self) -> Text {
+  match self {
+    :compare(sensor, operator, level) => "{sensor.name} {symbol_of(operator)} {level}"
+    :among(sensor, first, second) => "{sensor.name} in ({first}, {second})"
+    :negated(inner) => "not ({inner.written()})"
+    :both(left, right) => "({left.written()}) and ({right.written()})"
+    :either(left, right) => "({left.written()}) or ({right.written()})"
+  }
+}
+
+// `read` has a value for each sensor. The answer is none if it's undecided.
+fn Question.answer(self, read: [Level?]) -> Bool? {
+  match self {
+    :compare(sensor, operator, level) => {
+      value = try read[Int(sensor)]
+      match operator {
+        :less => value < level
+        :at_most => value <= level
+        :equal => value == level
+        :unequal => value != level
+        :at_least => value >= level
+        :greater => value > level
+      }
+    }
+    :among(sensor, first, second) => [first, second].has(try read[Int(sensor)])
+    :negated(inner) => not (try inner.answer(read))
+    :both(left, right) => settled_by(false, [left.answer(read), right.answer(read)])
+    :either(left, right) => settled_by(true, [left.answer(read), right.answer(read)])
+  }
+}
+
+fn settled_by(decisive: Bool, answers: [Bool?]) -> Bool? {
+  if answers.has(some(decisive)) { return decisive }
+  if answers.has(none) { none } else { not decisive }
+}
+
+test "a condition means what it says, whichever measures are missing" (
+  question: Question,
+  read: [Level?; 4],
+) {
+  measures = Measures {
+    temp_mc: read[0],
+    current_ma: read[1],
+    voltage_mv: read[2],
+    cycles: read[3],
+  }
+
+  expect parse(question.written()).matches(psu(measures)) == question.answer(read)
+}

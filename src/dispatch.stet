@@ -74,7 +74,7 @@ pub fn failures_for(edit tx: Tx, rack_id: Int, breaches: [Breach]) -> Map<Int, I
   (rules, rules_version) = (load_rules(edit tx), current_version(edit tx))
   for batch in openers.chunks(batch_size) {
     opened = batch.map(breach => {
-      NewFailure { breach, routing: routing.route(rules, breach.facts.record()), rules_version }
+      NewFailure { breach, routing: routing.route(rules, breach.facts), rules_version }
     })
 
     _ = tx.insert_all(access.failures_for_dispatch(), opened)
@@ -160,7 +160,7 @@ fn reroute_batch(edit tx: Tx) -> Int {
 
   rules = load_rules(edit tx)
   for failure in stale {
-    routed = routing.route(rules, failure.facts.record())
+    routed = routing.route(rules, failure.facts)
     tx.must_change("""
       update {failures}
       set queue_id = {routed.queue_id}, rule_id = {routed.rule_id},
