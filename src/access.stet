@@ -56,6 +56,10 @@ data RackRow is sql.Row { id: Int, name: Text, slots: Int }
 
 // This holds the key until the transaction ends, so nothing is saved under one that's been revoked.
 pub fn own_rack(edit tx: Tx, caller: SignedIn<Text>, id: Int) -> OwnRack {
+  claim if succeeds {
+    result.id == id and api_keys_sql.lock_device(_, caller) returned "{id}"
+  }
+
   if api_keys_sql.lock_device(edit tx, caller) != "{id}" {
     fail error.forbidden("this key belongs to another rack")
   }

@@ -23,6 +23,10 @@ import ./readings
 import ./rules
 import ./search
 
+// A route that's added later can't go round the claims on these functions.
+claim never uses access.readings_of except [readings.log_readings]
+claim never uses dispatch.failures_for except [readings.log_readings, dispatch.open_successor]
+
 fn add_routes(edit router: http.Router<Text>) {
   people.add_routes(edit router)
   queues.add_routes(edit router)

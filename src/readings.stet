@@ -10,7 +10,7 @@ import server/verbs { Verbs }
 import ./access { OwnRack, Person }
 import ./bands { Band, Measure, Measures }
 import ./conditions { Facts }
-import ./dispatch
+import ./dispatch { Breach }
 import ./names { Name }
 import ./products { Product }
 
@@ -44,36 +44,75 @@ data LogEntry is Row {
 
 // A post is logged whole or not at all, along with the failures that it opens.
 fn log_readings(caller: SignedIn<Text>, edit tx: Tx, rack_id: Int, post: Post) -> Created<Receipt> {
-  rack = access.own_rack(edit tx, caller, rack_id)
-  var entries = judge(edit tx, rack, post.readings)
-  breaches = entries.filter(is_failing).map(entry => {
-    facts = Facts {
-      rack_id,
-      rack: rack.name,
-      slot: entry.slot,
-      product: entry.product,
-      measures: entry.measures,
+  // Readings are saved, and failures opened, only in the slots of the rack that the key belongs to.
+  claim before save(_, owner, entries, _) {
+    access.own_rack(_, caller, rack_id) returned owner
+      and every entry in entries { entry.rack_id == owner.id and 1 <= entry.slot <= owner.slots }
+  }
+
+  claim before dispatch.failures_for(_, id, breaches) {
+    any access.own_rack(_, sender, _) returned owner {
+      sender.id == caller.id and id == owner.id and every breach in breaches {
+        breach.facts.rack_id == owner.id and 1 <= breach.facts.slot <= owner.slots
+      }
     }
+  }
 
-    dispatch.Breach { facts, out_of_band: entry.out_of_band }
-  })
+  // A post that's accepted is saved as it was judged, and its failing readings are passed on.
+  claim before judge(_, _, readings) { readings == post.readings }
+  claim before breaches_in(_, entries) { judge returned entries }
+  claim before dispatch.failures_for(_, _, breaches) { breaches_in returned breaches }
+  claim before save(_, _, entries, _) { judge returned entries }
+  claim if succeeds { dispatch.failures_for returned _ and save returned _ }
 
+  rack = access.own_rack(edit tx, caller, rack_id)
+  entries = judge(rack, load_bands(edit tx, rack, post.readings), post.readings)
+  breaches = breaches_in(rack, entries)
   failure_ids = dispatch.failures_for(edit tx, rack.id, breaches)
+  save(edit tx, rack, entries, failure_ids)
+  Created(Receipt { logged: post.readings.size, failing: breaches.size })
+}
+
+// `failure_ids` has the failure of each failing slot.
+fn save(edit tx: Tx, rack: OwnRack, take entries: List<LogEntry>, failure_ids: Map<Int, Int>) {
   for edit entry in entries {
     if is_failing(entry) { entry.failure_id = failure_ids.get(entry.slot) }
   }
 
   _ = tx.insert_all(access.readings_of(rack), entries)
-  Created(Receipt { logged: entries.size, failing: breaches.size })
 }
 
 fn is_failing(entry: LogEntry) -> Bool { not entry.out_of_band.is_empty() }
 
-// Holds each reading against its product's band.
-fn judge(edit tx: Tx, rack: OwnRack, readings: [NewReading]) -> List<LogEntry> {
+// The bands of the products that these readings name.
+fn load_bands(edit tx: Tx, rack: OwnRack, readings: [NewReading]) -> Map<Text, Band> {
   named = readings.map(reading => reading.product)
   known = tx.all<Product>("select * from {access.products_for(rack)} where name = any({named})")
-  bands_by_product = Map.of(known, product => (product.name, product.band.value))
+  Map.of(known, product => (product.name, product.band.value))
+}
+
+// Holds each reading against its product's band.
+fn judge(
+  rack: OwnRack,
+  bands_by_product: Map<Text, Band>,
+  readings: [NewReading],
+) -> List<LogEntry> {
+  // A post is refused only for a slot that isn't the rack's, or a product that has no band.
+  claim succeeds == every reading in readings {
+    1 <= reading.slot <= rack.slots and bands_by_product.has(reading.product)
+  }
+
+  // Each reading is logged as it was sent, and is judged by its own product's band.
+  claim if succeeds {
+    result.size == readings.size and every at, entry in result {
+      entry.rack_id == rack.id
+        and entry.slot == readings[at].slot
+        and entry.product == readings[at].product
+        and entry.measures == readings[at].measures.value
+        and bands_by_product.get(entry.product) is some(band)
+        and entry.out_of_band == band.breaches(entry.measures)
+    }
+  }
 
   var entries = List<LogEntry>()
   for at, reading in readings {
@@ -97,6 +136,43 @@ fn judge(edit tx: Tx, rack: OwnRack, readings: [NewReading]) -> List<LogEntry> {
   }
 
   entries
+}
+
+spec fn describes(breach: Breach, rack: OwnRack, entry: LogEntry) -> Bool {
+  breach.facts.rack_id == rack.id
+    and breach.facts.rack == rack.name
+    and breach.facts.slot == entry.slot
+    and breach.facts.product == entry.product
+    and breach.facts.measures == entry.measures
+    and breach.out_of_band == entry.out_of_band
+}
+
+// What's passed on to be routed.
+fn breaches_in(rack: OwnRack, entries: [LogEntry]) -> List<Breach> {
+  // The harms: a failing reading reaches nobody, or a reviewer is sent one that passed.
+  claim every entry in entries {
+    if entry.out_of_band.size > 0 {
+      any breach in result { describes(breach, rack, entry) }
+    }
+  }
+
+  claim every breach in result {
+    any entry in entries {
+      entry.out_of_band.size > 0 and describes(breach, rack, entry)
+    }
+  }
+
+  entries.filter(is_failing).map(entry => {
+    facts = Facts {
+      rack_id: rack.id,
+      rack: rack.name,
+      slot: entry.slot,
+      product: entry.product,
+      measures: entry.measures,
+    }
+
+    Breach { facts, out_of_band: entry.out_of_band }
+  })
 }
 
 data Reading is Row {
