@@ -64,15 +64,8 @@ pub fn failures_for(edit tx: Tx, rack_id: Int, breaches: [Breach]) -> Map<Int, I
   existing = unclosed_in(edit tx, rack_id, slots)
   if slots.all(slot => existing.has(slot)) { return existing }
 
-  var covered = Set.of(existing.keys()), openers = List<Breach>()
-  for breach in breaches {
-    if covered.has(breach.facts.slot) { continue }
-    covered.add(breach.facts.slot)
-    openers.push(breach)
-  }
-
   (rules, rules_version) = (load_rules(edit tx), current_version(edit tx))
-  for batch in openers.chunks(batch_size) {
+  for batch in openers(breaches, existing).chunks(batch_size) {
     opened = batch.map(breach => {
       NewFailure { breach, routing: routing.route(rules, breach.facts), rules_version }
     })
@@ -81,6 +74,40 @@ pub fn failures_for(edit tx: Tx, rack_id: Int, breaches: [Breach]) -> Map<Int, I
   }
 
   unclosed_in(edit tx, rack_id, slots)
+}
+
+// The breaches that open a failure. `existing` has the slots that already have one.
+fn openers(breaches: [Breach], existing: Map<Int, Int>) -> List<Breach> {
+  // The harms: a failing slot reaches nobody, or is reviewed twice over.
+  claim every breach in breaches {
+    existing.has(breach.facts.slot)
+      or any opener in result { opener.facts.slot == breach.facts.slot }
+  }
+
+  claim every opener in result { not existing.has(opener.facts.slot) }
+  claim every i in 0..result.size {
+    every j in 0..i { result[i].facts.slot != result[j].facts.slot }
+  }
+
+  // Each is the first of its slot.
+  claim every opener in result {
+    any at in 0..breaches.size {
+      breaches[at] == opener
+        and every earlier in breaches[..at] { earlier.facts.slot != opener.facts.slot }
+    }
+  }
+
+  var covered = Set.of(existing.keys()), found = List<Breach>()
+  for breach in breaches {
+    invariant every slot, _ in existing { covered.has(slot) }
+    invariant every opener in found { covered.has(opener.facts.slot) }
+
+    if covered.has(breach.facts.slot) { continue }
+    covered.add(breach.facts.slot)
+    found.push(breach)
+  }
+
+  found
 }
 
 fn unclosed_in(edit tx: Tx, rack_id: Int, slots: [Int]) -> Map<Int, Int> {
