@@ -167,12 +167,14 @@ pub Failures is row_ids.Table {
 }
 
 // Those in the queues that this person works.
-pub fn failures(person: Person) -> sql.Writable<Failures, sql.Everyone> {
+pub fn failures(person: Person) -> sql.Rows<Failures> { failures_to_review(person).read_only() }
+
+pub fn failures_to_review(person: Person) -> sql.Writable<Failures, sql.Everyone> {
   Failures.rows().where("queue_id in (select worked.id from {queues(person)} worked)")
 }
 
 // What a person has claimed in one queue.
-pub fn claims_in(_: Lead, person_id: Str, queue_id: Int) -> sql.Writable<Failures, sql.Everyone> {
+pub fn claims_in(_: Lead, person_id: Str, queue_id: Int) -> sql.Rows<Failures> {
   claims_of(person_id).where("queue_id = {queue_id}")
 }
 
@@ -182,7 +184,7 @@ pub fn claims_out_of_reach(
   person_id: Str,
   role: Role,
   disabled: Bool,
-) -> sql.Writable<Failures, sql.Everyone> {
+) -> sql.Rows<Failures> {
   if disabled { return claims_of(person_id) }
   if works_every_queue(role) { return claims_of(person_id).where("false") }
   claims_of(person_id).where("""
@@ -190,8 +192,8 @@ pub fn claims_out_of_reach(
     """)
 }
 
-fn claims_of(person_id: Str) -> sql.Writable<Failures, sql.Everyone> {
-  Failures.rows().where("status = 'claimed' and reviewer_id = {person_id}")
+fn claims_of(person_id: Str) -> sql.Rows<Failures> {
+  Failures.rows().read_only().where("status = 'claimed' and reviewer_id = {person_id}")
 }
 
 // A lead can free a failure whose reviewer is away.

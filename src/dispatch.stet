@@ -10,7 +10,7 @@ import server/http
 import server/jobs
 import server/jobs_sql
 import server/row
-import ./access { Failures }
+import ./access { Failures, Lead, Rules }
 import ./bands { Measure }
 import ./conditions { Facts }
 import ./routing { Routing, Rule }
@@ -42,10 +42,17 @@ fn current_version(edit tx: Tx) -> Int {
   row.required(tx.one<Int>("select version from {access.rulebook_for_dispatch()}"))
 }
 
-// Call this in each transaction that adds, edits or deletes a rule.
-pub fn rules_changed(edit tx: Tx) {
-  tx.must_change("update {access.rulebook_for_dispatch()} set version = version + 1")
+// The only way to add, edit or delete a rule, so that open failures always follow.
+pub fn rules_to_change(lead: Lead, edit tx: Tx) -> sql.Writable<Rules, sql.Everyone> {
+  claim if succeeds { advance_version returned _ and request_rerouting returned _ }
+
+  advance_version(edit tx)
   request_rerouting(edit tx)
+  access.rules_to_edit(lead)
+}
+
+fn advance_version(edit tx: Tx) {
+  tx.must_change("update {access.rulebook_for_dispatch()} set version = version + 1")
 }
 
 // ## New failures
@@ -142,12 +149,19 @@ pub fn open_successor(edit tx: Tx, closed_id: Int) {
 type Rerouting {}
 Rerouting is jobs_sql.Queue<Text> { name = "rerouting" }
 
-// Call this after releasing a claim too, since the rules may have changed while it was held.
+// A claim that's released needs this too, since the rules may have changed while it was held.
 pub fn request_rerouting(edit tx: Tx) { Rerouting {}.add(edit tx, "lab", "open failures") }
 
 // Opens failures again when their reviewer can no longer reach them, so that someone else can.
-pub fn release_all(edit tx: Tx, claims: sql.Writable<Failures, sql.Everyone>) {
-  released = tx.execute_and_count("update {claims} set status = 'open', reviewer_id = null")
+pub fn release_all(edit tx: Tx, claims: sql.Rows<Failures>) {
+  claim if succeeds {
+    db.Tx.execute_and_count returned 0 or request_rerouting returned _
+  }
+
+  released = tx.execute_and_count("""
+    update {access.failures_for_dispatch()} set status = 'open', reviewer_id = null
+    where id in (select held.id from {claims} held)
+    """)
   if released > 0 { request_rerouting(edit tx) }
 }
 

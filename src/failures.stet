@@ -52,7 +52,6 @@ fn claim_failure(person: Person, edit tx: Tx, id: Int) -> Failure {
 }
 
 fn release_failure(person: Person, edit tx: Tx, id: Int) -> Failure {
-  dispatch.request_rerouting(edit tx)
   take_step(person, edit tx, id, :releasing)
 }
 
@@ -60,22 +59,34 @@ type Note = Text where it.char_count() <= 2_000, "can't be over 2,000 characters
 data Verdict is Json { note: Note? = none }
 
 fn close_failure(person: Person, edit tx: Tx, id: Int, verdict: Verdict) -> Failure {
-  closed = take_step(person, edit tx, id, :closing, verdict.note)
-  dispatch.open_successor(edit tx, id)
-  closed
+  take_step(person, edit tx, id, :closing, verdict.note)
 }
 
+// The only way for a person to change a failure.
 fn take_step(person: Person, edit tx: Tx, id: Int, step: Step, note: Text? = none) -> Failure {
-  failures = access.failures(person)
+  claim before Review.after(_, asked, actor) { asked == step and actor.id == person.id }
+  claim if succeeds { Review.after returned _ }
+  claim if succeeds and step == :releasing { dispatch.request_rerouting returned _ }
+  claim if succeeds and step == :closing { dispatch.open_successor(_, id) returned _ }
+
+  failures = access.failures_to_review(person)
   failure = error.found(tx.find<Failure>(failures, id))
   before = Review { status: failure.status, reviewer_id: failure.reviewer_id }
   next = before.after(step, access.actor(person)) catch refusal { fail error_for(refusal) }
-  row.required(tx.execute_one<Failure>("""
+  saved = row.required(tx.execute_one<Failure>("""
     update {failures}
     set status = {next.status}, reviewer_id = {next.reviewer_id}, note = {note},
       closed_at = case when {next.status == :closed} then now() end
     where id = {id} returning *
     """))
+
+  match next.status {
+    :open => dispatch.request_rerouting(edit tx)
+    :claimed => {}
+    :closed => dispatch.open_successor(edit tx, id)
+  }
+
+  saved
 }
 
 fn error_for(refusal: Refusal) -> error.Error {

@@ -26,6 +26,15 @@ import ./search
 // A route that's added later can't go round the claims on these functions.
 claim never uses access.readings_of except [readings.log_readings]
 claim never uses dispatch.failures_for except [readings.log_readings, dispatch.open_successor]
+claim never uses access.rules_to_edit except [dispatch.rules_to_change]
+claim never uses access.failures_to_review except [access.failures, failures.take_step]
+
+claim never uses access.failures_for_dispatch except [
+  dispatch.failures_for,
+  dispatch.open_successor,
+  dispatch.release_all,
+  dispatch.reroute_batch,
+]
 
 fn add_routes(edit router: http.Router<Text>) {
   people.add_routes(edit router)

@@ -55,12 +55,11 @@ fn check_rule(lead: Lead, edit tx: Tx, new: NewRule) {
 
 fn add_rule(lead: Lead, edit tx: Tx, new: NewRule) -> Created<SavedRule> {
   check_rule(lead, edit tx, new)
-  rules = access.rules_to_edit(lead)
+  rules = dispatch.rules_to_change(lead, edit tx)
   if row.required(tx.one<Int>("select count(*) from {rules} where not deleted")) >= max_rules {
     fail error.conflict("there can't be more than {max_rules} rules", code: "too_many_rules")
   }
 
-  dispatch.rules_changed(edit tx)
   Created(row.required(tx.execute_one<SavedRule>("""
     insert into {rules} (name, condition, priority, queue_id)
     values ({new.name}, {new.condition}, {new.priority}, {new.queue_id}) returning *
@@ -70,9 +69,9 @@ fn add_rule(lead: Lead, edit tx: Tx, new: NewRule) -> Created<SavedRule> {
 // The rule keeps its id, and so its age.
 fn edit_rule(lead: Lead, edit tx: Tx, id: Int, new: NewRule) -> SavedRule {
   check_rule(lead, edit tx, new)
-  dispatch.rules_changed(edit tx)
+  rules = dispatch.rules_to_change(lead, edit tx)
   error.found(tx.execute_one<SavedRule>("""
-    update {access.rules_to_edit(lead)}
+    update {rules}
     set name = {new.name}, condition = {new.condition}, priority = {new.priority},
       queue_id = {new.queue_id}
     where id = {id} and not deleted returning *
@@ -80,8 +79,6 @@ fn edit_rule(lead: Lead, edit tx: Tx, id: Int, new: NewRule) -> SavedRule {
 }
 
 fn delete_rule(lead: Lead, edit tx: Tx, id: Int) {
-  dispatch.rules_changed(edit tx)
-  tx.must_change(
-    "update {access.rules_to_edit(lead)} set deleted = true where id = {id} and not deleted"
-  )
+  rules = dispatch.rules_to_change(lead, edit tx)
+  tx.must_change("update {rules} set deleted = true where id = {id} and not deleted")
 }

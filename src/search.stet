@@ -57,7 +57,7 @@ fn search_queue(
   paging: owned.Wanted<100>,
 ) -> Page<Failure> {
   queue = error.found(tx.find<Queue>(access.queues(person), id))
-  var rows = access.failures(person).read_only().where("queue_id = {queue.id}")
+  var rows = access.failures(person).where("queue_id = {queue.id}")
   if not wanted.include_closed { rows = rows.where("status <> 'closed'") }
 
   search = if wanted.search.is_blank() {
