@@ -137,5 +137,79 @@ pub Migrations is db.Schema {
       "index_failure_by_reviewer",
       "create index claim_by_reviewer on failure (reviewer_id) where status = 'claimed'",
     ),
+    // Most of the rules below are plain triggers, because as steps of db_rules they made a large
+    // post two to five times as slow, and re-routing a fifth slower. They raise the code that
+    // db_rules does, so a write that breaks one fails with 500, and the log names the trigger.
+    db.step(
+      "create_trigger_functions",
+      """
+        create function refuse() returns trigger language plpgsql as $$ begin
+          raise sqlstate '23R01' using constraint = tg_name;
+        end $$;
+        create function check_slots() returns trigger language plpgsql as $$ begin
+          if exists (
+            select 1 from (select rack_id, min(slot), max(slot) from written group by rack_id) used
+            where used.min < 1 or used.max > (select slots from rack where rack.id = used.rack_id))
+          then raise sqlstate '23R01' using constraint = tg_name; end if;
+          return null;
+        end $$
+        """,
+    ),
+    db.step(
+      "guard_reading_facts",
+      """
+        create trigger reading_is_in_its_rack after insert on reading
+          referencing new table as written execute function check_slots();
+        create trigger reading_keeps_its_facts
+          after update of rack_id, slot, product, temp_mc, current_ma, voltage_mv, cycles,
+            out_of_band, received_at
+          on reading execute function refuse()
+        """,
+    ),
+    db.step(
+      "guard_failure_facts",
+      """
+        create trigger failure_is_in_its_rack after insert on failure
+          referencing new table as written execute function check_slots();
+        create trigger failure_keeps_its_facts
+          after update of rack_id, rack, slot, product, temp_mc, current_ma, voltage_mv, cycles,
+            out_of_band, opened_at
+          on failure execute function refuse()
+        """,
+    ),
+    db_rules.on_update("rack_keeps_its_slots", "rack", "new.slots >= old.slots"),
+    // Without the setting, a plan that was made while there were few failures could go on scanning
+    // them all for each reading.
+    db.step(
+      "guard_failures_of_readings",
+      """
+        create function check_failures_of_readings() returns trigger language plpgsql
+        set enable_seqscan = off as $$ begin
+          if exists (
+            select 1 from written
+            where failure_id is not null and failure_id is distinct from (
+              select id from failure
+              where failure.rack_id = written.rack_id and failure.slot = written.slot
+                and failure.status <> 'closed'))
+          then raise sqlstate '23R01' using constraint = tg_name; end if;
+          return null;
+        end $$;
+        create trigger new_reading_joins_its_slots_failure after insert on reading
+          referencing new table as written execute function check_failures_of_readings();
+        create trigger moved_reading_joins_its_slots_failure after update on reading
+          referencing new table as written execute function check_failures_of_readings()
+        """,
+    ),
+    // A claim can be made, released or closed, but not routed or handed to someone else.
+    db.step(
+      "guard_claims",
+      """
+        create trigger claim_keeps_its_reviewer after update of reviewer_id on failure for each row
+          when (new.reviewer_id <> old.reviewer_id) execute function refuse();
+        create trigger only_an_open_failure_is_routed
+          after update of queue_id, rule_id, undecided_rule_ids, rules_version on failure for each row
+          when (old.status <> 'open' or new.status <> 'open') execute function refuse()
+        """,
+    ),
   ]
 }
