@@ -1,0 +1,352 @@
+// Runs generated actions on the server and on a plain model of the lab, and compares every failure
+// and reading after each. The model is written from SPEC.md and NOTES.md, and shares no code with
+// the server.
+import json { Json }
+import keys
+import server/scenarios { TestClient, kill, start, wait }
+import ./lab
+
+with scenarios
+with keys.Keys, keys.KeyChecks = lab.database_keys()
+
+// ## Actions
+
+type Small = Int where 0 <= it <= 2
+type Heat = far_over | over | on_bound | unreported
+type Question = anything | very_hot | not_very_hot | low_slot | fans | rack_b_or_very_hot
+type Person = ann | lee
+type Rank = reviewer | lead
+
+// Rack A has two slots, and B has three.
+table Rack | id: Int | title: Str | slots: Int {
+  a        | 1       | "A"        | 2
+  b        | 2       | "B"        | 3
+}
+
+const products: List<Text> = ["PSU-1", "FAN", "SSD"]
+
+data Sample { slot: Small, product: Small, heat: Heat, is_undervolted: Bool }
+type Samples = List<Sample> where it.size <= 3
+
+data RuleText { question: Question, priority: Small, queue: Small }
+
+// Counts back from the newest failure, and wraps around.
+type Pick = Int where 0 <= it <= 5
+
+type Action =
+  | post(Rack, Samples)
+  | claim_failure(Person, Pick)
+  | release_failure(Person, Pick)
+  | close_failure(Person, Pick)
+  | add_rule(RuleText)
+  | edit_rule(Small, RuleText)
+  | delete_rule(Small)
+  | set_band(product: Small, is_wide: Bool)
+  | toggle_seat(Person, queue: Small)
+  | set_access(Person, Rank, is_disabled_first: Bool)
+  | crash
+
+table temp_of(heat: Heat) -> Int? {
+  :unreported => none
+  :on_bound   => 80_000
+  :over       => 80_001
+  :far_over   => 90_000
+}
+
+table condition_of(question: Question) -> Str {
+  :anything           => "true"
+  :very_hot           => "temp_mc > 85000"
+  :not_very_hot       => "not temp_mc > 85000"
+  :low_slot           => "slot < 2"
+  :fans               => "product = 'FAN'"
+  :rack_b_or_very_hot => "temp_mc > 85000 or (rack = 'B' and rack_id = 2)"
+}
+
+fn RuleText.body(self) -> Text {
+  lab.rule_json(condition_of(@question), @priority, @queue + 1)
+}
+
+// ## The model
+
+// These two have the fields of the server's replies, so that they can be compared whole.
+data Reading is Json {
+  rack_id: Int,
+  slot: Int,
+  product: Text,
+  temp_mc: Int?,
+  voltage_mv: Int,
+  out_of_band: List<Text>,
+  failure_id: Int?,
+}
+
+data Failure is Json {
+  id: Int,
+  rack_id: Int,
+  rack: Text,
+  slot: Int,
+  product: Text,
+  temp_mc: Int?,
+  voltage_mv: Int,
+  out_of_band: List<Text>,
+  queue_id: Int = 1,
+  rule_id: Int? = none,
+  undecided_rule_ids: List<Int> = [],
+  status: Text = "open",
+  reviewer_id: Text? = none,
+}
+
+data Rule { id: Int, text: RuleText }
+data Worker { id: Text, client: TestClient, rank: Rank, queue_ids: List<Int> = [] }
+
+// Rules, readings and failures are oldest first.
+data Model {
+  admin: TestClient,
+  racks: List<lab.TestRack>,
+  workers: List<Worker>,
+  max_temps: List<Int> = [80_000, 80_000, 80_000],
+  rules: List<Rule> = [],
+  readings: List<Reading> = [],
+  failures: List<Failure> = [],
+}
+
+fn answer(question: Question, failure: Failure) -> Bool? {
+  match question {
+    :anything => true
+    :very_hot => (try failure.temp_mc) > 85_000
+    :not_very_hot => (try failure.temp_mc) <= 85_000
+    :low_slot => failure.slot < 2
+    :fans => failure.product == "FAN"
+    :rack_b_or_very_hot => failure.rack == "B" or (try failure.temp_mc) > 85_000
+  }
+}
+
+fn Model.route_open(edit self) {
+  by_rank = @rules.sorted_by(rule => -rule.text.priority)
+  for edit failure in @failures {
+    if failure.status != "open" { continue }
+    winner = by_rank.first_where(rule => answer(rule.text.question, failure) == some(true))
+    failure.rule_id = winner?.id
+    failure.queue_id = (winner?.text.queue else 0) + 1
+    undecided = @rules.filter(rule => answer(rule.text.question, failure) is none)
+    failure.undecided_rule_ids = undecided.map(rule => rule.id)
+  }
+}
+
+// Returns the id of the slot's unclosed failure, which this reading opens if there's none.
+fn Model.failure_for(edit self, reading: Reading) -> Int {
+  for failure in @failures {
+    is_same_slot = failure.rack_id == reading.rack_id and failure.slot == reading.slot
+    if is_same_slot and failure.status != "closed" { return failure.id }
+  }
+
+  @failures.push(Failure {
+    id: @failures.size + 1,
+    rack_id: reading.rack_id,
+    rack: Rack.all[reading.rack_id - 1].title,
+    slot: reading.slot,
+    product: reading.product,
+    temp_mc: reading.temp_mc,
+    voltage_mv: reading.voltage_mv,
+    out_of_band: reading.out_of_band,
+  })
+
+  @failures.size
+}
+
+fn Model.post(edit self, rack: Rack, samples: [Sample]) {
+  readings = samples.map(sample => {
+    var out_of_band = List<Text>()
+    if (temp_of(sample.heat) else 0) > @max_temps[sample.product] { out_of_band.push("temp_mc") }
+    if sample.is_undervolted { out_of_band.push("voltage_mv") }
+    Reading {
+      rack_id: rack.id,
+      slot: sample.slot + 1,
+      product: products[sample.product],
+      temp_mc: temp_of(sample.heat),
+      voltage_mv: if sample.is_undervolted { 10_999 } else { 11_000 },
+      out_of_band,
+      failure_id: none,
+    }
+  })
+
+  reply = @racks[Int(rack)].post(readings.map(reading => {
+    json.object()
+      .put("slot", reading.slot)
+      .put("product", reading.product)
+      .put("temp_mc", reading.temp_mc)
+      .put("voltage_mv", reading.voltage_mv)
+      .finish()
+  }))
+
+  if readings.any(reading => reading.slot > rack.slots) {
+    expect reply.status() == 403
+    return
+  }
+
+  expect reply.int_at("failing") == readings.count(reading => reading.out_of_band.size > 0)
+  for reading in readings {
+    failure_id = if reading.out_of_band.is_empty() { none } else { some(@failure_for(reading)) }
+    @readings.push(Reading { ..reading, failure_id })
+  }
+}
+
+fn Worker.reaches(self, queue_id: Int) -> Bool { @rank == :lead or @queue_ids.has(queue_id) }
+
+fn Model.review(edit self, person: Person, pick: Pick, step: Str) {
+  at = @failures.size - 1 - pick % @failures.size
+  (worker, failure) = (copy @workers[Int(person)], copy @failures[at])
+  is_allowed = match failure.status {
+    "open" => step != "release"
+    "claimed" =>
+      failure.reviewer_id == some(worker.id) or (step == "release" and worker.rank == :lead)
+    else => false
+  }
+
+  expected = if not worker.reaches(failure.queue_id) { 404 } else if is_allowed { 200 } else { 409 }
+  expect worker.client.post("/failures/{failure.id}/{step}", "\{}").status() == expected
+  if expected != 200 { return }
+
+  @failures[at] = match step {
+    "claim" => Failure { ..failure, status: "claimed", reviewer_id: worker.id }
+    "release" => Failure { ..failure, status: "open", reviewer_id: none }
+    else => Failure { ..failure, status: "closed", reviewer_id: worker.id }
+  }
+
+  // The verdict wasn't about any other product that failed in the slot meanwhile.
+  if step != "close" { return }
+  for index, reading in copy @readings {
+    if reading.failure_id == some(failure.id) and reading.product != failure.product {
+      successor = @failure_for(reading)
+      @readings[index].failure_id = successor
+    }
+  }
+}
+
+fn Model.release_claims(edit self, worker_id: Str, is_lost: fn(Int) -> Bool) {
+  for edit failure in @failures {
+    is_theirs = failure.status == "claimed" and failure.reviewer_id == some(worker_id)
+    if is_theirs and is_lost(failure.queue_id) {
+      failure.status = "open"
+      failure.reviewer_id = none
+    }
+  }
+}
+
+fn Model.toggle_seat(edit self, person: Person, queue_id: Int) {
+  worker = copy @workers[Int(person)]
+  path = "/queues/{queue_id}/reviewers/{worker.id}"
+  if worker.queue_ids.has(queue_id) {
+    expect @admin.delete(path).status() == 204
+    @workers[Int(person)].queue_ids.retain(id => id != queue_id)
+    @release_claims(worker.id, id => id == queue_id)
+  } else {
+    expect @admin.put(path, "").status() == 204
+    @workers[Int(person)].queue_ids.push(queue_id)
+  }
+}
+
+// Someone who's disabled is let back in at once, so that later actions have two people.
+fn Model.set_access(edit self, person: Person, rank: Rank, is_disabled_first: Bool) {
+  var worker = Worker { ..@workers[Int(person)], rank }
+  for disabled in [is_disabled_first, false] {
+    body = json.object().put("role", rank.name).put("disabled", disabled).finish()
+    expect @admin.put("/people/{worker.id}/access", body).status() == 204
+  }
+
+  @release_claims(worker.id, id => is_disabled_first or not worker.reaches(id))
+  if is_disabled_first { worker.client = lab.signed_in(person.name) }
+  @workers[Int(person)] = worker
+}
+
+fn Model.apply(edit self, action: Action) {
+  match action {
+    :post(rack, samples) => @post(rack, samples)
+    :claim_failure(person, pick) => @review(person, pick, "claim")
+    :release_failure(person, pick) => @review(person, pick, "release")
+    :close_failure(person, pick) => @review(person, pick, "close")
+    :add_rule(text) =>
+      @rules.push(Rule { id: @admin.post("/rules", text.body()).int_at("id"), text })
+    :edit_rule(at, text) => if at < @rules.size {
+      expect @admin.put("/rules/{@rules[at].id}", text.body()).status() == 200
+      @rules[at].text = text
+    }
+    :delete_rule(at) => if at < @rules.size {
+      expect @admin.delete("/rules/{@rules.remove(at).id}").status() == 204
+    }
+    :set_band(product, is_wide) => {
+      @max_temps[product] = if is_wide { 85_000 } else { 80_000 }
+      band = json
+        .object()
+        .object("temp_mc", json.object().put("min", 0).put("max", @max_temps[product]))
+        .object("voltage_mv", json.object().put("min", 11_000).put("max", 13_000))
+      expect @admin.put("/products/{products[product]}", band.finish()).status() == 204
+    }
+    :toggle_seat(person, queue) => @toggle_seat(person, queue + 1)
+    :set_access(person, rank, is_disabled_first) => @set_access(person, rank, is_disabled_first)
+    :crash => {
+      kill()
+      start([])
+    }
+  }
+
+  @route_open()
+}
+
+// ## Comparing them
+
+fn items_of<T: Json + Owned>(client: TestClient, path: Str) -> List<T> {
+  json.decode<List<T>>(client.get(path).json_at("items"))
+}
+
+fn Model.expect_same(self) {
+  for queue_id in 1..=3 {
+    expect items_of<Failure>(@admin, "/queues/{queue_id}/failures?include_closed=true")
+      == @failures.filter(failure => failure.queue_id == queue_id)
+  }
+
+  expect items_of<Reading>(@admin, "/readings?limit=500").reversed() == @readings
+}
+
+// The lab is busy from the start, so that the first actions have something to move. Both people
+// have a claim that the rules would now send elsewhere, and one slot has three products waiting.
+fn opening() -> List<Action> {
+  hot = Sample { slot: 0, product: 0, heat: :far_over, is_undervolted: false }
+  [
+    :set_band(2, false),
+    :toggle_seat(:ann, 0),
+    :toggle_seat(:ann, 1),
+    :post(:a, [hot, Sample { ..hot, product: 1, heat: :over }, Sample { ..hot, product: 2 }]),
+    :post(:b, [hot, Sample { ..hot, slot: 1, heat: :unreported, is_undervolted: true }]),
+    :claim_failure(:ann, 0),
+    :claim_failure(:lee, 1),
+    :add_rule(RuleText { question: :rack_b_or_very_hot, priority: 1, queue: 1 }),
+  ]
+}
+
+test "the lab agrees with a plain model" (actions: [Action; 16]) {
+  set_time_limit(5m)
+  lab.with_server(() => {
+    admin = lab.signed_in("admin")
+    lab.add_products(admin)
+    for name in ["second", "third"] { _ = lab.add_queue(admin, name) }
+    (ann, lee) = (lab.add_person(admin, "ann", :reviewer), lab.add_person(admin, "lee", :lead))
+    var model = Model {
+      admin,
+      racks: Rack.all.map(rack => lab.add_rack(admin, rack.title, rack.slots)),
+      workers: [
+        Worker { id: ann.id, client: ann.client, rank: :reviewer },
+        Worker { id: lee.id, client: lee.client, rank: :lead },
+      ],
+    }
+
+    for action in opening() { model.apply(action) }
+    for action in actions {
+      wait(2s)  // for re-routing
+      model.expect_same()
+      model.apply(action)
+    }
+
+    wait(2s)
+    model.expect_same()
+  })
+}
