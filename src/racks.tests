@@ -1,5 +1,5 @@
 import keys
-import server/scenarios
+import server/scenarios { wait }
 import ./lab { signed_in, with_server }
 
 with scenarios
@@ -40,5 +40,32 @@ test "a key is revoked through its own rack" {
     expect admin.delete("/racks/{a.id}/keys/{a.key_id}").status() == 204
     expect admin.get("/racks/{a.id}/keys").int_at("items.size") == 0
     expect admin.get("/racks/{b.id}/keys").int_at("items.size") == 1
+  })
+}
+
+test "a rack keeps posting, whatever happens to the admin who made its key" {
+  with_server(() => {
+    admin = signed_in("admin")
+    lab.add_products(admin)
+    rack = lab.add_rack(admin, "A")
+    ada = lab.add_person(admin, "ada", :admin).client
+    maker = "/people/{admin.get("/racks/{rack.id}/keys").text_at("items.0.creator")}"
+
+    new_password = `{"old_password":"the password of admin","password":"chosen by the admin"}`
+    for (client, path, body, status) in [
+      (admin, "/password", new_password, 200),
+      (ada, "{maker}/access", `{"role":"reviewer","disabled":false}`, 204),
+      (ada, "{maker}/password", `{"password":"chosen by someone else"}`, 204),
+      (ada, "{maker}/access", `{"role":"reviewer","disabled":true}`, 204),
+    ] {
+      expect client.put(path, body).status() == status
+      wait(2m)  // so that nothing cached can answer for the key
+      expect rack.post([lab.hot(1, 90_000)]).status() == 201
+    }
+
+    // Another admin can still find the key and revoke it.
+    expect ada.get("/racks/{rack.id}/keys").json_at("items.0.active") == "true"
+    expect ada.delete("/racks/{rack.id}/keys/{rack.key_id}").status() == 204
+    expect rack.post([lab.hot(1, 90_000)]).status() == 401
   })
 }

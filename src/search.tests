@@ -1,5 +1,6 @@
 import keys
 import server/scenarios { TestClient }
+import server/two_worlds
 import ./lab { hot, with_lab }
 
 with scenarios
@@ -64,5 +65,30 @@ test "a bad search, sort or cursor gets 400" {
     ] {
       expect admin.get("/queues/1/failures?{query}").status() == 400
     }
+  })
+}
+
+test "a reviewer can't tell what was decided in a queue that they aren't on" {
+  set_time_limit(5m)
+  two_worlds.run(lab.with_server, worlds => {
+    admin = lab.signed_in("admin")
+    lab.add_products(admin)
+    other = lab.add_queue(admin, "other")
+    _ = lab.add_rule(admin, "slot = 2", 0, other)
+    (ann, bo) = (lab.add_reviewer(admin, "ann", 1), lab.add_reviewer(admin, "bo", other))
+    _ = lab.add_rack(admin, "A").post([hot(1, 90_000), hot(2, 90_000)])
+    _ = worlds.secretly(
+      owner: bo.client,
+      outsiders: [ann.client],
+      () => bo.client.post("/failures/2/close", `{"note":"cold joint"}`),
+    )
+
+    for step in ["claim", "release", "close"] { _ = ann.client.post("/failures/2/{step}", "\{}") }
+    search = "note contains 'cold' or status = 'closed'".percent_encode()
+    worlds.also_get([
+      "/failures/2",
+      "/queues/1/failures?include_closed=true&search={search}",
+      "/queues/{other}/failures?include_closed=true&search={search}",
+    ])
   })
 }
