@@ -294,6 +294,8 @@ fn Model.apply(edit self, action: Action) {
 
 // ## Comparing them
 
+data Queue is Json { id: Int }
+
 fn items_of<T: Json + Owned>(client: TestClient, path: Str) -> List<T> {
   json.decode<List<T>>(client.get(path).json_at("items"))
 }
@@ -305,6 +307,10 @@ fn Model.expect_same(self) {
   }
 
   expect items_of<Reading>(@admin, "/readings?limit=500").reversed() == @readings
+  for worker in @workers {
+    expect items_of<Queue>(worker.client, "/queues").map(queue => queue.id)
+      == [1, 2, 3].filter(id => worker.reaches(id))
+  }
 }
 
 // The lab is busy from the start, so that the first actions have something to move. Both people
@@ -323,8 +329,7 @@ fn opening() -> List<Action> {
   ]
 }
 
-test "the lab agrees with a plain model" (actions: [Action; 16]) {
-  set_time_limit(5m)
+fn play(actions: [Action]) {
   lab.with_server(() => {
     admin = lab.signed_in("admin")
     lab.add_products(admin)
@@ -349,4 +354,40 @@ test "the lab agrees with a plain model" (actions: [Action; 16]) {
     wait(2s)
     model.expect_same()
   })
+}
+
+test "the lab agrees with a plain model" (actions: [Action; 16]) {
+  set_time_limit(5m)
+  play(actions)
+}
+
+// A quick run tries only a few generated lists, and these steps are rare in them.
+test "the lab agrees with the model where one thing could be taken for its neighbor" {
+  warm = Sample { slot: 1, product: 1, heat: :over, is_undervolted: false }
+  play([
+    // A slot's second and third products each get a failure, as the one before is closed.
+    :add_rule(RuleText { question: :fans, priority: 1, queue: 2 }),
+    :close_failure(:lee, 2),
+    :close_failure(:lee, 0),
+
+    // A reading is judged by its own product's latest band, and joins its own rack's failure.
+    :set_band(1, true),
+    :post(:a, [warm, Sample { ..warm, product: 0 }]),
+    :post(:b, [Sample { ..warm, product: 0 }]),
+
+    // A change to one rule leaves the older and the newer alone.
+    :add_rule(RuleText { question: :anything, priority: 0, queue: 2 }),
+    :edit_rule(1, RuleText { question: :low_slot, priority: 2, queue: 0 }),
+    :delete_rule(1),
+
+    // One person's seats and claims don't depend on another's.
+    :set_access(:lee, :reviewer, false),
+    :toggle_seat(:lee, 0),
+    :toggle_seat(:lee, 1),
+    :toggle_seat(:lee, 0),
+    :claim_failure(:lee, 4),
+    :toggle_seat(:ann, 1),
+    :toggle_seat(:ann, 0),
+    :set_access(:lee, :lead, true),
+  ])
 }
