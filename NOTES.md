@@ -26,6 +26,8 @@
 
 ## Other rules
 - A post is logged whole or not at all. A slot outside 1 to the rack's `slots` gets 403.
+- A rack's key works until it's revoked, even if the admin who made it is disabled, demoted or given
+  a new password.
 - A reading's time is when the server received it.
 - A new band applies to later readings only. It needs bounds for at least one measure.
 - A failure stays until someone closes it, even if its slot recovers. The slot's next failing reading

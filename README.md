@@ -69,21 +69,49 @@ parentheses. A search can also name `id`, `status`, `rule_id`, `reviewer_id`, `n
 that couldn't decide.
 
 ## What's proved, and what's tested
-**Proved,** of the functions that make these decisions:
+A proof sees which functions are called and with what, but not what a SQL statement does. So each
+one starts from rows that were loaded, and stops where its answer is saved.
+
+**Proved:**
 - Given a band, a reading fails exactly when a measure is below its lower bound or above its upper.
+- A post is only passed on to be saved for the rack whose key sent it, and for slots that this rack
+  has. Checking the key itself is left to the library.
+- Given the rack and the bands, a post's readings are accepted exactly when each is in one of its
+  slots and has a band. Each is judged as it was sent, by its own product's band, and exactly the
+  failing ones are passed on to be routed.
+- Given the slots that already have a failure, each other failing slot gets one, from its first
+  failing reading.
+- A rule sees each field of that reading under its own name, and doesn't see a missing measure.
+  Comparing a missing measure with a whole number is undecided, even under `not`.
 - Given the rules, a failure goes to the highest-priority one that matches, then to the oldest, and
   to the default queue only if none matches.
 - A rule that can't decide never takes a failure, and exactly those rules are named.
 - Only its reviewer can close a claimed failure, nobody else can claim it, and a closed one is final.
+- The functions that open the rules for a change, or release a claim, ask for re-routing. The compiler
+  keeps other routes from writing rules or failures, unless src/access.stet gives them a new way.
 
 **Checked by the database on every write:**
+- A reading or a failure is in one of its rack's slots, and its rack, slot, product and measures
+  never change.
 - A slot has at most one failure that isn't closed, and that has exactly one queue.
-- Each reading that's marked out of band belongs to a failure.
-- A claimed failure doesn't change its queue, and a closed one doesn't change at all.
+- Each reading that's marked out of band belongs to a failure of the same rack and slot, which wasn't
+  closed when the reading joined it.
+- A claimed failure keeps its reviewer, its queue, its `rule_id` and its `undecided_rule_ids` until
+  it's released, and a closed one doesn't change at all.
+
+The triggers that check slots and a reading's failure don't look back at rows from before they were
+added. A program that doesn't use serializable transactions can add a reading to a failure just as
+that's being closed.
 
 **Only tested:**
-- Finding the right band and rules, saving the decisions above, and whether a condition matches or
-  is undecided. The queues are compared with a plain model, over generated sequences of actions.
-- That open failures follow a change to the rules, through races, kills and outages, and with two
-  copies of the server.
-- That a rack only writes its own slots, who may call and see what, searching, and the sheet.
+- Loading the right rack, bands and rules, saving the decisions above, opening a failure for a slot's
+  second product, and releasing the claims of someone who loses a queue. Failures and readings are
+  compared with a plain model of two racks, three products and two people, over generated actions.
+- Reading a condition's text, and what it means beyond a measure's `<` or `>` a whole number.
+  Generated conditions on the measures are compared with a plain version.
+- That re-routing then happens, through kills and outages, and with two copies of the server.
+- Requests that overlap: a post with a change to the rules or a close, and a claim with re-routing,
+  another claim or the loss of its queue.
+- Which roles may call each route, that a reviewer can't tell what was decided in a queue that they
+  aren't on, and that a rack's key lasts until it's revoked.
+- Searching, and the sheet.
