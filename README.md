@@ -72,7 +72,7 @@ that couldn't decide.
 A proof sees which functions are called and with what, but not what a SQL statement does. So each
 one starts from rows that were loaded, and stops where its answer is saved.
 
-**Proved:**
+**Proved,** of the functions that make these decisions:
 - Given a band, a reading fails exactly when a measure is below its lower bound or above its upper.
 - A post is only passed on to be saved for the rack whose key sent it, and for slots that this rack
   has. Checking the key itself is left to the library.

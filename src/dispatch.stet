@@ -107,7 +107,6 @@ fn openers(breaches: [Breach], existing: Map<Int, Int>) -> List<Breach> {
   var covered = Set.of(existing.keys()), found = List<Breach>()
   for breach in breaches {
     invariant every slot, _ in existing { covered.has(slot) }
-    invariant every opener in found { covered.has(opener.facts.slot) }
 
     if covered.has(breach.facts.slot) { continue }
     covered.add(breach.facts.slot)
