@@ -1,8 +1,8 @@
 # Notes
 
 ## Open questions about the spec
-- **Which reading routes a slot that keeps failing?** The first. A slot has one unclosed failure, and
-  later failing readings are attached to it without moving it. So a slot that fails at 81 °C and
+- **Which reading routes a slot that keeps failing?** The first. Later failing readings of that
+  product are attached to its failure without moving it. So a slot that fails at 81 °C and
   later reaches 90 °C isn't taken by a rule for `temp_mc > 85000`.
 - **Are cycles in milli-units too?** `cycles` is kept as the whole number that the rack sends. Racks,
   bands and rules only have to agree on the unit.
@@ -32,8 +32,9 @@
 - A new band applies to later readings only. It needs bounds for at least one measure.
 - A failure stays until someone closes it, even if its slot recovers. The slot's next failing reading
   after that opens a new one.
-- If another product fails in a slot that has an unclosed failure, its readings are attached to that
-  one, and get a failure of their own when it's closed.
+- If another product fails in a slot that has an unclosed failure, it gets a failure of its own, which
+  waits until the earlier ones are closed. Meanwhile its readings name it, but it's in no queue and
+  gets 404. Its `opened_at` is when the product first failed.
 - Adding or deleting a rule re-routes open failures too. That takes a moment, and a failure that's
   claimed meanwhile stays where it was.
 - An edited rule keeps its age. A deleted one can still be read by its id, since records name it.

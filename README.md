@@ -79,8 +79,8 @@ one starts from rows that were loaded, and stops where its answer is saved.
 - Given the rack and the bands, a post's readings are accepted exactly when each is in one of its
   slots and has a band. Each is judged as it was sent, by its own product's band, and exactly the
   failing ones are passed on to be routed.
-- Given the slots that already have a failure, each other failing slot gets one, from its first
-  failing reading.
+- Given the failures that aren't closed, each product that fails in a slot and has none there gets
+  one, from its first failing reading. It waits exactly if the slot has an earlier one.
 - A rule sees each field of that reading under its own name, and doesn't see a missing measure.
   Comparing a missing measure with a whole number is undecided, even under `not`.
 - Given the rules, a failure goes to the highest-priority one that matches, then to the oldest, and
@@ -93,9 +93,9 @@ one starts from rows that were loaded, and stops where its answer is saved.
 **Checked by the database on every write:**
 - A reading or a failure is in one of its rack's slots, and its rack, slot, product and measures
   never change.
-- A slot has at most one failure that isn't closed, and that has exactly one queue.
-- Each reading that's marked out of band belongs to a failure of the same rack and slot, which wasn't
-  closed when the reading joined it.
+- If a slot has failures that aren't closed, exactly one of them is in a queue, and the rest wait.
+- Each reading that's marked out of band belongs for good to a failure of the same rack, slot and
+  product, which wasn't closed when the reading joined it.
 - A claimed failure keeps its reviewer, its queue, its `rule_id` and its `undecided_rule_ids` until
   it's released, and a closed one doesn't change at all.
 
@@ -104,8 +104,8 @@ added. A program that doesn't use serializable transactions can add a reading to
 that's being closed.
 
 **Only tested:**
-- Loading the right rack, bands and rules, saving the decisions above, opening a failure for a slot's
-  second product, and releasing the claims of someone who loses a queue. Failures and readings are
+- Loading the right rack, bands and rules, saving the decisions above, which waiting failure is
+  next, and releasing the claims of someone who loses a queue. Failures and readings are
   compared with a plain model of two racks, three products and two people, over generated actions.
 - Reading a condition's text, and what it means beyond a measure's `<` or `>` a whole number.
   Generated conditions on the measures are compared with a plain version.

@@ -133,8 +133,6 @@ pub fn readings_of(rack: OwnRack) -> sql.Writable<Readings, sql.Everyone> {
   Readings.rows().restrict_to("rack_id = {rack.id}")
 }
 
-pub fn readings_for_dispatch() -> sql.Writable<Readings, sql.Everyone> { Readings.rows() }
-
 // ## Rules
 
 pub type Rules {}
@@ -166,11 +164,12 @@ pub Failures is row_ids.Table {
   fn column() -> row_ids.Column { Failures.whole().ids_in("id") }
 }
 
-// Those in the queues that this person works.
+// Those in the queues that this person works. One that's waiting for its slot isn't in a queue yet.
 pub fn failures(person: Person) -> sql.Rows<Failures> { failures_to_review(person).read_only() }
 
 pub fn failures_to_review(person: Person) -> sql.Writable<Failures, sql.Everyone> {
-  Failures.rows().where("queue_id in (select worked.id from {queues(person)} worked)")
+  Failures.rows()
+    .where("not is_waiting and queue_id in (select worked.id from {queues(person)} worked)")
 }
 
 // What a person has claimed in one queue.

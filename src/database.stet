@@ -211,5 +211,65 @@ pub Migrations is db.Schema {
           when (old.status <> 'open' or new.status <> 'open') execute function refuse()
         """,
     ),
+    // A slot has an unclosed failure for each product that has failed in it, and all but one of
+    // them wait. An older build would show those in their queues.
+    db.step(
+      "add_failure_is_waiting",
+      """
+        alter table failure
+          add column is_waiting boolean not null default false,
+          add constraint waiting_failure_is_open check (status = 'open' or not is_waiting);
+        drop index one_failure_per_slot;
+        create unique index one_failure_per_slot on failure (rack_id, slot)
+          where status <> 'closed' and not is_waiting;
+        create unique index one_failure_per_product on failure (rack_id, slot, product)
+          where status <> 'closed';
+        create function check_slot_is_queued() returns trigger language plpgsql
+        set enable_seqscan = off as $$ begin
+          if (select bool_and(is_waiting) from failure
+            where rack_id = new.rack_id and slot = new.slot and status <> 'closed')
+          then raise sqlstate '23R01' using constraint = tg_name; end if;
+          return null;
+        end $$;
+        create constraint trigger waiting_failure_has_one_ahead
+          after insert or update of status, is_waiting on failure
+          deferrable initially deferred for each row
+          when (new.is_waiting or new.status = 'closed') execute function check_slot_is_queued()
+        """,
+    ).block_rollback(),
+    // A reading joins its own product's failure, and stays there. Those that had joined another
+    // product's get a waiting one, which is routed when its turn comes.
+    db.step(
+      "keep_readings_with_their_product",
+      """
+        drop trigger moved_reading_joins_its_slots_failure on reading;
+        insert into failure (rack_id, rack, slot, product, temp_mc, current_ma, voltage_mv, cycles,
+          out_of_band, opened_at, queue_id, undecided_rule_ids, is_waiting)
+        select rack_id, (select name from rack where rack.id = rack_id), slot, product, temp_mc,
+          current_ma, voltage_mv, cycles, out_of_band, received_at, 1, array[]::bigint[], true
+        from reading where id in (
+          select min(reading.id) from reading join failure on failure.id = reading.failure_id
+          where failure.status <> 'closed' and reading.product <> failure.product
+          group by failure.id, reading.product)
+        order by id;
+        update reading set failure_id = own.id
+        from failure own join failure ahead using (rack_id, slot)
+        where own.is_waiting and ahead.status <> 'closed' and not ahead.is_waiting
+          and reading.failure_id = ahead.id and reading.product = own.product;
+        create trigger reading_keeps_its_failure after update of failure_id on reading
+          execute function refuse();
+        create or replace function check_failures_of_readings() returns trigger language plpgsql
+        set enable_seqscan = off as $$ begin
+          if exists (
+            select 1 from written
+            where failure_id is not null and failure_id is distinct from (
+              select id from failure
+              where failure.rack_id = written.rack_id and failure.slot = written.slot
+                and failure.product = written.product and failure.status <> 'closed'))
+          then raise sqlstate '23R01' using constraint = tg_name; end if;
+          return null;
+        end $$
+        """,
+    ),
   ]
 }

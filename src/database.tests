@@ -4,6 +4,7 @@ import sql
 import server/scenarios
 import server/test_db
 import ./lab { hot, with_lab }
+import ./main
 
 with scenarios
 with keys.Keys, keys.KeyChecks = lab.database_keys()
@@ -19,19 +20,20 @@ fn outcome(statement: sql.Statement) -> Text {
 fn broke(rule: Str) -> Text { "it broke the rule {rule}" }
 
 // Adds the reading after one that's fine, since a check has to look at every row of a statement.
-fn add_reading(rack_id: Int, slot: Int, failure_id: Int? = none) -> Text {
+fn add_reading(rack_id: Int, slot: Int, failure_id: Int? = none, product: Str = "PSU-1") -> Text {
   out_of_band: List<Text> = if failure_id is none { [] } else { ["temp_mc"] }
   outcome("""
     insert into reading (rack_id, slot, product, out_of_band, failure_id)
     values (1, 4, 'FAN', array[]::text[], null),
-      ({rack_id}, {slot}, 'FAN', {out_of_band}::text[], {failure_id})
+      ({rack_id}, {slot}, {product}, {out_of_band}::text[], {failure_id})
     """)
 }
 
-fn add_failure(rack_id: Int, slot: Int) -> Text {
+fn add_failure(rack_id: Int, slot: Int, is_waiting: Bool = false) -> Text {
   outcome("""
-    insert into failure (rack_id, rack, slot, product, out_of_band, queue_id, undecided_rule_ids)
-    values ({rack_id}, 'A', {slot}, 'FAN', array['temp_mc'], 1, array[]::bigint[])
+    insert into failure
+      (rack_id, rack, slot, product, out_of_band, queue_id, undecided_rule_ids, is_waiting)
+    values ({rack_id}, 'A', {slot}, 'FAN', array['temp_mc'], 1, array[]::bigint[], {is_waiting})
     """)
 }
 
@@ -72,7 +74,7 @@ test "what a rack reported is never changed afterward" {
   })
 }
 
-test "a slot has one unclosed failure, and its failing readings can join no other" {
+test "a slot has one failure in a queue, and a failing reading can only join its board's" {
   with_lab((admin, a) => {
     b = lab.add_rack(admin, "B")
     _ = a.post([hot(1, 90_000), hot(2, 90_000), hot(3, 90_000)])
@@ -85,18 +87,37 @@ test "a slot has one unclosed failure, and its failing readings can join no othe
     }
 
     refusal = broke("new_reading_joins_its_slots_failure")
-    expect add_reading(a.id, 1, failure_id: 2) == refusal  // another slot's
-    expect add_reading(b.id, 1, failure_id: 1) == refusal  // another rack's
-    expect add_reading(a.id, 3, failure_id: 3) == refusal  // one that's closed
+    expect add_reading(a.id, 1, failure_id: 2) == refusal                  // another slot's
+    expect add_reading(b.id, 1, failure_id: 1) == refusal                  // another rack's
+    expect add_reading(a.id, 1, failure_id: 1, product: "FAN") == refusal  // another product's
+    expect add_reading(a.id, 3, failure_id: 3) == refusal                  // one that's closed
     _ = a.post([hot(3, 90_000)])
     expect add_reading(a.id, 3, failure_id: 3) == refusal
 
     for other in [2, 4] {
       expect outcome("update reading set failure_id = {other} where failure_id = 1")
-        == broke("moved_reading_joins_its_slots_failure")
+        == broke("reading_keeps_its_failure")
     }
 
     expect outcome("update reading set failure_id = null").contains("failing_reading_has_failure")
+  })
+}
+
+test "a failure only waits behind another, and can't be reviewed until then" {
+  with_lab((admin, rack) => {
+    _ = rack.post([hot(1, 90_000)])
+    expect add_failure(rack.id, 1, is_waiting: true) == "saved"
+    expect add_failure(rack.id, 1, is_waiting: true).contains("one_failure_per_product")
+
+    stranded = broke("waiting_failure_has_one_ahead")
+    expect add_failure(rack.id, 2, is_waiting: true) == stranded
+    expect outcome("update failure set is_waiting = true where id = 1") == stranded
+
+    reviewer = lab.add_person(admin, "bo", :lead).id
+    expect outcome("update failure set status = 'closed', reviewer_id = {reviewer} where id = 1")
+      == stranded
+    expect outcome("update failure set status = 'claimed', reviewer_id = {reviewer} where id = 2")
+      .contains("waiting_failure_is_open")
   })
 }
 
@@ -131,4 +152,43 @@ test "a claimed failure keeps its reviewer and its routing until it's released" 
 
     expect outcome("update failure set status = 'open', reviewer_id = null where id = 2") == "saved"
   })
+}
+
+// Slot 1's readings had all joined its first failure. Slot 2 only had one product.
+const before_failures_waited: Sql = """
+  insert into product select name, '\{}' from unnest(array['PSU', 'FAN', 'SSD']) name;
+  insert into rack (name, slots) values ('A', 2);
+  insert into queue (name) values ('drives');
+  insert into rule (name, condition, priority, queue_id) values ('r', 'product = "SSD"', 0, 2);
+  insert into failure
+    (rack_id, rack, slot, product, out_of_band, queue_id, undecided_rule_ids, rules_version)
+  values (1, 'A', 1, 'PSU', array['temp_mc'], 1, array[]::bigint[], 1),
+    (1, 'A', 2, 'FAN', array['temp_mc'], 1, array[]::bigint[], 1);
+  insert into reading (rack_id, slot, product, temp_mc, out_of_band, failure_id)
+  select 1, slot, product, temp_mc, array['temp_mc'], slot
+  from (values (1, 'PSU', 1), (2, 'FAN', 2), (1, 'SSD', 3), (1, 'FAN', 4), (1, 'SSD', 5), (1, 'PSU', 6))
+    sent (slot, product, temp_mc)
+  """
+
+test "an upgrade gives each product that was behind a failure one of its own, in order" {
+  older = Migrations.steps[..24]  // up to guard_claims
+  test_db.run(
+    main.main,
+    older,
+    settings: lab.admin_settings,
+    inserts: [before_failures_waited],
+    () => {
+      admin = lab.signed_in("admin")
+      expect test_db.rows("select failure_id from reading order by id").map(row => row[0])
+        == ["1", "2", "3", "4", "3", "1"]
+
+      for (closed, next, product, temp_mc, queue_id) in [(1, 3, "SSD", 3, 2), (3, 4, "FAN", 4, 1)] {
+        expect admin.get("/failures/{next}").status() == 404
+        expect admin.post("/failures/{closed}/close", "\{}").status() == 200
+        failure = admin.get("/failures/{next}")
+        expect failure.text_at("product") == product and failure.int_at("temp_mc") == temp_mc
+        expect failure.int_at("queue_id") == queue_id
+      }
+    },
+  )
 }

@@ -60,87 +60,118 @@ fn advance_version(edit tx: Tx) {
 // A reading that's out of band.
 pub data Breach is Row { facts: Facts, out_of_band: List<Measure> }
 
-data NewFailure is Row { breach: Breach, routing: Routing, rules_version: Int }
-data InSlot is Row { id: Int, slot: Int }
+// A product in one of a rack's slots.
+pub data Board { slot: Int, product: Text }
 
-// Makes sure that each of these slots of one rack has a failure that isn't closed, and returns its
-// id by the slot's number. A slot that has none gets one from the first of its breaches.
-pub fn failures_for(edit tx: Tx, rack_id: Int, breaches: [Breach]) -> Map<Int, Int> {
+fn Breach.board(self) -> Board { Board { slot: @facts.slot, product: @facts.product } }
+
+// A slot is in one queue at a time, and a verdict on one product isn't about the next. So if a slot
+// already has a failure, another product's waits until that's closed.
+data Opener is Row { breach: Breach, is_waiting: Bool }
+
+data NewFailure is Row { opener: Opener, routing: Routing, rules_version: Int }
+data Unclosed is Row { id: Int, slot: Int, product: Text }
+
+// Makes sure that each of these boards in one rack has a failure that isn't closed, and returns
+// their ids. A board that has none gets one from the first of its breaches.
+pub fn failures_for(edit tx: Tx, rack_id: Int, breaches: [Breach]) -> Map<Board, Int> {
   if breaches.is_empty() { return Map() }
-  slots = breaches.map(breach => breach.facts.slot)
-  existing = unclosed_in(edit tx, rack_id, slots)
-  if slots.all(slot => existing.has(slot)) { return existing }
+  existing = unclosed_in(edit tx, rack_id, breaches)
+  wanted = openers(breaches, existing)
+  if wanted.is_empty() { return existing }
 
   (rules, rules_version) = (load_rules(edit tx), current_version(edit tx))
-  for batch in openers(breaches, existing).chunks(batch_size) {
-    opened = batch.map(breach => {
-      NewFailure { breach, routing: routing.route(rules, breach.facts), rules_version }
+  for batch in wanted.chunks(batch_size) {
+    opened = batch.map(opener => {
+      NewFailure { opener, routing: routing.route(rules, opener.breach.facts), rules_version }
     })
 
     _ = tx.insert_all(access.failures_for_dispatch(), opened)
   }
 
-  unclosed_in(edit tx, rack_id, slots)
+  unclosed_in(edit tx, rack_id, breaches)
 }
 
-// The breaches that open a failure. `existing` has the slots that already have one.
-fn openers(breaches: [Breach], existing: Map<Int, Int>) -> List<Breach> {
-  // The harms: a failing slot reaches nobody, or is reviewed twice over.
+spec fn is_same_board(a: Breach, b: Breach) -> Bool {
+  a.facts.slot == b.facts.slot and a.facts.product == b.facts.product
+}
+
+spec fn has_failure(slot: Int, existing: Map<Board, Int>, opened: [Opener]) -> Bool {
+  (any board in existing.keys() { board.slot == slot })
+    or any opener in opened { opener.breach.facts.slot == slot }
+}
+
+// The breaches that open a failure. `existing` has the boards that already have one.
+fn openers(breaches: [Breach], existing: Map<Board, Int>) -> List<Opener> {
+  // The harms: a failing board reaches nobody, or is reviewed twice over.
   claim every breach in breaches {
-    existing.has(breach.facts.slot)
-      or any opener in result { opener.facts.slot == breach.facts.slot }
+    existing.has(breach.board()) or any opener in result { is_same_board(opener.breach, breach) }
   }
 
-  claim every opener in result { not existing.has(opener.facts.slot) }
+  claim every opener in result { not existing.has(opener.breach.board()) }
   claim every i in 0..result.size {
-    every j in 0..i { result[i].facts.slot != result[j].facts.slot }
+    every j in 0..i { not is_same_board(result[i].breach, result[j].breach) }
   }
 
-  // Each is the first of its slot.
+  // Each is the first of its board.
   claim every opener in result {
     any at in 0..breaches.size {
-      breaches[at] == opener
-        and every earlier in breaches[..at] { earlier.facts.slot != opener.facts.slot }
+      breaches[at] == opener.breach
+        and every earlier in breaches[..at] { not is_same_board(earlier, opener.breach) }
     }
   }
 
-  var covered = Set.of(existing.keys()), found = List<Breach>()
-  for breach in breaches {
-    invariant every slot, _ in existing { covered.has(slot) }
+  // It waits exactly if its slot has an earlier failure.
+  claim every at, opener in result {
+    opener.is_waiting == has_failure(opener.breach.facts.slot, existing, result[..at])
+  }
 
-    if covered.has(breach.facts.slot) { continue }
-    covered.add(breach.facts.slot)
-    found.push(breach)
+  var covered = Set.of(existing.keys()), found = List<Opener>()
+  var taken_slots = Set.of(existing.keys().map(board => board.slot))
+  for next, breach in breaches {
+    invariant every board: Board {
+      covered.has(board)
+        == (existing.has(board) or any opener in found { opener.breach.board() == board })
+    }
+
+    invariant every earlier in breaches[..next] { covered.has(earlier.board()) }
+    invariant every slot: Int { taken_slots.has(slot) == has_failure(slot, existing, found) }
+    invariant every at, opener in found {
+      opener.is_waiting == has_failure(opener.breach.facts.slot, existing, found[..at])
+    }
+
+    if covered.has(breach.board()) { continue }
+    found.push(Opener { breach, is_waiting: taken_slots.has(breach.facts.slot) })
+    covered.add(breach.board())
+    taken_slots.add(breach.facts.slot)
   }
 
   found
 }
 
-fn unclosed_in(edit tx: Tx, rack_id: Int, slots: [Int]) -> Map<Int, Int> {
-  found = tx.all<InSlot>("""
-    select id, slot from {access.failures_for_dispatch()}
+// Every product's, in the slots of these breaches.
+fn unclosed_in(edit tx: Tx, rack_id: Int, breaches: [Breach]) -> Map<Board, Int> {
+  slots = breaches.map(breach => breach.facts.slot)
+  found = tx.all<Unclosed>("""
+    select id, slot, product from {access.failures_for_dispatch()}
     where rack_id = {rack_id} and slot = any({slots}) and status <> 'closed'
     """)
-  Map.of(found, failure => (failure.slot, failure.id))
+  Map.of(found, failure => (Board { slot: failure.slot, product: failure.product }, failure.id))
 }
 
-// Call this once a failure has been closed. If the slot was loaded with another product meanwhile,
-// and that failed too, the verdict wasn't about it. So its readings move to a failure of their own.
+// Call this once a failure has been closed. The oldest that was waiting for its slot joins a queue.
 pub fn open_successor(edit tx: Tx, closed_id: Int) {
-  (readings, failures) = (access.readings_for_dispatch(), access.failures_for_dispatch())
-  first = tx.one<Breach>("""
-    select reading.*, failure.rack from {readings} join {failures} on failure.id = reading.failure_id
-    where failure.id = {closed_id} and reading.product <> failure.product
-    order by reading.id limit 1
+  failures = access.failures_for_dispatch()
+  next = tx.one<OpenFailure>("""
+    select * from {failures}
+    where status <> 'closed' and (rack_id, slot)
+      = (select closed.rack_id, closed.slot from {failures} closed where closed.id = {closed_id})
+    order by id limit 1
     """)
     else return
 
-  successor = failures_for(edit tx, first.facts.rack_id, [first]).get(first.facts.slot)
-  tx.execute("""
-    update {readings} set failure_id = {successor}
-    where failure_id = {closed_id}
-      and product <> (select closed.product from {failures} closed where closed.id = {closed_id})
-    """)
+  tx.must_change("update {failures} set is_waiting = false where id = {next.id}")
+  route_again(edit tx, [next], current_version(edit tx))
 }
 
 // ## Routing again
@@ -186,28 +217,29 @@ fn reroute() {
   fail jobs.again_in(0s)
 }
 
-data Stale is Row { id: Int, facts: Facts }
+data OpenFailure is Row { id: Int, facts: Facts }
 
 // Returns how many failures it routed. The transaction is serializable, so if one of them is
 // claimed meanwhile, either this or the claim runs again.
 fn reroute_batch(edit tx: Tx) -> Int {
   (failures, version) = (access.failures_for_dispatch(), current_version(edit tx))
-  stale = tx.all<Stale>("""
+  stale = tx.all<OpenFailure>("""
     select * from {failures} where status = 'open' and rules_version < {version}
     order by rules_version, id limit {batch_size}
     """)
-  if stale.is_empty() { return 0 }
+  if not stale.is_empty() { route_again(edit tx, stale, version) }
+  stale.size
+}
 
+fn route_again(edit tx: Tx, failures: [OpenFailure], version: Int) {
   rules = load_rules(edit tx)
-  for failure in stale {
+  for failure in failures {
     routed = routing.route(rules, failure.facts)
     tx.must_change("""
-      update {failures}
+      update {access.failures_for_dispatch()}
       set queue_id = {routed.queue_id}, rule_id = {routed.rule_id},
         undecided_rule_ids = {routed.undecided_rule_ids}::bigint[], rules_version = {version}
       where id = {failure.id}
       """)
   }
-
-  stale.size
 }

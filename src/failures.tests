@@ -130,6 +130,9 @@ test "another product that fails in the same slot isn't closed with the first" {
     _ = lab.add_rule(admin, "product = 'FAN'", 0, fans)
     _ = rack.post([hot(1, 90_000), hot(1, 91_000, "FAN"), hot(1, 92_000), hot(1, 93_000, "FAN")])
     expect admin.get("/failures/2").status() == 404
+    expect admin.post("/failures/2/claim", "").status() == 404
+    expect admin.get("/queues/{fans}/failures").int_at("items.size") == 0
+    expect not admin.get("/queues/{fans}/backlog.csv").contains("FAN")
 
     _ = admin.post("/failures/1/close", "\{}")
     successor = admin.get("/failures/2")

@@ -12,8 +12,9 @@ import ./main
 // The test database accepts any client, so its password is empty.
 pub fn database_keys() -> FakeKeys { FakeKeys.with_keys([("DATABASE_URL", "".bytes)]) }
 
+pub const admin_settings: [Str] = ["ADMIN_NAME=admin", "ADMIN_PASSWORD=the password of admin"]
+
 pub fn with_server(scene: fn()) {
-  admin_settings: [Str] = ["ADMIN_NAME=admin", "ADMIN_PASSWORD=the password of admin"]
   test_db.run(main.main, database.Migrations.steps, settings: admin_settings, scene)
 }
 

@@ -27,10 +27,9 @@ import ./search
 // went through it would take longer and longer, and in the end would lose to a post on every try.
 claim never uses access.readings except [readings.list_readings]
 claim never uses access.readings_of except [readings.log_readings]
-claim never uses access.readings_for_dispatch
 
 // A route that's added later can't go round the claims on these functions.
-claim never uses dispatch.failures_for except [readings.log_readings, dispatch.open_successor]
+claim never uses dispatch.failures_for except [readings.log_readings]
 claim never uses access.rules_to_edit except [dispatch.rules_to_change]
 claim never uses access.failures_to_review except [access.failures, failures.take_step]
 

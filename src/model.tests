@@ -31,7 +31,7 @@ type Samples = List<Sample> where it.size <= 3
 data RuleText { question: Question, priority: Small, queue: Small }
 
 // Counts back from the newest failure, and wraps around.
-type Pick = Int where 0 <= it <= 5
+type Pick = Int where 0 <= it <= 7
 
 type Action =
   | post(Rack, Samples)
@@ -132,11 +132,20 @@ fn Model.route_open(edit self) {
   }
 }
 
-// Returns the id of the slot's unclosed failure, which this reading opens if there's none.
+// A failure is in no queue while an older one of its slot isn't closed.
+fn Model.is_waiting(self, failure: Failure) -> Bool {
+  @failures[..failure.id - 1].any(older => {
+    older.rack_id == failure.rack_id and older.slot == failure.slot and older.status != "closed"
+  })
+}
+
+// Returns the id of the unclosed failure for the slot and product, and opens one if there's none.
 fn Model.failure_for(edit self, reading: Reading) -> Int {
   for failure in @failures {
     is_same_slot = failure.rack_id == reading.rack_id and failure.slot == reading.slot
-    if is_same_slot and failure.status != "closed" { return failure.id }
+    if is_same_slot and failure.product == reading.product and failure.status != "closed" {
+      return failure.id
+    }
   }
 
   @failures.push(Failure {
@@ -202,7 +211,8 @@ fn Model.review(edit self, person: Person, pick: Pick, step: Str) {
     else => false
   }
 
-  expected = if not worker.reaches(failure.queue_id) { 404 } else if is_allowed { 200 } else { 409 }
+  is_seen = worker.reaches(failure.queue_id) and not @is_waiting(failure)
+  expected = if not is_seen { 404 } else if is_allowed { 200 } else { 409 }
   expect worker.client.post("/failures/{failure.id}/{step}", "\{}").status() == expected
   if expected != 200 { return }
 
@@ -210,15 +220,6 @@ fn Model.review(edit self, person: Person, pick: Pick, step: Str) {
     "claim" => Failure { ..failure, status: "claimed", reviewer_id: worker.id }
     "release" => Failure { ..failure, status: "open", reviewer_id: none }
     else => Failure { ..failure, status: "closed", reviewer_id: worker.id }
-  }
-
-  // The verdict wasn't about any other product that failed in the slot meanwhile.
-  if step != "close" { return }
-  for index, reading in copy @readings {
-    if reading.failure_id == some(failure.id) and reading.product != failure.product {
-      successor = @failure_for(reading)
-      @readings[index].failure_id = successor
-    }
   }
 }
 
@@ -303,7 +304,7 @@ fn items_of<T: Json + Owned>(client: TestClient, path: Str) -> List<T> {
 fn Model.expect_same(self) {
   for queue_id in 1..=3 {
     expect items_of<Failure>(@admin, "/queues/{queue_id}/failures?include_closed=true")
-      == @failures.filter(failure => failure.queue_id == queue_id)
+      == @failures.filter(failure => failure.queue_id == queue_id and not @is_waiting(failure))
   }
 
   expect items_of<Reading>(@admin, "/readings?limit=500").reversed() == @readings
@@ -365,10 +366,11 @@ test "the lab agrees with a plain model" (actions: [Action; 16]) {
 test "the lab agrees with the model where one thing could be taken for its neighbor" {
   warm = Sample { slot: 1, product: 1, heat: :over, is_undervolted: false }
   play([
-    // A slot's second and third products each get a failure, as the one before is closed.
+    // A slot's second and third products each wait until the one before is closed.
     :add_rule(RuleText { question: :fans, priority: 1, queue: 2 }),
-    :close_failure(:lee, 2),
-    :close_failure(:lee, 0),
+    :claim_failure(:lee, 3),
+    :close_failure(:lee, 4),
+    :close_failure(:lee, 3),
 
     // A reading is judged by its own product's latest band, and joins its own rack's failure.
     :set_band(1, true),
@@ -385,7 +387,7 @@ test "the lab agrees with the model where one thing could be taken for its neigh
     :toggle_seat(:lee, 0),
     :toggle_seat(:lee, 1),
     :toggle_seat(:lee, 0),
-    :claim_failure(:lee, 4),
+    :claim_failure(:lee, 2),
     :toggle_seat(:ann, 1),
     :toggle_seat(:ann, 0),
     :set_access(:lee, :lead, true),

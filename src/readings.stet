@@ -10,7 +10,7 @@ import server/verbs { Verbs }
 import ./access { OwnRack, Person }
 import ./bands { Band, Measure, Measures }
 import ./conditions { Facts }
-import ./dispatch { Breach }
+import ./dispatch { Board, Breach }
 import ./names { Name }
 import ./products { Product }
 
@@ -73,10 +73,12 @@ fn log_readings(caller: SignedIn<Text>, edit tx: Tx, rack_id: Int, post: Post) -
   Created(Receipt { logged: post.readings.size, failing: breaches.size })
 }
 
-// `failure_ids` has the failure of each failing slot.
-fn save(edit tx: Tx, rack: OwnRack, take entries: List<LogEntry>, failure_ids: Map<Int, Int>) {
+// `failure_ids` has the failure of each failing board.
+fn save(edit tx: Tx, rack: OwnRack, take entries: List<LogEntry>, failure_ids: Map<Board, Int>) {
   for edit entry in entries {
-    if is_failing(entry) { entry.failure_id = failure_ids.get(entry.slot) }
+    if is_failing(entry) {
+      entry.failure_id = failure_ids.get(Board { slot: entry.slot, product: entry.product })
+    }
   }
 
   _ = tx.insert_all(access.readings_of(rack), entries)
