@@ -1,5 +1,8 @@
 #!/usr/bin/env python3
-"""The largest post, against the most and longest rules, while other racks go on failing."""
+"""Each change that can be large is made at its limit, while other racks go on failing.
+
+A long transaction loses to short ones on every try, so none of these may be refused.
+"""
 import os
 import threading
 from concurrent.futures import ThreadPoolExecutor
@@ -16,28 +19,46 @@ def hot(slots):
 
 with lab.server(port) as admin:
     admin.call("PUT", f"/products/{PRODUCT}", lab.BAND)
+    second = admin.call("POST", "/queues", {"name": "second"})["id"]
     condition = " or ".join(f"product like '%X{at}'" for at in range(42))
     rule = {"name": "long", "condition": condition, "priority": 0, "queue_id": 1}
     for _ in range(200):
         admin.call("POST", "/rules", rule)
 
+    account = {"name": "ann", "password": lab.PASSWORD}
+    ann_id = admin.call("POST", "/people", account | {"role": "reviewer"})["id"]
+    ann = lab.Client(port, admin.call("POST", "/login", account)["token"])
+    seat = f"/queues/1/reviewers/{ann_id}"
+    admin.call("PUT", seat)
+
+    neighbors = [admin.add_rack(f"rack {at}", 1) for at in range(4)]
+    path, key = admin.add_rack("overheated", 1000)
     is_over = threading.Event()
 
-    def keep_failing(path, key):
-        slot = 0
+    # Each post opens a failure, since the last is closed first.
+    def keep_failing(rack_id, path, key):
         while not is_over.wait(0.1):
-            slot += 1
-            lab.Client(port, key).call("POST", path, hot([slot]))
-        return slot
+            lab.Client(port, key).call("POST", path, hot([1]))
+            [reading] = admin.call("GET", f"/readings?rack_id={rack_id}&limit=1")["items"]
+            admin.call("POST", f"/failures/{reading['failure_id']}/close", {})
 
-    neighbors = [admin.add_rack(f"rack {at}", 10000) for at in range(4)]
-    path, key = admin.add_rack("overheated", 3000)
+    def overheated(queue):
+        return [row["id"] for row in admin.backlog(queue) if row["rack"] == "overheated"]
+
     with ThreadPoolExecutor(len(neighbors)) as pool:
-        traffic = [pool.submit(keep_failing, *rack) for rack in neighbors]
+        traffic = [pool.submit(keep_failing, at + 1, *rack) for at, rack in enumerate(neighbors)]
         try:
-            for first in [1, 1001, 2001]:
-                lab.Client(port, key).call("POST", path, hot(range(first, first + 1000)))
+            lab.Client(port, key).call("POST", path, hot(range(1, 1001)))  # new failures
+            lab.Client(port, key).call("POST", path, hot(range(1, 1001)))  # the same ones again
+            for failure_id in overheated(1):
+                ann.call("POST", f"/failures/{failure_id}/claim")
+
+            admin.call("PUT", "/rules/1", rule | {"condition": "true", "queue_id": second})
+            admin.call("DELETE", seat)  # releases 1,000 claims, which are then routed again
+            lab.wait_until(200, lambda: len(overheated(second)) == 1000)
         finally:
             is_over.set()
 
-    assert len(admin.backlog(1)) == 3000 + sum(rack.result() for rack in traffic)
+    for rack in traffic:
+        rack.result()
+    assert admin.backlog(1) == [] and len(admin.backlog(second)) == 1000
