@@ -112,6 +112,7 @@ that's being closed.
 - That re-routing then happens, through kills and outages, and with two copies of the server.
 - Requests that overlap: a post with a change to the rules or a close, and a claim with re-routing,
   another claim or the loss of its queue.
+- That the largest posts, closes and releases aren't refused while other racks keep posting.
 - Which roles may call each route, that a reviewer can't tell what was decided in a queue that they
   aren't on, and that a rack's key lasts until it's revoked.
 - Searching, and the sheet.

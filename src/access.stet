@@ -60,10 +60,18 @@ pub fn own_rack(edit tx: Tx, caller: SignedIn<Text>, id: Int) -> OwnRack {
     result.id == id and api_keys_sql.lock_device(_, caller) returned "{id}"
   }
 
-  if api_keys_sql.lock_device(edit tx, caller) != "{id}" {
-    fail error.forbidden("this key belongs to another rack")
-  }
+  device = api_keys_sql.lock_device(edit tx, caller)
+  rack_of(edit tx, device, id)
+}
 
+// This doesn't hold the key, so it's only for work that saves nothing.
+pub fn own_rack_for_now(caller: SignedIn<Text>, id: Int) -> OwnRack {
+  device = api_keys_sql.device_of(caller)
+  db.snapshot(tx => rack_of(edit tx, device, id))
+}
+
+fn rack_of(edit tx: Tx, device: Str, id: Int) -> OwnRack {
+  if device != "{id}" { fail error.forbidden("this key belongs to another rack") }
   rack = tx.find<RackRow>(Racks.rows(), id) else panic("a key's rack is never deleted")
   OwnRack { id, name: rack.name, slots: rack.slots }
 }

@@ -3,6 +3,7 @@
 // Each failure records the version of the rules that routed it, and a job routes the open ones
 // whose version is behind. So the job keeps no place of its own, and is safe to repeat or to run
 // twice.
+import error
 import sql { Row }
 import tasks
 import server/db { Tx }
@@ -16,10 +17,10 @@ import ./conditions { Facts }
 import ./routing { Routing, Rule }
 
 // Hundreds of long rules take milliseconds for each failure, and a transaction only lets its core's
-// other requests run while it waits for the database. So failures are saved a few at a time.
+// other requests run while it waits for the database. So it routes a few at a time.
 const batch_size = 25
 
-// For a route that may open failures. With a time limit, `cpu` applies to each batch.
+// For a route that may open failures. With a time limit, `cpu` applies between waits.
 pub const may_route = http.Options { time_limit: 2m, cpu: 5s }
 
 // ## The rules in force
@@ -69,12 +70,40 @@ fn Breach.board(self) -> Board { Board { slot: @facts.slot, product: @facts.prod
 // already has a failure, another product's waits until that's closed.
 data Opener is Row { breach: Breach, is_waiting: Bool }
 
-data NewFailure is Row { opener: Opener, routing: Routing, rules_version: Int }
+data Routed is Row { routing: Routing, rules_version: Int }
+data NewFailure is Row { opener: Opener, routed: Routed }
 data Unclosed is Row { id: Int, slot: Int, product: Text }
+
+// Where the failures that a post is about to open should go.
+pub type Routes { by_facts: Map<Facts, Routed> = Map() }
+
+// Does the slow part of `failures_for`, outside any transaction.
+pub fn route_ahead(rack_id: Int, breaches: [Breach]) -> Routes {
+  var routes = Routes {}
+  if breaches.is_empty() { return routes }
+  wanted = openers(breaches, db.snapshot(tx => unclosed_in(edit tx, rack_id, breaches)))
+  if wanted.is_empty() { return routes }
+
+  (rules, rules_version) = db.snapshot(tx => (load_rules(edit tx), current_version(edit tx)))
+  for opener in wanted {
+    if not tasks.yield_now() { fail error.unavailable("routing ran out of time") }
+    facts = opener.breach.facts
+    routes.by_facts[facts] = Routed { routing: routing.route(rules, facts), rules_version }
+  }
+
+  routes
+}
 
 // Makes sure that each of these boards in one rack has a failure that isn't closed, and returns
 // their ids. A board that has none gets one from the first of its breaches.
-pub fn failures_for(edit tx: Tx, rack_id: Int, breaches: [Breach]) -> Map<Board, Int> {
+pub fn failures_for(
+  edit tx: Tx,
+  rack_id: Int,
+  breaches: [Breach],
+  ahead: Routes,
+) -> Map<Board, Int> {
+  claim before routing.route(_, facts) { not ahead.by_facts.has(facts) }
+
   if breaches.is_empty() { return Map() }
   existing = unclosed_in(edit tx, rack_id, breaches)
   wanted = openers(breaches, existing)
@@ -83,10 +112,18 @@ pub fn failures_for(edit tx: Tx, rack_id: Int, breaches: [Breach]) -> Map<Board,
   (rules, rules_version) = (load_rules(edit tx), current_version(edit tx))
   for batch in wanted.chunks(batch_size) {
     opened = batch.map(opener => {
-      NewFailure { opener, routing: routing.route(rules, opener.breach.facts), rules_version }
+      // A board is missing if it still had a failure a moment ago.
+      routed = ahead.by_facts.get(opener.breach.facts)
+        else Routed { routing: routing.route(rules, opener.breach.facts), rules_version }
+      NewFailure { opener, routed }
     })
 
     _ = tx.insert_all(access.failures_for_dispatch(), opened)
+  }
+
+  // If the rules have changed since, their job may have finished without seeing these.
+  if ahead.by_facts.any((_, routed) => routed.rules_version < rules_version) {
+    request_rerouting(edit tx)
   }
 
   unclosed_in(edit tx, rack_id, breaches)

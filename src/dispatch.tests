@@ -2,6 +2,7 @@ import keys
 import tasks
 import server/scenarios { becomes_true, consistently, kill, set_peer, start, wait }
 import server/test_db
+import ./bands
 import ./lab { hot, queues_of, rule_json, with_lab }
 
 with scenarios
@@ -140,5 +141,41 @@ test "a failure that's posted or claimed as a rule changes ends in the right que
     expect queues_of(admin, [1]) == [replies[2].int_at("queue_id")]
     expect admin.get("/readings?rack_id={rack.id}&slot=2").int_at("items.size") == 1
     expect test_db.rows("select queue_id from failure where slot = 2") == [["{thermal}"]]
+  })
+}
+
+// Takes a post's two steps apart, for slots 1 and 2.
+fn open_after(meanwhile: fn()) {
+  breaches = [1, 2].map(slot => Breach {
+    facts: Facts { rack_id: 1, rack: "A", slot, product: "PSU-1", measures: bands.Measures {} },
+    out_of_band: [:temp_mc],
+  })
+
+  with db.Pool = db.new_pool(), db.Db = test_db.of_scene() {
+    routes = route_ahead(1, breaches)
+    meanwhile()
+    wait(5s)
+    _ = db.transaction(tx => failures_for(edit tx, 1, breaches, routes))
+  }
+}
+
+test "failures that were routed ahead follow a rule that's added before they're saved" {
+  with_lab((admin, _) => {
+    thermal = lab.add_queue(admin, "thermal")
+    open_after(() => { _ = lab.add_rule(admin, "true", 0, thermal) })
+    expect becomes_true(5s, () => queues_of(admin, [1, 2]) == [thermal, thermal])
+  })
+}
+
+test "a slot whose failure is closed before a post is saved gets a new one in the right queue" {
+  with_lab((admin, rack) => {
+    thermal = lab.add_queue(admin, "thermal")
+    _ = lab.add_rule(admin, "true", 0, thermal)
+    _ = rack.post([hot(1, 90_000)])
+    open_after(() => {
+      expect admin.post("/failures/1/close", "\{}").status() == 200
+    })
+
+    expect queues_of(admin, [2, 3]) == [thermal, thermal]
   })
 }

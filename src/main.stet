@@ -34,6 +34,7 @@ claim never uses access.rules_to_edit except [dispatch.rules_to_change]
 claim never uses access.failures_to_review except [access.failures, failures.take_step]
 
 claim never uses access.failures_for_dispatch except [
+  dispatch.route_ahead,
   dispatch.failures_for,
   dispatch.open_successor,
   dispatch.release_all,

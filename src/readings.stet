@@ -10,7 +10,7 @@ import server/verbs { Verbs }
 import ./access { OwnRack, Person }
 import ./bands { Band, Measure, Measures }
 import ./conditions { Facts }
-import ./dispatch { Board, Breach }
+import ./dispatch { Board, Breach, Routes }
 import ./names { Name }
 import ./products { Product }
 
@@ -23,7 +23,10 @@ pub fn add_routes(edit router: http.Router<Text>) {
     slow: :finish,
   }
 
-  router.with(from_racks, group => group.change("POST /racks/:rack_id/readings", log_readings))
+  router.with(from_racks, group => {
+    group.change_after("POST /racks/:rack_id/readings", rehearse, log_readings)
+  })
+
   router.read("GET /readings", list_readings)
 }
 
@@ -42,15 +45,30 @@ data LogEntry is Row {
   failure_id: Int?,
 }
 
+data Rehearsed { rack_id: Int, readings: List<NewReading>, routes: Routes }
+
+// Routing can take seconds, and a transaction that long would lose to other racks' on every try. So
+// a post is first gone through without one, and only its routes are kept.
+fn rehearse(caller: SignedIn<Text>, _: http.CallKey, rack_id: Int, post: Post) -> Rehearsed {
+  claim if succeeds {
+    result.rack_id == rack_id and result.readings == post.readings
+  }
+
+  rack = access.own_rack_for_now(caller, rack_id)
+  bands_by_product = db.snapshot(tx => load_bands(edit tx, rack, post.readings))
+  breaches = breaches_in(rack, judge(rack, bands_by_product, post.readings))
+  Rehearsed { rack_id, readings: post.readings, routes: dispatch.route_ahead(rack.id, breaches) }
+}
+
 // A post is logged whole or not at all, along with the failures that it opens.
-fn log_readings(caller: SignedIn<Text>, edit tx: Tx, rack_id: Int, post: Post) -> Created<Receipt> {
+fn log_readings(caller: SignedIn<Text>, edit tx: Tx, post: Rehearsed) -> Created<Receipt> {
   // Readings are saved, and failures opened, only in the slots of the rack that the key belongs to.
   claim before save(_, owner, entries, _) {
-    access.own_rack(_, caller, rack_id) returned owner
+    access.own_rack(_, caller, post.rack_id) returned owner
       and every entry in entries { entry.rack_id == owner.id and 1 <= entry.slot <= owner.slots }
   }
 
-  claim before dispatch.failures_for(_, id, breaches) {
+  claim before dispatch.failures_for(_, id, breaches, _) {
     any access.own_rack(_, sender, _) returned owner {
       sender.id == caller.id and id == owner.id and every breach in breaches {
         breach.facts.rack_id == owner.id and 1 <= breach.facts.slot <= owner.slots
@@ -61,14 +79,14 @@ fn log_readings(caller: SignedIn<Text>, edit tx: Tx, rack_id: Int, post: Post) -
   // A post that's accepted is saved as it was judged, and its failing readings are passed on.
   claim before judge(_, _, readings) { readings == post.readings }
   claim before breaches_in(_, entries) { judge returned entries }
-  claim before dispatch.failures_for(_, _, breaches) { breaches_in returned breaches }
+  claim before dispatch.failures_for(_, _, breaches, _) { breaches_in returned breaches }
   claim before save(_, _, entries, _) { judge returned entries }
   claim if succeeds { dispatch.failures_for returned _ and save returned _ }
 
-  rack = access.own_rack(edit tx, caller, rack_id)
+  rack = access.own_rack(edit tx, caller, post.rack_id)
   entries = judge(rack, load_bands(edit tx, rack, post.readings), post.readings)
   breaches = breaches_in(rack, entries)
-  failure_ids = dispatch.failures_for(edit tx, rack.id, breaches)
+  failure_ids = dispatch.failures_for(edit tx, rack.id, breaches, post.routes)
   save(edit tx, rack, entries, failure_ids)
   Created(Receipt { logged: post.readings.size, failing: breaches.size })
 }
