@@ -86,7 +86,8 @@ one starts from rows that were loaded, and stops where its answer is saved.
 - Given the rules, a failure goes to the highest-priority one that matches, then to the oldest, and
   to the default queue only if none matches.
 - A rule that can't decide never takes a failure, and exactly those rules are named.
-- Only its reviewer can close a claimed failure, nobody else can claim it, and a closed one is final.
+- Until a claim is released, only its reviewer can close the failure, and nobody else can claim it. A
+  closed one is final.
 - The functions that open the rules for a change, or release a claim, ask for re-routing. The compiler
   keeps other routes from writing rules or failures, unless src/access.stet gives them a new way.
 
@@ -99,14 +100,15 @@ one starts from rows that were loaded, and stops where its answer is saved.
 - A claimed failure keeps its reviewer, its queue, its `rule_id` and its `undecided_rule_ids` until
   it's released, and a closed one doesn't change at all.
 
-The triggers that check slots and a reading's failure don't look back at rows from before they were
-added. A program that doesn't use serializable transactions can add a reading to a failure just as
-that's being closed.
+These don't look back at rows from before they were added, or stop a row from being deleted, which
+the server never does. A program that doesn't use serializable transactions can add a reading to a
+failure, or a waiting failure behind it, just as that's being closed.
 
 **Only tested:**
-- Loading the right rack, bands and rules, saving the decisions above, which waiting failure is
-  next, and releasing the claims of someone who loses a queue. Failures and readings are
-  compared with a plain model of two racks, three products and two people, over generated actions.
+- Loading the right rack, bands and rules, carrying each decision above to the row that's saved,
+  choosing which waiting failure is next, and releasing the claims of someone who loses a queue.
+  Failures and readings are compared with a plain model of two racks, three products and two people,
+  over generated actions.
 - Reading a condition's text, and what it means beyond a measure's `<` or `>` a whole number.
   Generated conditions on the measures are compared with a plain version.
 - That re-routing then happens, through kills and outages, and with two copies of the server.
