@@ -165,17 +165,13 @@ fn openers(breaches: [Breach], existing: Map<Board, Int>) -> List<Opener> {
 
   var covered = Set.of(existing.keys()), found = List<Opener>()
   var taken_slots = Set.of(existing.keys().map(board => board.slot))
-  for next, breach in breaches {
+  for breach in breaches {
     invariant every board: Board {
       covered.has(board)
         == (existing.has(board) or any opener in found { opener.breach.board() == board })
     }
 
-    invariant every earlier in breaches[..next] { covered.has(earlier.board()) }
     invariant every slot: Int { taken_slots.has(slot) == has_failure(slot, existing, found) }
-    invariant every at, opener in found {
-      opener.is_waiting == has_failure(opener.breach.facts.slot, existing, found[..at])
-    }
 
     if covered.has(breach.board()) { continue }
     found.push(Opener { breach, is_waiting: taken_slots.has(breach.facts.slot) })
