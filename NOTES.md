@@ -1,32 +1,7 @@
 # Notes
 
 ## Open questions about the spec
-- **Which reading routes a slot that keeps failing?** The first. Later failing readings of that
-  product are attached to its failure without moving it or showing in its record. So with a band up
-  to 80 °C, a board that warms through 81 °C to 120 °C is never taken by the spec's own rule for
-  `temp_mc > 85000`. The alternative is to route an open failure again by its latest reading.
-- **Should one bad reading cost the whole post?** It does. If one slot names a product with no band,
-  or isn't the rack's, nothing is logged, and the rack's other slots can fail unseen until someone
-  notices its errors. The alternative is to log the rest, and list the refused ones in the reply.
-- **Should a silent sensor fail its slot?** It doesn't, even if the reading has no measures at all.
-  The alternative is to fail a reading that lacks a measure which its band has bounds for.
-- **Is another board of the same product a new failure?** No, since a reading has no serial number.
-  If one is loaded while the slot's failure is unclosed, its failing readings join that failure and
-  are closed with it. It only gets its own if it fails again after that.
-- **May a failure be claimed while it's waiting to be routed again?** Yes, and it then stays in the old
-  queue. That's a moment in a small lab, but 200,000 open failures took over a minute. The
-  alternative is to route a failure as it's claimed, and refuse the claim if it moves.
-- **May a reviewer read the readings behind another queue's failures?** Yes. Anyone who's signed in
-  can read every reading, rule, product and rack.
-- **Are cycles in milli-units too?** `cycles` is kept as the whole number that the rack sends. Racks,
-  bands and rules only have to agree on the unit.
-- **When is a field missing?** When a rack leaves a measure out of a reading, or sends null. A missing
-  measure is neither below nor above its band. A rule that names a field that doesn't exist is
-  refused when it's saved.
-- **Is a higher priority a larger number?** Yes.
-- **Who says which product is in a slot?** The rack, in each reading. If the product has no band, the
-  whole post is refused, so a lead has to set the band before the run starts.
-- **May a manager edit rules?** Yes. Roles are ranked, so a manager may do all that a lead may.
+None.
 
 ## What must always hold
 1. A reading fails exactly when one of its measures is below the band's lower bound or above its
@@ -35,21 +10,52 @@
 3. A failure goes to the queue of the highest-priority rule that matches it, with ties going to the
    oldest rule, or to the default queue if none matches. When the rules change, open failures follow.
 4. A rule that can't decide a failure never takes it, and the failure's record names that rule.
-5. A failure that I've claimed stays mine until it's released, and stays in its queue, however the rules change.
+5. A failure that I've claimed stays mine until it's released, and stays in its queue, however the
+   rules change and however much worse it gets.
 6. A rack can only write readings for its own slots.
+7. An unclosed failure shows the worst of its readings, and if it's open, it goes where the rules send
+   those values.
+8. A failing reading is never lost because another reading's product has no band.
 
 ## Other rules
-- A post is logged whole or not at all. A slot outside 1 to the rack's `slots` gets 403.
+- The rack says which product is in a slot, in each reading.
+- A post leaves out the readings whose product has no band, and logs the rest, all together or not at
+  all. It gets 201. `logged` and `failing` count what was logged, and `refused` has the `index` (from
+  0), `slot` and `product` of each reading left out, in the order sent.
+- A post is refused whole with 400 if it's malformed, or if it has readings and none has a band. It's
+  refused whole with 403 if a slot is outside 1 to the rack's `slots`, whatever products it names.
+- A measure is missing if a rack leaves it out of a reading, or sends null. It's then neither below nor
+  above its band, so a silent sensor doesn't fail its slot, even if the reading has no measures at all.
+- `cycles` is kept as the whole number that the rack sends. Racks, bands and rules only have to agree
+  on the unit.
 - A rack's key works until it's revoked, even if the admin who made it is disabled, demoted or given
   a new password.
 - A reading's time is when the server logged it.
 - A new band applies to later readings only. It needs bounds for at least one measure.
+- A failure starts from its first failing reading. Its later failing readings count in the order sent,
+  also within one post, and passing readings change nothing.
+- For each measure, a new value replaces the failure's if the failure has none, or if it lies further
+  outside the product's present band. Distance is from the nearer bound, and is zero inside the band
+  or without bounds. On a tie the failure's value stays, and a missing value replaces nothing.
+- So a failure's values may come from different readings. Its record, searches, sorts, the sheet and
+  the rules all use them. Its `out_of_band` names every measure that any of its readings had out of
+  band, in the order `temp_mc`, `current_ma`, `voltage_mv`, `cycles`.
+- An open failure whose values change is routed again at once, and keeps its id and `opened_at`. A
+  claimed one shows the new values, but keeps its reviewer, queue, `rule_id` and `undecided_rule_ids`
+  until it's released. A closed one never changes.
+- A failure that was saved before failures could get worse goes on from the values that it had.
+- A whole rack getting worse in a busy lab doesn't get its posts refused, nor anyone's claim or close.
+- Another board of the same product joins the slot's unclosed failure, and is closed with it.
 - A failure stays until someone closes it, even if its slot recovers. The slot's next failing reading
   after that opens a new one.
 - If another product fails in a slot that has an unclosed failure, it gets a failure of its own, which
   waits until the earlier ones are closed. Meanwhile its readings name it, but it's in no queue and
-  gets 404. Its `opened_at` is when the product first failed.
+  gets 404. It gets worse like any other, and is routed by those values when its turn comes. Its
+  `opened_at` is when the product first failed.
+- A higher priority is a larger number.
+- A rule that names a field that doesn't exist is refused when it's saved.
 - Adding or deleting a rule re-routes open failures too.
+- A failure may be claimed before re-routing reaches it, and then stays in the old queue.
 - An edited rule keeps its age. A deleted one can still be read by its id, since records name it.
 - A rule is undecided only if its answer hangs on the missing field, so `cycles > 5 or slot = 1`
   matches slot 1 without `cycles`. A rule can't test for null.
@@ -62,6 +68,8 @@
 - A queue is listed oldest first unless it's sorted, and missing values sort last either way.
 - A backlog is a queue's open and claimed failures. Its sheet is read in batches, so a failure that
   arrives or leaves during the download may or may not be in it.
+- Roles are ranked, so a manager may do all that a lead may, such as editing rules.
+- Anyone who's signed in can read every reading, rule, product and rack.
 - An admin can't change their own role or disable themselves, nor set an admin's password without
   demoting them first.
 - People, racks, products, queues, readings and failures are never deleted.
