@@ -60,7 +60,7 @@ test "a retry logs nothing twice, even if a reply is lost" {
   with_lab((admin, rack) => {
     retrying = lab.TestRack { ..rack, client: rack.client.with_header("idempotency-key", "k") }
     _ = simulate(only: [:lost_reply], () => retrying.post([hot(1, 90_000)]))
-    expect retrying.post([hot(1, 90_000)]).body == `{"logged":1,"failing":1}`
+    expect retrying.post([hot(1, 90_000)]).body == `{"logged":1,"failing":1,"refused":[]}`
     expect admin.get("/readings").int_at("items.size") == 1
     expect test_db.rows("select id from failure").size == 1
   })

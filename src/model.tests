@@ -23,9 +23,11 @@ table Rack | id: Int | title: Str | slots: Int {
   b        | 2       | "B"        | 3
 }
 
-const products: List<Text> = ["PSU-1", "FAN", "SSD"]
+// The last never has a band.
+const products: List<Text> = ["PSU-1", "FAN", "SSD", "NEW-1"]
+type AnyProduct = Int where 0 <= it <= 3
 
-data Sample { slot: Small, product: Small, heat: Heat, is_undervolted: Bool }
+data Sample { slot: Small, product: AnyProduct, heat: Heat, is_undervolted: Bool }
 type Samples = List<Sample> where it.size <= 3
 
 data RuleText { question: Question, priority: Small, queue: Small }
@@ -94,6 +96,9 @@ data Failure is Json {
   status: Text = "open",
   reviewer_id: Text? = none,
 }
+
+data Refused is Json { index: Int, slot: Int, product: Text }
+data Receipt is Json { logged: Int, failing: Int, refused: List<Refused> }
 
 data Rule { id: Int, text: RuleText }
 data Worker { id: Text, client: TestClient, rank: Rank, queue_ids: List<Int> = [] }
@@ -165,7 +170,10 @@ fn Model.failure_for(edit self, reading: Reading) -> Int {
 fn Model.post(edit self, rack: Rack, samples: [Sample]) {
   readings = samples.map(sample => {
     var out_of_band = List<Text>()
-    if (temp_of(sample.heat) else 0) > @max_temps[sample.product] { out_of_band.push("temp_mc") }
+    if @max_temps.get(sample.product) is some(most) and (temp_of(sample.heat) else 0) > most {
+      out_of_band.push("temp_mc")
+    }
+
     if sample.is_undervolted { out_of_band.push("voltage_mv") }
     Reading {
       rack_id: rack.id,
@@ -192,11 +200,25 @@ fn Model.post(edit self, rack: Rack, samples: [Sample]) {
     return
   }
 
-  expect reply.int_at("failing") == readings.count(reading => reading.out_of_band.size > 0)
-  for reading in readings {
+  if readings.size > 0 and readings.all(reading => reading.product == "NEW-1") {
+    expect reply.status() == 400
+    return
+  }
+
+  var receipt = Receipt { logged: 0, failing: 0, refused: [] }
+  for index, reading in readings {
+    if reading.product == "NEW-1" {
+      receipt.refused.push(Refused { index, slot: reading.slot, product: reading.product })
+      continue
+    }
+
     failure_id = if reading.out_of_band.is_empty() { none } else { some(@failure_for(reading)) }
     @readings.push(Reading { ..reading, failure_id })
+    receipt.logged += 1
+    if failure_id is not none { receipt.failing += 1 }
   }
+
+  expect reply.status() == 201 and json.decode<Receipt>(reply.body) == receipt
 }
 
 fn Worker.reaches(self, queue_id: Int) -> Bool { @rank == :lead or @queue_ids.has(queue_id) }
@@ -376,6 +398,13 @@ test "the lab agrees with the model where one thing could be taken for its neigh
     :set_band(1, true),
     :post(:a, [warm, Sample { ..warm, product: 0 }]),
     :post(:b, [Sample { ..warm, product: 0 }]),
+
+    // A product with no band costs only its own readings.
+    :post(:b, [
+      Sample { ..warm, product: 3 },
+      Sample { ..warm, slot: 0 },
+      Sample { ..warm, product: 3 },
+    ]),
 
     // A change to one rule leaves the older and the newer alone.
     :add_rule(RuleText { question: :anything, priority: 0, queue: 2 }),

@@ -6,6 +6,7 @@ import sql { Row }
 import server/db { Page, Tx }
 import server/http { Created, SignedIn }
 import server/owned
+import server/row_ids
 import server/verbs { Verbs }
 import ./access { OwnRack, Person }
 import ./bands { Band, Measure, Measures }
@@ -34,7 +35,12 @@ data NewReading is Json { slot: Int, product: Name, measures: format.Flat<Measur
 
 type Batch = List<NewReading> where it.size <= 1_000, "can't have more than 1,000 readings"
 data Post is Json { readings: Batch }
-data Receipt is Json { logged: Int, failing: Int }
+
+// A reading that was left out, since its product has no band. `index` is its place in the post.
+data Refused is Json { index: Int, slot: Int, product: Text }
+
+data Receipt is Json { logged: Int, failing: Int, refused: List<Refused> }
+Receipt is row_ids.Searchable { skip refused }  // Its text is the rack's own, and isn't from a row.
 
 data LogEntry is Row {
   rack_id: Int,
@@ -60,7 +66,7 @@ fn rehearse(caller: SignedIn<Text>, _: http.CallKey, rack_id: Int, post: Post) -
   Rehearsed { rack_id, readings: post.readings, routes: dispatch.route_ahead(rack.id, breaches) }
 }
 
-// A post is logged whole or not at all, along with the failures that it opens.
+// The readings that have a band are logged together or not at all, along with their failures.
 fn log_readings(caller: SignedIn<Text>, edit tx: Tx, post: Rehearsed) -> Created<Receipt> {
   // Readings are saved, and failures opened, only in the slots of the rack that the key belongs to.
   claim before save(_, owner, entries, _) {
@@ -84,11 +90,14 @@ fn log_readings(caller: SignedIn<Text>, edit tx: Tx, post: Rehearsed) -> Created
   claim if succeeds { dispatch.failures_for returned _ and save returned _ }
 
   rack = access.own_rack(edit tx, caller, post.rack_id)
-  entries = judge(rack, load_bands(edit tx, rack, post.readings), post.readings)
+  bands_by_product = load_bands(edit tx, rack, post.readings)
+  entries = judge(rack, bands_by_product, post.readings)
   breaches = breaches_in(rack, entries)
   failure_ids = dispatch.failures_for(edit tx, rack.id, breaches, post.routes)
+  refused = left_out(bands_by_product, post.readings)
+  receipt = Receipt { logged: entries.size, failing: breaches.size, refused }
   save(edit tx, rack, entries, failure_ids)
-  Created(Receipt { logged: post.readings.size, failing: breaches.size })
+  Created(receipt)
 }
 
 // `failure_ids` has the failure of each failing board.
@@ -111,26 +120,43 @@ fn load_bands(edit tx: Tx, rack: OwnRack, readings: [NewReading]) -> Map<Text, B
   Map.of(known, product => (product.name, product.band.value))
 }
 
-// Holds each reading against its product's band.
+spec fn is_entry_for(
+  entry: LogEntry,
+  reading: NewReading,
+  bands_by_product: Map<Text, Band>,
+) -> Bool {
+  entry.slot == reading.slot
+    and entry.product == reading.product
+    and entry.measures == reading.measures.value
+    and bands_by_product.get(reading.product) is some(band)
+    and entry.out_of_band == band.breaches(entry.measures)
+}
+
+// Holds each reading against its product's band, and leaves out those whose product has none.
 fn judge(
   rack: OwnRack,
   bands_by_product: Map<Text, Band>,
   readings: [NewReading],
 ) -> List<LogEntry> {
-  // A post is refused only for a slot that isn't the rack's, or a product that has no band.
-  claim succeeds == every reading in readings {
-    1 <= reading.slot <= rack.slots and bands_by_product.has(reading.product)
+  // A post is refused only for a slot that isn't the rack's, or if none of its readings has a band.
+  claim succeeds
+    == ((every reading in readings { 1 <= reading.slot <= rack.slots })
+      and (readings.size == 0 or any reading in readings { bands_by_product.has(reading.product) }))
+
+  // Those that have a band are logged as they were sent, in order, and judged by that band.
+  spec with_band = readings.filter(reading => bands_by_product.has(reading.product))
+  claim if succeeds {
+    result.size == with_band.size and every at, entry in result {
+      entry.rack_id == rack.id and is_entry_for(entry, with_band[at], bands_by_product)
+    }
   }
 
-  // Each reading is logged as it was sent, and is judged by its own product's band.
+  // The harm: a reading is lost because of its neighbor's product.
   claim if succeeds {
-    result.size == readings.size and every at, entry in result {
-      entry.rack_id == rack.id
-        and entry.slot == readings[at].slot
-        and entry.product == readings[at].product
-        and entry.measures == readings[at].measures.value
-        and bands_by_product.get(entry.product) is some(band)
-        and entry.out_of_band == band.breaches(entry.measures)
+    every reading in readings {
+      if bands_by_product.has(reading.product) {
+        any entry in result { is_entry_for(entry, reading, bands_by_product) }
+      }
     }
   }
 
@@ -143,8 +169,7 @@ fn judge(
       )
     }
 
-    band = bands_by_product.get(reading.product)
-      else fail error.with_field(error.bad_request("has no band"), "readings[{at}].product")
+    band = bands_by_product.get(reading.product) else continue
     entries.push(LogEntry {
       rack_id: rack.id,
       slot: reading.slot,
@@ -155,7 +180,35 @@ fn judge(
     })
   }
 
+  if entries.is_empty() and not readings.is_empty() {
+    fail error.with_field(error.bad_request("has no band"), "readings[0].product")
+  }
+
   entries
+}
+
+// What the rack is told of the readings that `judge` leaves out.
+fn left_out(bands_by_product: Map<Text, Band>, readings: [NewReading]) -> List<Refused> {
+  claim every at, reading in readings {
+    bands_by_product.has(reading.product) == not any refused in result { refused.index == at }
+  }
+
+  claim every refused in result {
+    readings.get(refused.index) is some(reading)
+      and refused.slot == reading.slot
+      and refused.product == reading.product
+  }
+
+  claim every at in 1..result.size { result[at - 1].index < result[at].index }
+
+  var found = List<Refused>()
+  for index, reading in readings {
+    if not bands_by_product.has(reading.product) {
+      found.push(Refused { index, slot: reading.slot, product: reading.product })
+    }
+  }
+
+  found
 }
 
 spec fn describes(breach: Breach, rack: OwnRack, entry: LogEntry) -> Bool {

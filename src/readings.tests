@@ -1,6 +1,6 @@
 import keys
 import server/scenarios { anonymous }
-import ./lab { signed_in, with_server }
+import ./lab { hot, signed_in, with_lab, with_server }
 
 with scenarios
 with keys.Keys, keys.KeyChecks = lab.database_keys()
@@ -16,7 +16,7 @@ test "each reading is logged with the measures that are out of band" {
       healthy,
       `{"slot":8,"product":"FAN","temp_mc":80001,"current_ma":null,"voltage_mv":10999,"cycles":7}`,
     ])
-    expect posted.status() == 201 and posted.body == `{"logged":2,"failing":1}`
+    expect posted.status() == 201 and posted.body == `{"logged":2,"failing":1,"refused":[]}`
 
     log = admin.get("/readings")
     expect log.json_at("items.0.out_of_band") == `["temp_mc","voltage_mv"]`
@@ -47,17 +47,52 @@ test "a rack can only write readings for its own slots" {
   })
 }
 
-test "a post with a bad reading logs nothing" {
+test "a malformed post logs nothing" {
   with_server(() => {
     admin = signed_in("admin")
     lab.add_products(admin)
     rack = lab.add_rack(admin, "A")
-    unknown = rack.post([healthy, `{"slot":2,"product":"GPU","temp_mc":1}`])
-    expect unknown.status() == 400 and unknown.text_at("field") == "readings[1].product"
     expect rack.post([healthy, `{"slot":2,"product":"FAN","temp_mc":1.5}`]).status() == 400
     expect rack.post([healthy, `{"slot":2,"product":"FAN","temp":99000}`]).status() == 400
     expect rack.post([healthy, `{"slot":2,"product":"\u0000"}`]).status() == 400
+    expect rack.post([healthy, `{"slot":2,"product":"NEW-1","temp_mc":1.5}`]).status() == 400
     expect rack.post(List.filled(1_001, copy healthy)).status() == 400
     expect admin.get("/readings").int_at("items.size") == 0
+  })
+}
+
+test "a product with no band costs only its own readings, and a repeat gets the same reply" {
+  with_lab((admin, rack) => {
+    thermal = lab.add_queue(admin, "thermal")
+    _ = lab.add_rule(admin, "product starts_with 'PSU' and temp_mc > 85000", 10, thermal)
+    retrying = lab.TestRack { ..rack, client: rack.client.with_header("idempotency-key", "k") }
+    for _ in 0..2 {
+      posted = retrying.post([hot(1, 50_000, "NEW-1"), hot(2, 120_000), hot(3, 50_000)])
+      expect posted.status() == 201
+      expect posted.body
+        == `{"logged":2,"failing":1,"refused":[{"index":0,"slot":1,"product":"NEW-1"}]}`
+      expect admin.get("/readings").int_at("items.size") == 2
+      expect admin.get("/queues/{thermal}/failures").int_at("items.0.slot") == 2
+
+      // The repeat is the same even though the band has now been set.
+      expect admin.put("/products/NEW-1", `{"temp_mc":{"min":0,"max":1}}`).status() == 204
+    }
+  })
+}
+
+test "a post is refused whole if no reading has a band, or if a slot isn't the rack's" {
+  with_lab((admin, _) => {
+    rack = lab.add_rack(admin, "B", slots: 64)
+    unknown = rack.post([hot(1, 50_000, "NEW-1")])
+    expect unknown.status() == 400 and unknown.text_at("field") == "readings[0].product"
+
+    stray = hot(65, 50_000, "NEW-1")
+    expect rack.post([hot(1, 50_000, "NEW-1"), hot(2, 120_000), stray]).status() == 403
+    expect rack.post([hot(1, 50_000, "NEW-1"), stray]).status() == 403
+
+    empty = rack.post([])
+    expect empty.status() == 201 and empty.body == `{"logged":0,"failing":0,"refused":[]}`
+    expect admin.get("/readings").int_at("items.size") == 0
+    expect admin.get("/failures/1").status() == 404
   })
 }
