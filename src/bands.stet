@@ -1,4 +1,4 @@
-// When a reading fails.
+// When a reading fails, and which of two values is worse.
 import json { Json }
 import sql { Row }
 
@@ -65,5 +65,71 @@ pub proof fn hotter_still_fails(band: Band, read: Measures, allowed: Int, hot: I
   claim if not band.breaches(Measures { ..read, temp_mc: allowed }).has(:temp_mc)
       and band.breaches(Measures { ..read, temp_mc: hot }).has(:temp_mc) {
     not band.breaches(Measures { ..read, temp_mc: hotter }).is_empty()
+  }
+}
+
+// ## Worst values
+
+pub spec fn distance_outside(value: Int, bounds: Bounds?) -> Int {
+  set = bounds else return 0
+  if set.min <= value <= set.max { return 0 }
+  min((value - set.min).abs(), (value - set.max).abs())
+}
+
+spec fn is_replaced(shown: Int?, read: Int?, bounds: Bounds?) -> Bool {
+  new = read else return false
+  kept = shown else return true
+  distance_outside(new, bounds) > distance_outside(kept, bounds)
+}
+
+spec fn value_after(shown: Int?, read: Int?, bounds: Bounds?) -> Int? {
+  if is_replaced(shown, read, bounds) { read } else { shown }
+}
+
+// What a failure that shows these values goes on to show, after another failing reading.
+pub fn Band.worst_of(self, shown: Measures, read: Measures) -> Measures {
+  claim result.temp_mc == value_after(shown.temp_mc, read.temp_mc, @temp_mc)
+  claim result.current_ma == value_after(shown.current_ma, read.current_ma, @current_ma)
+  claim result.voltage_mv == value_after(shown.voltage_mv, read.voltage_mv, @voltage_mv)
+  claim result.cycles == value_after(shown.cycles, read.cycles, @cycles)
+
+  Measures {
+    temp_mc: worse(shown.temp_mc, read.temp_mc, @temp_mc),
+    current_ma: worse(shown.current_ma, read.current_ma, @current_ma),
+    voltage_mv: worse(shown.voltage_mv, read.voltage_mv, @voltage_mv),
+    cycles: worse(shown.cycles, read.cycles, @cycles),
+  }
+}
+
+fn worse(shown: Int?, read: Int?, bounds: Bounds?) -> Int? {
+  new = read else return shown
+  kept = shown else return read
+  set = bounds else return shown
+  if set.excess(new) > set.excess(kept) { read } else { shown }
+}
+
+// A value and a bound can be too far apart for an Int.
+fn Bounds.excess(self, value: Int) -> i128 { max(max(i128(@min) - value, i128(value) - @max), 0) }
+
+// The measures that are in either list, in the usual order.
+pub fn in_either(first: [Measure], second: [Measure]) -> List<Measure> {
+  claim every measure: Measure {
+    result.has(measure) == (first.has(measure) or second.has(measure))
+  }
+
+  claim every at in 1..result.size { Int(result[at - 1]) < Int(result[at]) }
+
+  Measure.all.filter(measure => first.has(measure) or second.has(measure))
+}
+
+// The harm to a reviewer: a failure looks fine in a measure that it or a later reading has outside.
+pub proof fn nothing_outside_is_hidden(
+  band: Band,
+  shown: Measures,
+  read: Measures,
+  measure: Measure,
+) {
+  claim if band.breaches(shown).has(measure) or band.breaches(read).has(measure) {
+    band.breaches(band.worst_of(shown, read)).has(measure)
   }
 }
