@@ -271,5 +271,17 @@ pub Migrations is db.Schema {
         end $$
         """,
     ),
+    // A failure's values can change until it's closed, but not as it's closed.
+    db.step(
+      "let_unclosed_failures_get_worse",
+      """
+        drop trigger failure_keeps_its_facts on failure;
+        create trigger failure_keeps_its_facts after update of rack_id, rack, slot, product, opened_at
+          on failure execute function refuse();
+        create trigger closed_failure_keeps_its_values
+          after update of temp_mc, current_ma, voltage_mv, cycles, out_of_band on failure for each row
+          when (new.status = 'closed') execute function refuse()
+        """,
+    ),
   ]
 }

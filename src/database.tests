@@ -53,23 +53,39 @@ test "a reading or a failure has to be in a slot that its own rack has" {
   })
 }
 
-test "what a rack reported is never changed afterward" {
+test "a reading never changes, nor does where or when a failure began" {
   with_lab((admin, rack) => {
     _ = lab.add_rack(admin, "B")
     _ = rack.post([hot(1, 90_000), hot(1, 70_000)])
-    changes: List<sql.Fragment<Migrations>> = [
-      "rack_id = 2",
-      "slot = 2",
-      "product = 'FAN'",
-      "temp_mc = 1",
-      "current_ma = 1",
-      "voltage_mv = 1",
-      "cycles = 1",
-      "out_of_band = array[]::text[]",
-    ]
-    for change in changes {
+    places: List<sql.Fragment<Migrations>> = ["rack_id = 2", "slot = 2", "product = 'FAN'"]
+    for change in places {
       expect outcome("update reading set {change} where id = 2") == broke("reading_keeps_its_facts")
       expect outcome("update failure set {change}") == broke("failure_keeps_its_facts")
+    }
+
+    expect outcome("update failure set rack = 'B'") == broke("failure_keeps_its_facts")
+    expect outcome("update failure set opened_at = now()") == broke("failure_keeps_its_facts")
+    for change in new_values() {
+      expect outcome("update reading set {change} where id = 2") == broke("reading_keeps_its_facts")
+    }
+  })
+}
+
+fn new_values() -> List<sql.Fragment<Migrations>> {
+  ["temp_mc = 1", "current_ma = 1", "voltage_mv = 1", "cycles = 1", "out_of_band = array[]::text[]"]
+}
+
+test "a failure's values can only change until it's closed" {
+  with_lab((admin, rack) => {
+    _ = rack.post([hot(1, 90_000), hot(2, 90_000), hot(3, 90_000)])
+    _ = admin.post("/failures/2/claim", "")
+    _ = admin.post("/failures/3/close", "\{}")
+    for change in new_values() {
+      expect outcome("update failure set {change} where id = 1") == "saved"
+      expect outcome("update failure set {change} where id = 2") == "saved"
+      expect outcome("update failure set {change} where id = 3").starts_with("it broke the rule")
+      expect outcome("update failure set {change}, status = 'closed' where id = 2")
+        == broke("closed_failure_keeps_its_values")
     }
   })
 }
