@@ -5,7 +5,7 @@ import filters { Filter, Operand, Value }
 import sql { Row }
 import ./bands { Measures }
 
-// The reading that opened a failure, and where it came from.
+// A failure's values, and where they came from.
 pub data Facts is Row { rack_id: Int, rack: Text, slot: Int, product: Text, measures: Measures }
 
 type Kind = number | text

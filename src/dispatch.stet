@@ -1,4 +1,5 @@
-// Opens failures and puts them in queues. Nothing else chooses a failure's queue.
+// Opens failures, follows them as they get worse, and puts them in queues. Nothing else chooses a
+// failure's queue.
 //
 // Each failure records the version of the rules that routed it, and a job routes the open ones
 // whose version is behind. So the job keeps no place of its own, and is safe to repeat or to run
@@ -12,8 +13,9 @@ import server/jobs
 import server/jobs_sql
 import server/row
 import ./access { Failures, Lead, Rules }
-import ./bands { Measure }
+import ./bands { Band, Measure }
 import ./conditions { Facts }
+import ./review { Status }
 import ./routing { Routing, Rule }
 
 // Hundreds of long rules take milliseconds for each failure, and a transaction only lets its core's
@@ -56,9 +58,9 @@ fn advance_version(edit tx: Tx) {
   tx.must_change("update {access.rulebook_for_dispatch()} set version = version + 1")
 }
 
-// ## New failures
+// ## Failing readings
 
-// A reading that's out of band.
+// A reading that's out of band, or the worst values of several from one board.
 pub data Breach is Row { facts: Facts, out_of_band: List<Measure> }
 
 // A product in one of a rack's slots.
@@ -72,45 +74,50 @@ data Opener is Row { breach: Breach, is_waiting: Bool }
 
 data Routed is Row { routing: Routing, rules_version: Int }
 data NewFailure is Row { opener: Opener, routed: Routed }
-data Unclosed is Row { id: Int, slot: Int, product: Text }
+data Unclosed is Row { id: Int, status: Status, shown: Breach }
 
-// Where the failures that a post is about to open should go.
+// Where the failures that a post is about to open or make worse should go.
 pub type Routes { by_facts: Map<Facts, Routed> = Map() }
 
 // Does the slow part of `failures_for`, outside any transaction.
-pub fn route_ahead(rack_id: Int, breaches: [Breach]) -> Routes {
+pub fn route_ahead(rack_id: Int, breaches: [Breach], bands_by_product: Map<Text, Band>) -> Routes {
   var routes = Routes {}
   if breaches.is_empty() { return routes }
-  wanted = openers(breaches, db.snapshot(tx => unclosed_in(edit tx, rack_id, breaches)))
+  existing = db.snapshot(tx => unclosed_in(edit tx, rack_id, breaches))
+  changes = changes_for(breaches, existing, bands_by_product)
+  wanted = changes.opened.map(opener => opener.breach.facts)
+    + changes.worsened
+      .filter(failure => failure.status == :open)
+      .map(failure => failure.shown.facts)
   if wanted.is_empty() { return routes }
 
   (rules, rules_version) = db.snapshot(tx => (load_rules(edit tx), current_version(edit tx)))
-  for opener in wanted {
+  for facts in wanted {
     if not tasks.yield_now() { fail error.unavailable("routing ran out of time") }
-    facts = opener.breach.facts
     routes.by_facts[facts] = Routed { routing: routing.route(rules, facts), rules_version }
   }
 
   routes
 }
 
-// Makes sure that each of these boards in one rack has a failure that isn't closed, and returns
-// their ids. A board that has none gets one from the first of its breaches.
+// Makes sure that each of these boards in one rack has a failure that isn't closed, and that it
+// shows the worst of the board's breaches. Returns their ids.
 pub fn failures_for(
   edit tx: Tx,
   rack_id: Int,
   breaches: [Breach],
+  bands_by_product: Map<Text, Band>,
   ahead: Routes,
 ) -> Map<Board, Int> {
   claim before routing.route(_, facts) { not ahead.by_facts.has(facts) }
 
   if breaches.is_empty() { return Map() }
   existing = unclosed_in(edit tx, rack_id, breaches)
-  wanted = openers(breaches, existing)
-  if wanted.is_empty() { return existing }
+  changes = changes_for(breaches, existing, bands_by_product)
+  if changes.opened.is_empty() and changes.worsened.is_empty() { return ids_of(existing) }
 
   (rules, rules_version) = (load_rules(edit tx), current_version(edit tx))
-  for batch in wanted.chunks(batch_size) {
+  for batch in changes.opened.chunks(batch_size) {
     opened = batch.map(opener => {
       // A board is missing if it still had a failure a moment ago.
       routed = ahead.by_facts.get(opener.breach.facts)
@@ -121,25 +128,96 @@ pub fn failures_for(
     _ = tx.insert_all(access.failures_for_dispatch(), opened)
   }
 
+  for failure in changes.worsened {
+    save_values(edit tx, failure)
+    if failure.status != :open { continue }
+    routed = ahead.by_facts.get(failure.shown.facts)
+      else Routed { routing: routing.route(rules, failure.shown.facts), rules_version }
+    save_route(edit tx, failure.id, routed)
+  }
+
   // If the rules have changed since, their job may have finished without seeing these.
   if ahead.by_facts.any((_, routed) => routed.rules_version < rules_version) {
     request_rerouting(edit tx)
   }
 
-  unclosed_in(edit tx, rack_id, breaches)
+  if changes.opened.is_empty() { return ids_of(existing) }
+  ids_of(unclosed_in(edit tx, rack_id, breaches))
+}
+
+fn ids_of(failures: Map<Board, Unclosed>) -> Map<Board, Int> {
+  Map.of_pairs(failures.map((board, failure) => (board, failure.id)))
+}
+
+fn save_values(edit tx: Tx, failure: Unclosed) {
+  values = failure.shown.facts.measures
+  tx.must_change("""
+    update {access.failures_for_dispatch()}
+    set temp_mc = {values.temp_mc}, current_ma = {values.current_ma},
+      voltage_mv = {values.voltage_mv}, cycles = {values.cycles},
+      out_of_band = {failure.shown.out_of_band}::text[]
+    where id = {failure.id}
+    """)
+}
+
+// What a post does to its rack's failures. Each has the values that it ends up with.
+data Changes { opened: List<Opener>, worsened: List<Unclosed> }
+
+fn changes_for(
+  breaches: [Breach],
+  existing: Map<Board, Unclosed>,
+  bands_by_product: Map<Text, Band>,
+) -> Changes {
+  worst = worst_by_board(breaches, existing, bands_by_product)
+  opened = openers(breaches, existing).map(opener => {
+    Opener { ..opener, breach: worst.get(opener.breach.board()) else panic("it has a breach") }
+  })
+
+  var worsened = List<Unclosed>()
+  for board, failure in existing {
+    if worst.get(board) is some(shown) and shown != failure.shown {
+      worsened.push(Unclosed { ..failure, shown })
+    }
+  }
+
+  Changes { opened, worsened }
+}
+
+// What each board's failure shows once these breaches have been counted, in order.
+fn worst_by_board(
+  breaches: [Breach],
+  existing: Map<Board, Unclosed>,
+  bands_by_product: Map<Text, Band>,
+) -> Map<Board, Breach> {
+  var worst = Map<Board, Breach>()
+  for breach in breaches {
+    board = breach.board()
+    band = bands_by_product.get(board.product) else panic("a reading can't fail without a band")
+    shown = worst.get(board) else existing.get(board)?.shown else breach
+    worst[board] = shown.after(breach, band)
+  }
+
+  worst
+}
+
+fn Breach.after(self, later: Breach, band: Band) -> Breach {
+  Breach {
+    facts: Facts { ..@facts, measures: band.worst_of(@facts.measures, later.facts.measures) },
+    out_of_band: bands.in_either(@out_of_band, later.out_of_band),
+  }
 }
 
 spec fn is_same_board(a: Breach, b: Breach) -> Bool {
   a.facts.slot == b.facts.slot and a.facts.product == b.facts.product
 }
 
-spec fn has_failure(slot: Int, existing: Map<Board, Int>, opened: [Opener]) -> Bool {
+spec fn has_failure(slot: Int, existing: Map<Board, Unclosed>, opened: [Opener]) -> Bool {
   (any board in existing.keys() { board.slot == slot })
     or any opener in opened { opener.breach.facts.slot == slot }
 }
 
 // The breaches that open a failure. `existing` has the boards that already have one.
-fn openers(breaches: [Breach], existing: Map<Board, Int>) -> List<Opener> {
+fn openers(breaches: [Breach], existing: Map<Board, Unclosed>) -> List<Opener> {
   // The harms: a failing board reaches nobody, or is reviewed twice over.
   claim every breach in breaches {
     existing.has(breach.board()) or any opener in result { is_same_board(opener.breach, breach) }
@@ -183,13 +261,13 @@ fn openers(breaches: [Breach], existing: Map<Board, Int>) -> List<Opener> {
 }
 
 // Every product's, in the slots of these breaches.
-fn unclosed_in(edit tx: Tx, rack_id: Int, breaches: [Breach]) -> Map<Board, Int> {
+fn unclosed_in(edit tx: Tx, rack_id: Int, breaches: [Breach]) -> Map<Board, Unclosed> {
   slots = breaches.map(breach => breach.facts.slot)
   found = tx.all<Unclosed>("""
-    select id, slot, product from {access.failures_for_dispatch()}
+    select * from {access.failures_for_dispatch()}
     where rack_id = {rack_id} and slot = any({slots}) and status <> 'closed'
     """)
-  Map.of(found, failure => (Board { slot: failure.slot, product: failure.product }, failure.id))
+  Map.of(found, failure => (failure.shown.board(), failure))
 }
 
 // Call this once a failure has been closed. The oldest that was waiting for its slot joins a queue.
@@ -212,20 +290,29 @@ pub fn open_successor(edit tx: Tx, closed_id: Int) {
 type Rerouting {}
 Rerouting is jobs_sql.Queue<Text> { name = "rerouting" }
 
-// A claim that's released needs this too, since the rules may have changed while it was held.
-pub fn request_rerouting(edit tx: Tx) { Rerouting {}.add(edit tx, "lab", "open failures") }
+fn request_rerouting(edit tx: Tx) { Rerouting {}.add(edit tx, "lab", "open failures") }
+
+// Has the job route these open failures again, even if the rules are the same as before. A claim
+// that's released needs this, since its values may have changed while it was held.
+pub fn reroute_later(edit tx: Tx, ids: [Int]) {
+  claim if succeeds and ids.size > 0 { request_rerouting returned _ }
+
+  if ids.is_empty() { return }
+  tx.must_change(
+    "update {access.failures_for_dispatch()} set rules_version = 0 where id = any({ids})"
+  )
+  request_rerouting(edit tx)
+}
 
 // Opens failures again when their reviewer can no longer reach them, so that someone else can.
 pub fn release_all(edit tx: Tx, claims: sql.Rows<Failures>) {
-  claim if succeeds {
-    db.Tx.execute_and_count returned 0 or request_rerouting returned _
-  }
+  claim if succeeds { reroute_later returned _ }
 
-  released = tx.execute_and_count("""
+  released = tx.execute_all<Int>("""
     update {access.failures_for_dispatch()} set status = 'open', reviewer_id = null
-    where id in (select held.id from {claims} held)
+    where id in (select held.id from {claims} held) returning id
     """)
-  if released > 0 { request_rerouting(edit tx) }
+  reroute_later(edit tx, released)
 }
 
 // A job is never given up, or failures would be left in the wrong queues.
@@ -267,12 +354,17 @@ fn reroute_batch(edit tx: Tx) -> Int {
 fn route_again(edit tx: Tx, failures: [OpenFailure], version: Int) {
   rules = load_rules(edit tx)
   for failure in failures {
-    routed = routing.route(rules, failure.facts)
-    tx.must_change("""
-      update {access.failures_for_dispatch()}
-      set queue_id = {routed.queue_id}, rule_id = {routed.rule_id},
-        undecided_rule_ids = {routed.undecided_rule_ids}::bigint[], rules_version = {version}
-      where id = {failure.id}
-      """)
+    routed = Routed { routing: routing.route(rules, failure.facts), rules_version: version }
+    save_route(edit tx, failure.id, routed)
   }
+}
+
+fn save_route(edit tx: Tx, id: Int, routed: Routed) {
+  tx.must_change("""
+    update {access.failures_for_dispatch()}
+    set queue_id = {routed.routing.queue_id}, rule_id = {routed.routing.rule_id},
+      undecided_rule_ids = {routed.routing.undecided_rule_ids}::bigint[],
+      rules_version = {routed.rules_version}
+    where id = {id}
+    """)
 }

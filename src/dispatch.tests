@@ -39,7 +39,7 @@ test "a slot that keeps failing has one failure, which holds each failing readin
     _ = rack.post([hot(1, 81_000), hot(1, 82_000)])
     _ = rack.post([hot(1, 70_000), hot(1, 83_000)])
     _ = lab.add_rack(admin, "B").post([hot(1, 84_000)])
-    expect admin.get("/failures/1").int_at("temp_mc") == 81_000
+    expect admin.get("/failures/1").int_at("temp_mc") == 83_000
     expect admin.get("/readings?failure_id=1").int_at("items.size") == 3
     expect admin.get("/failures/2").text_at("rack") == "B"
     expect admin.get("/failures/3").status() == 404
@@ -151,11 +151,12 @@ fn open_after(meanwhile: fn()) {
     out_of_band: [:temp_mc],
   })
 
+  known = Map.of_pairs([(Text("PSU-1"), Band {})])
   with db.Pool = db.new_pool(), db.Db = test_db.of_scene() {
-    routes = route_ahead(1, breaches)
+    routes = route_ahead(1, breaches, known)
     meanwhile()
     wait(5s)
-    _ = db.transaction(tx => failures_for(edit tx, 1, breaches, routes))
+    _ = db.transaction(tx => failures_for(edit tx, 1, breaches, known, routes))
   }
 }
 

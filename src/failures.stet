@@ -19,7 +19,7 @@ pub fn add_routes(edit router: http.Router<Text>) {
   router.with(dispatch.may_route, group => group.change("POST /failures/:id/close", close_failure))
 }
 
-// The measures are those of the reading that opened it.
+// Each measure is the worst of its readings', so they may come from different ones.
 pub data Failure is Row {
   id: Id<Failures>,
   rack_id: Int,
@@ -66,7 +66,10 @@ fn close_failure(person: Person, edit tx: Tx, id: Int, verdict: Verdict) -> Fail
 fn take_step(person: Person, edit tx: Tx, id: Int, step: Step, note: Text? = none) -> Failure {
   claim before Review.after(_, asked, actor) { asked == step and actor.id == person.id }
   claim if succeeds { Review.after returned _ }
-  claim if succeeds and step == :releasing { dispatch.request_rerouting returned _ }
+  claim if succeeds and step == :releasing {
+    any dispatch.reroute_later(_, ids) returned _ { ids.has(id) }
+  }
+
   claim if succeeds and step == :closing { dispatch.open_successor(_, id) returned _ }
 
   failures = access.failures_to_review(person)
@@ -81,7 +84,7 @@ fn take_step(person: Person, edit tx: Tx, id: Int, step: Step, note: Text? = non
     """))
 
   match next.status {
-    :open => dispatch.request_rerouting(edit tx)
+    :open => dispatch.reroute_later(edit tx, [id])
     :claimed => {}
     :closed => dispatch.open_successor(edit tx, id)
   }

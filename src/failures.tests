@@ -136,7 +136,7 @@ test "another product that fails in the same slot isn't closed with the first" {
 
     _ = admin.post("/failures/1/close", "\{}")
     successor = admin.get("/failures/2")
-    expect successor.int_at("queue_id") == fans and successor.int_at("temp_mc") == 91_000
+    expect successor.int_at("queue_id") == fans and successor.int_at("temp_mc") == 93_000
     for id in 1..=2 {
       expect admin.get("/readings?failure_id={id}").int_at("items.size") == 2
     }

@@ -37,6 +37,7 @@ claim never uses access.failures_for_dispatch except [
   dispatch.route_ahead,
   dispatch.failures_for,
   dispatch.open_successor,
+  dispatch.reroute_later,
   dispatch.release_all,
   dispatch.reroute_batch,
 ]

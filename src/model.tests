@@ -12,7 +12,7 @@ with keys.Keys, keys.KeyChecks = lab.database_keys()
 // ## Actions
 
 type Small = Int where 0 <= it <= 2
-type Heat = far_over | over | on_bound | unreported
+type Heat = far_over | over | on_bound | unreported | under
 type Question = anything | very_hot | not_very_hot | low_slot | fans | rack_b_or_very_hot
 type Person = ann | lee
 type Rank = reviewer | lead
@@ -53,6 +53,7 @@ table temp_of(heat: Heat) -> Int? {
   :on_bound   => 80_000
   :over       => 80_001
   :far_over   => 90_000
+  :under      => -10_000  // as far outside as :far_over, unless the band is wide
 }
 
 table condition_of(question: Question) -> Str {
@@ -144,11 +145,33 @@ fn Model.is_waiting(self, failure: Failure) -> Bool {
   })
 }
 
-// Returns the id of the unclosed failure for the slot and product, and opens one if there's none.
+fn distance(value: Int, low: Int, high: Int) -> Int {
+  if value < low { low - value } else if value > high { value - high } else { 0 }
+}
+
+fn Failure.count(edit self, reading: Reading, max_temp: Int) {
+  if reading.temp_mc is some(new) {
+    is_kept = @temp_mc is some(shown) and distance(shown, 0, max_temp) >= distance(new, 0, max_temp)
+    if not is_kept { @temp_mc = new }
+  }
+
+  if distance(reading.voltage_mv, 11_000, 13_000) > distance(@voltage_mv, 11_000, 13_000) {
+    @voltage_mv = reading.voltage_mv
+  }
+
+  seen = @out_of_band + reading.out_of_band
+  usual_order: List<Text> = ["temp_mc", "voltage_mv"]
+  @out_of_band = usual_order.filter(measure => seen.has(measure))
+}
+
+// Counts the reading in the unclosed failure for its slot and product, and opens one if there's
+// none. Returns its id.
 fn Model.failure_for(edit self, reading: Reading) -> Int {
-  for failure in @failures {
+  max_temp = @max_temps[products.find(reading.product) else panic("it has a band")]
+  for edit failure in @failures {
     is_same_slot = failure.rack_id == reading.rack_id and failure.slot == reading.slot
     if is_same_slot and failure.product == reading.product and failure.status != "closed" {
+      failure.count(reading, max_temp)
       return failure.id
     }
   }
@@ -170,7 +193,8 @@ fn Model.failure_for(edit self, reading: Reading) -> Int {
 fn Model.post(edit self, rack: Rack, samples: [Sample]) {
   readings = samples.map(sample => {
     var out_of_band = List<Text>()
-    if @max_temps.get(sample.product) is some(most) and (temp_of(sample.heat) else 0) > most {
+    if @max_temps.get(sample.product) is some(most)
+        and not 0 <= (temp_of(sample.heat) else 0) <= most {
       out_of_band.push("temp_mc")
     }
 
@@ -420,5 +444,26 @@ test "the lab agrees with the model where one thing could be taken for its neigh
     :toggle_seat(:ann, 1),
     :toggle_seat(:ann, 0),
     :set_access(:lee, :lead, true),
+  ])
+}
+
+test "the lab agrees with the model as failures get worse" {
+  cold = Sample { slot: 0, product: 1, heat: :under, is_undervolted: false }
+  hot = Sample { ..cold, heat: :far_over }
+  play([
+    // One that's waiting keeps its value on a tie, and is routed by it when its turn comes.
+    :post(:a, [cold, hot, Sample { ..cold, product: 2, is_undervolted: true }]),
+    :close_failure(:lee, 4),
+
+    // Under a wider band the tie is broken, so a new failure ends on its second reading.
+    :set_band(1, true),
+    :post(:a, [Sample { ..hot, slot: 1 }, Sample { ..cold, slot: 1 }, Sample { ..hot, slot: 1 }]),
+
+    // A claim gets worse while the rules stay the same, and moves once its reviewer loses it.
+    :post(:a, [Sample { ..hot, slot: 1, product: 0, heat: :over }]),
+    :close_failure(:lee, 1),
+    :claim_failure(:ann, 0),
+    :post(:a, [Sample { ..hot, slot: 1, product: 0 }]),
+    :toggle_seat(:ann, 0),
   ])
 }

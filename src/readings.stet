@@ -63,18 +63,20 @@ fn rehearse(caller: SignedIn<Text>, _: http.CallKey, rack_id: Int, post: Post) -
   rack = access.own_rack_for_now(caller, rack_id)
   bands_by_product = db.snapshot(tx => load_bands(edit tx, rack, post.readings))
   breaches = breaches_in(rack, judge(rack, bands_by_product, post.readings))
-  Rehearsed { rack_id, readings: post.readings, routes: dispatch.route_ahead(rack.id, breaches) }
+  routes = dispatch.route_ahead(rack.id, breaches, bands_by_product)
+  Rehearsed { rack_id, readings: post.readings, routes }
 }
 
 // The readings that have a band are logged together or not at all, along with their failures.
 fn log_readings(caller: SignedIn<Text>, edit tx: Tx, post: Rehearsed) -> Created<Receipt> {
-  // Readings are saved, and failures opened, only in the slots of the rack that the key belongs to.
+  // Readings are saved, and failures opened or changed, only in the slots of the rack that the key
+  // belongs to.
   claim before save(_, owner, entries, _) {
     access.own_rack(_, caller, post.rack_id) returned owner
       and every entry in entries { entry.rack_id == owner.id and 1 <= entry.slot <= owner.slots }
   }
 
-  claim before dispatch.failures_for(_, id, breaches, _) {
+  claim before dispatch.failures_for(_, id, breaches, _, _) {
     any access.own_rack(_, sender, _) returned owner {
       sender.id == caller.id and id == owner.id and every breach in breaches {
         breach.facts.rack_id == owner.id and 1 <= breach.facts.slot <= owner.slots
@@ -85,7 +87,7 @@ fn log_readings(caller: SignedIn<Text>, edit tx: Tx, post: Rehearsed) -> Created
   // A post that's accepted is saved as it was judged, and its failing readings are passed on.
   claim before judge(_, _, readings) { readings == post.readings }
   claim before breaches_in(_, entries) { judge returned entries }
-  claim before dispatch.failures_for(_, _, breaches, _) { breaches_in returned breaches }
+  claim before dispatch.failures_for(_, _, breaches, _, _) { breaches_in returned breaches }
   claim before save(_, _, entries, _) { judge returned entries }
   claim if succeeds { dispatch.failures_for returned _ and save returned _ }
 
@@ -93,7 +95,7 @@ fn log_readings(caller: SignedIn<Text>, edit tx: Tx, post: Rehearsed) -> Created
   bands_by_product = load_bands(edit tx, rack, post.readings)
   entries = judge(rack, bands_by_product, post.readings)
   breaches = breaches_in(rack, entries)
-  failure_ids = dispatch.failures_for(edit tx, rack.id, breaches, post.routes)
+  failure_ids = dispatch.failures_for(edit tx, rack.id, breaches, bands_by_product, post.routes)
   refused = left_out(bands_by_product, post.readings)
   receipt = Receipt { logged: entries.size, failing: breaches.size, refused }
   save(edit tx, rack, entries, failure_ids)
