@@ -208,3 +208,29 @@ test "an upgrade gives each product that was behind a failure one of its own, in
     },
   )
 }
+
+// The failure shows its first reading, though a hotter one was logged.
+const before_failures_got_worse: Sql = """
+  insert into product values ('PSU-1', '\{"temp_mc":\{"min":0,"max":80000}}');
+  insert into rack (name, slots) values ('A', 1);
+  insert into failure (rack_id, rack, slot, product, temp_mc, out_of_band, queue_id, undecided_rule_ids)
+  values (1, 'A', 1, 'PSU-1', 81000, array['temp_mc'], 1, array[]::bigint[]);
+  insert into reading (rack_id, slot, product, temp_mc, out_of_band, failure_id)
+  select 1, 1, 'PSU-1', temp_mc, array['temp_mc'], 1 from unnest(array[81000, 120000]) temp_mc
+  """
+
+test "after an upgrade, a failure goes on from the values that it had" {
+  older = Migrations.steps[..26]  // up to keep_readings_with_their_product
+  test_db.run(
+    main.main,
+    older,
+    settings: lab.admin_settings,
+    inserts: [before_failures_got_worse],
+    () => {
+      admin = lab.signed_in("admin")
+      expect admin.get("/failures/1").int_at("temp_mc") == 81_000
+      expect lab.with_key(admin, 1, "A").post([hot(1, 82_000)]).status() == 201
+      expect admin.get("/failures/1").int_at("temp_mc") == 82_000
+    },
+  )
+}

@@ -43,6 +43,11 @@ pub data TestRack { id: Int, key_id: Text, client: TestClient }
 pub fn add_rack(admin: TestClient, name: Str, slots: Int = 8) -> TestRack {
   id = admin.post("/racks", json.object().put("name", name).put("slots", slots).finish())
     .int_at("id")
+  with_key(admin, id, name)
+}
+
+// Makes a key for a rack that's already there.
+pub fn with_key(admin: TestClient, id: Int, name: Str) -> TestRack {
   key = admin.post("/racks/{id}/keys", new_key)
   client = as_user("rack {name}").with_header("authorization", "Bearer {key.text_at("key")}")
   TestRack { id, key_id: key.text_at("id"), client }
