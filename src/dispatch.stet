@@ -74,7 +74,8 @@ data Opener is Row { breach: Breach, is_waiting: Bool }
 
 data Routed is Row { routing: Routing, rules_version: Int }
 data NewFailure is Row { opener: Opener, routed: Routed }
-data Unclosed is Row { id: Int, status: Status, shown: Breach }
+data Unclosed is Row { id: Int, status: Status, shown: Breach, routed: Routed }
+data Rewritten is Row { id: Int, shown: Breach, routed: Routed }
 
 // Where the failures that a post is about to open or make worse should go.
 pub type Routes { by_facts: Map<Facts, Routed> = Map() }
@@ -128,13 +129,14 @@ pub fn failures_for(
     _ = tx.insert_all(access.failures_for_dispatch(), opened)
   }
 
-  for failure in changes.worsened {
-    save_values(edit tx, failure)
+  var worsened = changes.worsened
+  for edit failure in worsened {
     if failure.status != :open { continue }
-    routed = ahead.by_facts.get(failure.shown.facts)
+    failure.routed = ahead.by_facts.get(failure.shown.facts)
       else Routed { routing: routing.route(rules, failure.shown.facts), rules_version }
-    save_route(edit tx, failure.id, routed)
   }
+
+  save_worsened(edit tx, worsened)
 
   // If the rules have changed since, their job may have finished without seeing these.
   if ahead.by_facts.any((_, routed) => routed.rules_version < rules_version) {
@@ -149,15 +151,26 @@ fn ids_of(failures: Map<Board, Unclosed>) -> Map<Board, Int> {
   Map.of_pairs(failures.map((board, failure) => (board, failure.id)))
 }
 
-fn save_values(edit tx: Tx, failure: Unclosed) {
-  values = failure.shown.facts.measures
-  tx.must_change("""
-    update {access.failures_for_dispatch()}
-    set temp_mc = {values.temp_mc}, current_ma = {values.current_ma},
-      voltage_mv = {values.voltage_mv}, cycles = {values.cycles},
-      out_of_band = {failure.shown.out_of_band}::text[]
-    where id = {failure.id}
+const take_values: Sql = """
+  (id) do update set temp_mc = excluded.temp_mc, current_ma = excluded.current_ma,
+    voltage_mv = excluded.voltage_mv, cycles = excluded.cycles, out_of_band = excluded.out_of_band
+  """
+
+// Every row is already there. An insert is the quick way to write many, and with an update for
+// each, a whole rack's post took long enough to be refused.
+fn save_worsened(edit tx: Tx, worsened: [Unclosed]) {
+  failures = access.failures_for_dispatch()
+  _ = tx.insert_all(failures, rows_of(worsened, :claimed), on_conflict: "{take_values}")
+  _ = tx.insert_all(failures, rows_of(worsened, :open), on_conflict: """
+    {take_values}, queue_id = excluded.queue_id, rule_id = excluded.rule_id,
+      undecided_rule_ids = excluded.undecided_rule_ids, rules_version = excluded.rules_version
     """)
+}
+
+fn rows_of(failures: [Unclosed], status: Status) -> List<Rewritten> {
+  failures.filter(failure => failure.status == status).map(failure => {
+    Rewritten { id: failure.id, shown: failure.shown, routed: failure.routed }
+  })
 }
 
 // What a post does to its rack's failures. Each has the values that it ends up with.
