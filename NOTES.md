@@ -1,7 +1,10 @@
 # Notes
 
 ## Open questions about the spec
-None.
+- **May a failure that gets worse wait for re-routing, so that its post isn't refused?** It does in one
+  case. If two of a rack's posts overlap and change the same failures, the second routes them by the
+  combined values for a tenth of a second, and leaves any others to re-routing. That takes both many
+  failures and many long rules. Their values are saved at once either way.
 
 ## What must always hold
 1. A reading fails exactly when one of its measures is below the band's lower bound or above its

@@ -22,6 +22,9 @@ import ./routing { Routing, Rule }
 // other requests run while it waits for the database. So it routes a few at a time.
 const batch_size = 25
 
+// This is behind every version of the rules, so the job routes any open failure that has it.
+const not_routed = 0
+
 // For a route that may open failures. With a time limit, `cpu` applies between waits.
 pub const may_route = http.Options { time_limit: 2m, cpu: 5s }
 
@@ -103,12 +106,16 @@ pub fn route_ahead(rack_id: Int, breaches: [Breach], bands_by_product: Map<Text,
 
 // Makes sure that each of these boards in one rack has a failure that isn't closed, and that it
 // shows the worst of the board's breaches. Returns their ids.
+//
+// If another post has changed these failures since `route_ahead`, they have to be routed here. That
+// could take seconds, so any that are left after `routing_time` go to the job.
 pub fn failures_for(
   edit tx: Tx,
   rack_id: Int,
   breaches: [Breach],
   bands_by_product: Map<Text, Band>,
   ahead: Routes,
+  routing_time: Duration = 100ms,
 ) -> Map<Board, Int> {
   claim before routing.route(_, facts) { not ahead.by_facts.has(facts) }
 
@@ -129,17 +136,24 @@ pub fn failures_for(
     _ = tx.insert_all(access.failures_for_dispatch(), opened)
   }
 
+  deadline = Clock.monotonic() + routing_time
   var worsened = changes.worsened
   for edit failure in worsened {
     if failure.status != :open { continue }
-    failure.routed = ahead.by_facts.get(failure.shown.facts)
-      else Routed { routing: routing.route(rules, failure.shown.facts), rules_version }
+    if ahead.by_facts.get(failure.shown.facts) is some(routed) {
+      failure.routed = routed
+    } else if Clock.monotonic() < deadline {
+      failure.routed = Routed { routing: routing.route(rules, failure.shown.facts), rules_version }
+    } else {
+      failure.routed.rules_version = not_routed
+    }
   }
 
   save_worsened(edit tx, worsened)
 
   // If the rules have changed since, their job may have finished without seeing these.
-  if ahead.by_facts.any((_, routed) => routed.rules_version < rules_version) {
+  is_behind = ahead.by_facts.any((_, routed) => routed.rules_version < rules_version)
+  if is_behind or worsened.any(failure => failure.routed.rules_version == not_routed) {
     request_rerouting(edit tx)
   }
 
@@ -312,7 +326,7 @@ pub fn reroute_later(edit tx: Tx, ids: [Int]) {
 
   if ids.is_empty() { return }
   tx.must_change(
-    "update {access.failures_for_dispatch()} set rules_version = 0 where id = any({ids})"
+    "update {access.failures_for_dispatch()} set rules_version = {not_routed} where id = any({ids})"
   )
   request_rerouting(edit tx)
 }

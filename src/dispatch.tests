@@ -144,26 +144,28 @@ test "a failure that's posted or claimed as a rule changes ends in the right que
   })
 }
 
-// Takes a post's two steps apart, for slots 1 and 2.
-fn open_after(meanwhile: fn()) {
+// Takes a post's two steps apart, for slots 1 and 2. Its readings only have a low voltage.
+fn save_after(meanwhile: fn(), routing_time: Duration = 1s) {
+  measures = bands.Measures { voltage_mv: 2_000 }
   breaches = [1, 2].map(slot => Breach {
-    facts: Facts { rack_id: 1, rack: "A", slot, product: "PSU-1", measures: bands.Measures {} },
-    out_of_band: [:temp_mc],
+    facts: Facts { rack_id: 1, rack: "A", slot, product: "PSU-1", measures },
+    out_of_band: [:voltage_mv],
   })
 
-  known = Map.of_pairs([(Text("PSU-1"), Band {})])
+  band = Band { voltage_mv: bands.Bounds { min: 11_000, max: 13_000 } }
+  known = Map.of_pairs([(Text("PSU-1"), band)])
   with db.Pool = db.new_pool(), db.Db = test_db.of_scene() {
     routes = route_ahead(1, breaches, known)
     meanwhile()
     wait(5s)
-    _ = db.transaction(tx => failures_for(edit tx, 1, breaches, known, routes))
+    _ = db.transaction(tx => failures_for(edit tx, 1, breaches, known, routes, routing_time))
   }
 }
 
 test "failures that were routed ahead follow a rule that's added before they're saved" {
   with_lab((admin, _) => {
     thermal = lab.add_queue(admin, "thermal")
-    open_after(() => { _ = lab.add_rule(admin, "true", 0, thermal) })
+    save_after(() => { _ = lab.add_rule(admin, "true", 0, thermal) })
     expect becomes_true(5s, () => queues_of(admin, [1, 2]) == [thermal, thermal])
   })
 }
@@ -173,10 +175,36 @@ test "a slot whose failure is closed before a post is saved gets a new one in th
     thermal = lab.add_queue(admin, "thermal")
     _ = lab.add_rule(admin, "true", 0, thermal)
     _ = rack.post([hot(1, 90_000)])
-    open_after(() => {
+    save_after(() => {
       expect admin.post("/failures/1/close", "\{}").status() == 200
     })
 
     expect queues_of(admin, [2, 3]) == [thermal, thermal]
+  })
+}
+
+test "failures that got worse follow a rule that's added before the post is saved" {
+  with_lab((admin, rack) => {
+    power = lab.add_queue(admin, "power")
+    _ = rack.post([hot(1, 90_000), hot(2, 90_000)])
+    save_after(() => { _ = lab.add_rule(admin, "voltage_mv < 5000", 0, power) })
+    expect becomes_true(5s, () => queues_of(admin, [1, 2]) == [power, power])
+  })
+}
+
+test "failures that another post has just made worse are routed by the values of both" {
+  has_time = each(true, false)
+  with_lab((admin, rack) => {
+    both = lab.add_queue(admin, "both")
+    _ = lab.add_rule(admin, "temp_mc > 85000 and voltage_mv < 5000", 0, both)
+    _ = rack.post([hot(1, 81_000), hot(2, 81_000)])
+    save_after(
+      () => { _ = rack.post([hot(1, 90_000), hot(2, 90_000)]) },
+      if has_time { 1s } else { 0s },
+    )
+
+    if has_time { expect queues_of(admin, [1, 2]) == [both, both] }
+    expect becomes_true(5s, () => queues_of(admin, [1, 2]) == [both, both])
+    expect admin.get("/failures/1").int_at("temp_mc") == 90_000
   })
 }

@@ -13,8 +13,9 @@ port = int(os.environ["PORT"])
 PRODUCT = "PSU-".ljust(100, "0")
 
 
-def hot(slots):
-    return {"readings": [{"slot": slot, "product": PRODUCT, "temp_mc": 90000} for slot in slots]}
+def hot(slots, **measures):
+    reading = {"product": PRODUCT, "temp_mc": 90000} | measures
+    return {"readings": [reading | {"slot": slot} for slot in slots]}
 
 
 with lab.server(port) as admin:
@@ -45,14 +46,22 @@ with lab.server(port) as admin:
     def overheated(queue):
         return [row["id"] for row in admin.backlog(queue) if row["rack"] == "overheated"]
 
-    with ThreadPoolExecutor(len(neighbors)) as pool:
+    def get_worse(measures):
+        lab.Client(port, key).call("POST", path, hot(range(1, 1001), **measures))
+
+    with ThreadPoolExecutor(len(neighbors) + 2) as pool:
         traffic = [pool.submit(keep_failing, at + 1, *rack) for at, rack in enumerate(neighbors)]
         try:
             lab.Client(port, key).call("POST", path, hot(range(1, 1001)))  # new failures
             lab.Client(port, key).call("POST", path, hot(range(1, 1001)))  # the same ones again
+            get_worse({"temp_mc": 95000})
+
+            # Whichever of these is saved second has routed ahead by values that no longer apply.
+            list(pool.map(get_worse, [{"current_ma": 1}, {"cycles": 2}]))
             for failure_id in overheated(1):
                 ann.call("POST", f"/failures/{failure_id}/claim")
 
+            get_worse({"temp_mc": 99000})  # while they're all claimed
             admin.call("PUT", "/rules/1", rule | {"condition": "true", "queue_id": second})
             admin.call("DELETE", seat)  # releases 1,000 claims, which are then routed again
             lab.wait_until(200, lambda: len(overheated(second)) == 1000)
@@ -62,3 +71,5 @@ with lab.server(port) as admin:
     for rack in traffic:
         rack.result()
     assert admin.backlog(1) == [] and len(admin.backlog(second)) == 1000
+    for row in admin.backlog(second):
+        assert (row["temp_mc"], row["current_ma"], row["cycles"]) == ("99000", "1", "2"), row
