@@ -4,7 +4,7 @@ import keys
 import sql
 import tasks
 import server/db
-import server/scenarios { Reply, wait }
+import server/scenarios { Reply, TestClient, wait }
 import server/test_db
 import ./lab { hot, queues_of, rule_json, with_lab }
 
@@ -127,5 +127,84 @@ test "someone who loses a queue as they claim in it isn't left holding the failu
 
     expect change.status() == 204
     expect admin.get("/failures/1").text_at("status") == "open"
+  })
+}
+
+// Failure 1 is in the default queue at 81 °C, and at 95 °C it belongs in the second queue. It gets
+// that hot as someone takes this step. Returns the step's reply.
+fn warm_during(admin: TestClient, rack: lab.TestRack, step: Str, is_post_held: Bool) -> Reply {
+  _ = lab.add_rule(admin, "temp_mc > 85000", 0, lab.add_queue(admin, "thermal"))
+  _ = rack.post([hot(1, 81_000)])
+  if step == "release" { _ = admin.post("/failures/1/claim", "") }
+  wait(5s)
+
+  path = "/failures/1/{step}"
+  (posted, stepped) = if is_post_held {
+    overlap(() => rack.post([hot(1, 95_000)]), () => admin.post(path, "\{}"))
+  } else {
+    (first, second) = overlap(() => admin.post(path, "\{}"), () => rack.post([hot(1, 95_000)]))
+    (second, first)
+  }
+
+  expect posted.status() == 201 and stepped.status() == 200
+  stepped
+}
+
+test "a failure that gets worse as it's claimed stays where it was claimed" {
+  is_post_held = each(true, false)
+  with_lab((admin, rack) => {
+    claimed = warm_during(admin, rack, "claim", is_post_held)
+    failure = admin.get("/failures/1")
+    expect claimed.int_at("queue_id") == if is_post_held { 1 } else { 2 }
+    expect failure.int_at("queue_id") == claimed.int_at("queue_id")
+    expect failure.text_at("status") == "claimed" and failure.int_at("temp_mc") == 95_000
+  })
+}
+
+test "a failure that gets worse as it's released goes where its new values belong" {
+  is_post_held = each(true, false)
+  with_lab((admin, rack) => {
+    _ = warm_during(admin, rack, "release", is_post_held)
+    expect queues_of(admin, [1]) == [2]
+  })
+}
+
+test "a worse reading that comes as its failure is closed is shown by that one or the next" {
+  is_post_held = each(true, false)
+  with_lab((admin, rack) => {
+    closed = warm_during(admin, rack, "close", is_post_held)
+    expect admin.get("/failures/1").body == closed.body
+    expect closed.int_at("temp_mc") == if is_post_held { 81_000 } else { 95_000 }
+
+    failure = admin.get("/failures/{admin.get("/readings").int_at("items.0.failure_id")}")
+    expect failure.int_at("temp_mc") == 95_000 and failure.int_at("queue_id") == 2
+  })
+}
+
+test "two posts that overlap both count, and the failure is routed by their values together" {
+  with_lab((admin, rack) => {
+    both = lab.add_queue(admin, "both")
+    _ = lab.add_rule(admin, "temp_mc > 85000 and voltage_mv < 5000", 0, both)
+    _ = rack.post([hot(1, 81_000)])
+    (hotter, lower) = overlap(
+      () => rack.post([hot(1, 95_000)]),
+      () => rack.post([`{"slot":1,"product":"PSU-1","voltage_mv":2000}`]),
+    )
+    expect hotter.status() == 201 and lower.status() == 201
+    expect test_db.rows("select temp_mc, voltage_mv, queue_id from failure")
+      == [["95000", "2000", "{both}"]]
+  })
+}
+
+test "a failure that gets worse while the job is about to move it isn't routed by its old values" {
+  with_lab((admin, rack) => {
+    thermal = lab.add_queue(admin, "thermal")
+    _ = rack.post([hot(1, 81_000)])
+    (rule, post) = overlap(
+      () => admin.post("/rules", rule_json("temp_mc > 85000", 0, thermal)),
+      () => rack.post([hot(1, 95_000)]),
+    )
+    expect rule.status() == 201 and post.status() == 201
+    expect queues_of(admin, [1]) == [thermal]
   })
 }
