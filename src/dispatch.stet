@@ -13,7 +13,7 @@ import server/jobs
 import server/jobs_sql
 import server/row
 import ./access { Failures, Lead, Rules }
-import ./bands { Band, Measure }
+import ./bands { Band, Measure, Measures }
 import ./conditions { Facts }
 import ./review { Status }
 import ./routing { Routing, Rule }
@@ -118,6 +118,8 @@ pub fn failures_for(
   routing_time: Duration = 100ms,
 ) -> Map<Board, Int> {
   claim before routing.route(_, facts) { not ahead.by_facts.has(facts) }
+  claim before changes_for(counted, _, _) { counted == breaches }
+  claim if succeeds and breaches.size > 0 { changes_for returned _ }
 
   if breaches.is_empty() { return Map() }
   existing = unclosed_in(edit tx, rack_id, breaches)
@@ -195,6 +197,33 @@ fn changes_for(
   existing: Map<Board, Unclosed>,
   bands_by_product: Map<Text, Band>,
 ) -> Changes {
+  // Each failure that's written has its own board's values after the post.
+  claim every opener in result.opened {
+    shows_worst(opener.breach, opener.breach.board(), breaches, existing, bands_by_product)
+  }
+
+  claim every failure in result.worsened {
+    any board, before in existing {
+      failure.id == before.id
+        and failure.status == before.status
+        and failure.routed == before.routed
+        and shows_worst(failure.shown, board, breaches, existing, bands_by_product)
+    }
+  }
+
+  // The harm: a board fails or gets worse, and no failure shows it.
+  claim every breach in breaches {
+    board = breach.board()
+    match existing.get(board) {
+      none => any opener in result.opened { is_same_board(opener.breach, breach) }
+      some(before) => shows_worst(before.shown, board, breaches, existing, bands_by_product)
+        or any failure in result.worsened {
+          failure.id == before.id
+            and shows_worst(failure.shown, board, breaches, existing, bands_by_product)
+        }
+    }
+  }
+
   worst = worst_by_board(breaches, existing, bands_by_product)
   opened = openers(breaches, existing).map(opener => {
     Opener { ..opener, breach: worst.get(opener.breach.board()) else panic("it has a breach") }
@@ -202,6 +231,12 @@ fn changes_for(
 
   var worsened = List<Unclosed>()
   for board, failure in existing {
+    invariant every done, before in existing {
+      if not _rest.has(done) and worst.get(done) is some(after) and after != before.shown {
+        any written in worsened { written.id == before.id and written.shown == after }
+      }
+    }
+
     if worst.get(board) is some(shown) and shown != failure.shown {
       worsened.push(Unclosed { ..failure, shown })
     }
@@ -210,14 +245,58 @@ fn changes_for(
   Changes { opened, worsened }
 }
 
+// A board's values after these breaches, in order. With no failure it starts with none.
+spec fn values_after(
+  board: Board,
+  breaches: [Breach],
+  existing: Map<Board, Unclosed>,
+  bands_by_product: Map<Text, Band>,
+) -> Measures {
+  last = breaches.last() else return existing.get(board)?.shown.facts.measures else Measures {}
+  before = values_after(board, breaches[..breaches.size - 1], existing, bands_by_product)
+  band = bands_by_product.get(board.product) else return before
+  if last.board() == board { band.worst_of(before, last.facts.measures) } else { before }
+}
+
+spec fn shows_worst(
+  shown: Breach,
+  board: Board,
+  breaches: [Breach],
+  existing: Map<Board, Unclosed>,
+  bands_by_product: Map<Text, Band>,
+) -> Bool {
+  shown.facts.measures == values_after(board, breaches, existing, bands_by_product)
+    and every measure: Measure {
+      shown.out_of_band.has(measure)
+        == ((existing.get(board) is some(before) and before.shown.out_of_band.has(measure))
+          or any breach in breaches { breach.board() == board and breach.out_of_band.has(measure) })
+    }
+}
+
 // What each board's failure shows once these breaches have been counted, in order.
 fn worst_by_board(
   breaches: [Breach],
   existing: Map<Board, Unclosed>,
   bands_by_product: Map<Text, Band>,
 ) -> Map<Board, Breach> {
+  claim every breach in breaches { result.has(breach.board()) }
+  claim every board, shown in result {
+    shows_worst(shown, board, breaches, existing, bands_by_product)
+      and (existing.has(board) or shown.board() == board)
+  }
+
   var worst = Map<Board, Breach>()
-  for breach in breaches {
+  for at, breach in breaches {
+    invariant every earlier in breaches[..at] { worst.has(earlier.board()) }
+    invariant every board: Board {
+      match worst.get(board) {
+        some(shown) => shows_worst(shown, board, breaches[..at], existing, bands_by_product)
+          and (existing.has(board) or shown.board() == board)
+        none => values_after(board, breaches[..at], existing, bands_by_product)
+          == (existing.get(board)?.shown.facts.measures else Measures {})
+      }
+    }
+
     board = breach.board()
     band = bands_by_product.get(board.product) else panic("a reading can't fail without a band")
     shown = worst.get(board) else existing.get(board)?.shown else breach
@@ -333,6 +412,7 @@ pub fn reroute_later(edit tx: Tx, ids: [Int]) {
 
 // Opens failures again when their reviewer can no longer reach them, so that someone else can.
 pub fn release_all(edit tx: Tx, claims: sql.Rows<Failures>) {
+  claim before reroute_later(_, ids) { db.Tx.execute_all<Int> returned ids }
   claim if succeeds { reroute_later returned _ }
 
   released = tx.execute_all<Int>("""

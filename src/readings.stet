@@ -76,7 +76,7 @@ fn log_readings(caller: SignedIn<Text>, edit tx: Tx, post: Rehearsed) -> Created
       and every entry in entries { entry.rack_id == owner.id and 1 <= entry.slot <= owner.slots }
   }
 
-  claim before dispatch.failures_for(_, id, breaches, _, _) {
+  claim before dispatch.failures_for(_, id, breaches, _, _, _) {
     any access.own_rack(_, sender, _) returned owner {
       sender.id == caller.id and id == owner.id and every breach in breaches {
         breach.facts.rack_id == owner.id and 1 <= breach.facts.slot <= owner.slots
@@ -87,7 +87,8 @@ fn log_readings(caller: SignedIn<Text>, edit tx: Tx, post: Rehearsed) -> Created
   // A post that's accepted is saved as it was judged, and its failing readings are passed on.
   claim before judge(_, _, readings) { readings == post.readings }
   claim before breaches_in(_, entries) { judge returned entries }
-  claim before dispatch.failures_for(_, _, breaches, _, _) { breaches_in returned breaches }
+  claim before dispatch.failures_for(_, _, breaches, _, _, _) { breaches_in returned breaches }
+  claim before dispatch.failures_for(_, _, _, used, _, _) { judge(_, used, _) returned _ }
   claim before save(_, _, entries, _) { judge returned entries }
   claim if succeeds { dispatch.failures_for returned _ and save returned _ }
 
