@@ -14,14 +14,17 @@ BAND = {"temp_mc": {"min": 0, "max": 80000}}
 
 
 class Client:
-    def __init__(self, port, token=""):
-        self.port, self.token = port, token
+    def __init__(self, port, token="", idempotency_key=None):
+        self.port = port
+        self.headers = {"content-type": "application/json", "authorization": f"Bearer {token}"}
+        if idempotency_key:
+            self.headers["idempotency-key"] = idempotency_key
 
     def send(self, method, path, body=None):
         request = urllib.request.Request(
             f"http://127.0.0.1:{self.port}{path}",
             data=None if body is None else json.dumps(body).encode(),
-            headers={"content-type": "application/json", "authorization": f"Bearer {self.token}"},
+            headers=self.headers,
             method=method,
         )
         try:

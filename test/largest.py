@@ -27,9 +27,9 @@ with lab.server(port) as admin:
     admin.call("POST", "/queues", {"name": "second"})
     path, key = admin.add_rack(PRODUCT, 10000)
 
-    def post(first_slot):
+    def post(first_slot, **more):
         readings = [
-            {"slot": slot, "product": PRODUCT, "temp_mc": 2**63 - 1, "current_ma": -(2**63)}
+            {"slot": slot, "product": PRODUCT, "temp_mc": 2**63 - 1, "current_ma": -(2**63)} | more
             for slot in range(first_slot, first_slot + 1000)
         ]
         assert lab.Client(port, key).call("POST", path, {"readings": readings})["failing"] == 1000
@@ -46,6 +46,16 @@ with lab.server(port) as admin:
     timed("1,000 failures with 200 rules", lambda: post(1))
     timed("routing them again", lambda: reroute_to(2, 1000))
     assert len(admin.call("GET", "/failures/1")["undecided_rule_ids"]) == 50
+    timed("all of them getting new values", lambda: post(1, cycles=1))
+    assert admin.call("GET", "/failures/1000")["undecided_rule_ids"] == []
+
+    # JSON takes six bytes for each of these characters, so this is the largest reply to a post.
+    unknown = [{"slot": 10000, "product": "\x01" * 100}] * 999
+    body = {"readings": unknown + [{"slot": 1, "product": PRODUCT}]}
+    retrying = lab.Client(port, key, idempotency_key="largest")
+    receipt = timed("999 readings left out", lambda: retrying.call("POST", path, body))
+    assert receipt["refused"] == [reading | {"index": at} for at, reading in enumerate(unknown)]
+    assert receipt["logged"] == 1 and retrying.call("POST", path, body) == receipt
 
     for rule_id in range(2, 201):
         admin.call("DELETE", f"/rules/{rule_id}")
