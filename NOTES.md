@@ -27,6 +27,7 @@
   0), `slot` and `product` of each reading left out, in the order sent.
 - A post is refused whole with 400 if it's malformed, or if it has readings and none has a band. It's
   refused whole with 403 if a slot is outside 1 to the rack's `slots`, whatever products it names.
+- A product's name that's empty, is over 100 characters or has a NUL makes a post malformed.
 - A measure is missing if a rack leaves it out of a reading, or sends null. It's then neither below nor
   above its band, so a silent sensor doesn't fail its slot, even if the reading has no measures at all.
 - `cycles` is kept as the whole number that the rack sends. Racks, bands and rules only have to agree
@@ -68,7 +69,8 @@
 - A claim can be released by its reviewer, or by a lead or above. It's also released when its reviewer
   is taken off the queue, is disabled, or gets a role that can't reach it. It's then routed again.
 - A search leaves out closed failures unless it has `include_closed=true`, even `status = 'closed'`.
-- A queue is listed oldest first unless it's sorted, and missing values sort last either way.
+- A queue is listed oldest first unless it's sorted, and missing values sort last either way. In a
+  sort by a measure, a failure that gets worse between two pages may be on both or on neither.
 - A backlog is a queue's open and claimed failures. Its sheet is read in batches, so a failure that
   arrives or leaves during the download may or may not be in it.
 - Roles are ranked, so a manager may do all that a lead may, such as editing rules.

@@ -1,7 +1,8 @@
 # Burn-in failure review queues
 
 An HTTP service for a burn-in lab. Racks post their slots' readings, each failing slot is routed to
-one queue by the leads' rules, and reviewers claim and close the failures there. It keeps its data
+one queue by the leads' rules, and reviewers claim and close the failures there. A failure shows the
+worst values that its slot has read, and is routed again as they change. The service keeps its data
 in Postgres 14 or later, and any number of copies can share the database.
 
 ## Running it
@@ -59,7 +60,10 @@ reviewer works only the queues that they're on, and the others work every queue.
 
 The measures are `temp_mc`, `current_ma`, `voltage_mv` and `cycles`. A list takes a `limit`, and the
 last page's `next` as `after`, though people and keys come all at once. A rack should send an
-`Idempotency-Key` header, so that a post which it retries is logged once.
+`Idempotency-Key` header, so that a post which it retries is logged once. It should also look at the
+reply's `refused`, which lists any readings that were left out because their product has no band:
+
+    {"logged": 2, "failing": 1, "refused": [{"index": 0, "slot": 1, "product": "NEW-1"}]}
 
 A rule's condition can name the measures, `product`, `rack`, `rack_id` and `slot`. It can use `=`,
 `!=`, `<`, `<=`, `>`, `>=`, `in (…)`, `contains`, `starts_with`, `like`, `and`, `or`, `not` and
@@ -76,12 +80,18 @@ one starts from rows that were loaded, and stops where its answer is saved.
 - Given a band, a reading fails exactly when a measure is below its lower bound or above its upper.
 - A post is only passed on to be saved for the rack whose key sent it, and for slots that this rack
   has. Checking the key itself is left to the library.
-- Given the rack and the bands, a post's readings are accepted exactly when each is in one of its
-  slots and has a band. Each is judged as it was sent, by its own product's band, and exactly the
-  failing ones are passed on to be routed.
+- Given the rack and the bands, a post is accepted exactly when each reading is in one of its slots,
+  and it's empty or some reading has a band. Every reading that has one is judged as it was sent, by
+  that band, and exactly the failing ones are passed on to be routed. The list of those left out has
+  exactly the others, in order.
 - Given the failures that aren't closed, each product that fails in a slot and has none there gets
-  one, from its first failing reading. It waits exactly if the slot has an earlier one.
-- A rule sees each field of that reading under its own name, and doesn't see a missing measure.
+  one. It waits exactly if the slot has an earlier one.
+- Given a band, a reading's value replaces a failure's exactly when the failure has none, or the new
+  one is further outside. So a measure that either has outside is still outside afterward.
+- Given those failures and the bands, a post works out each failing board's values from its failure's
+  and then from each of its own failing readings, in order. `out_of_band` has exactly the measures that
+  any of those named. Each failure that this changes is among those to be saved.
+- A rule sees each field of a failure under its own name, and doesn't see a missing measure.
   Comparing a missing measure with a whole number is undecided, even under `not`.
 - Given the rules, a failure goes to the highest-priority one that matches, then to the oldest, and
   to the default queue only if none matches.
@@ -92,8 +102,8 @@ one starts from rows that were loaded, and stops where its answer is saved.
   keeps other routes from writing rules or failures, unless src/access.stet gives them a new way.
 
 **Checked by the database on every write:**
-- A reading or a failure is in one of its rack's slots, and its rack, slot, product and measures
-  never change.
+- A reading or a failure is in one of its rack's slots, and its rack, slot and product never change.
+  Nor do a reading's measures.
 - If a slot has failures that aren't closed, exactly one of them is in a queue, and the rest wait.
 - Each reading that's marked out of band belongs for good to a failure of the same rack, slot and
   product, which wasn't closed when the reading joined it.
@@ -105,16 +115,18 @@ the server never does. A program that doesn't use serializable transactions can 
 failure, or a waiting failure behind it, just as that's being closed.
 
 **Only tested:**
-- Loading the right rack, bands and rules, carrying each decision above to the row that's saved,
-  choosing which waiting failure is next, and releasing the claims of someone who loses a queue.
-  Failures and readings are compared with a plain model of two racks, three products and two people,
-  over generated actions.
+- Loading the right rack, bands, failures and rules, carrying each decision above to the row that's
+  saved or to the reply, routing a failure again when it gets worse, choosing which waiting failure is
+  next, and releasing the claims of someone who loses a queue. Failures, readings and the replies to
+  posts are compared with a plain model of two racks, four products and two people, over generated
+  actions.
 - Reading a condition's text, and what it means beyond a measure's `<` or `>` a whole number.
   Generated conditions on the measures are compared with a plain version.
 - That re-routing then happens, through kills and outages, and with two copies of the server.
-- Requests that overlap: a post with a change to the rules or a close, and a claim with re-routing,
-  another claim or the loss of its queue.
-- That the largest posts, closes and releases aren't refused while other racks keep posting.
+- Requests that overlap: a post with a change to the rules, re-routing, another post, a claim, a
+  release or a close, and a claim with re-routing, another claim or the loss of its queue.
+- That the largest posts, closes and releases aren't refused while other racks keep posting, and that
+  no post, claim or close is while whole racks get worse.
 - Which roles may call each route, that a reviewer can't tell what was decided in a queue that they
   aren't on, and that a rack's key lasts until it's revoked.
 - Searching, and the sheet.
