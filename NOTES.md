@@ -1,10 +1,9 @@
 # Notes
 
 ## Open questions about the spec
-- **May a failure that gets worse wait for re-routing, so that its post isn't refused?** It does in one
-  case. If two of a rack's posts overlap and change the same failures, the second routes them by the
-  combined values for a tenth of a second, and leaves any others to re-routing. That takes both many
-  failures and many long rules. Their values are saved at once either way.
+- **Should a board have to pass again after a failure that's closed as `pass`?** It doesn't now. By the
+  ticket only a repair cancels a full pass, so a board that passed, then failed, and was closed as
+  `pass` is `clear` at once, though its latest reading failed.
 
 ## What must always hold
 1. A reading fails exactly when one of its measures is below the band's lower bound or above its
@@ -19,6 +18,10 @@
 7. An unclosed failure shows the worst of its readings, and if it's open, it goes where the rules send
    those values.
 8. A failing reading is never lost because another reading's product has no band.
+9. A board is never `clear` while it has an unclosed failure, once it's been scrapped, or after a
+   `rework` verdict until it's been repaired and has passed again.
+10. A failure never has another board's readings or values.
+11. A rack needn't send serials, and its failures then need no verdict.
 
 ## Other rules
 - The rack says which product is in a slot, in each reading.
@@ -27,7 +30,10 @@
   0), `slot` and `product` of each reading left out, in the order sent.
 - A post is refused whole with 400 if it's malformed, or if it has readings and none has a band. It's
   refused whole with 403 if a slot is outside 1 to the rack's `slots`, whatever products it names.
-- A product's name that's empty, is over 100 characters or has a NUL makes a post malformed.
+- A product's name that's empty, is over 100 characters or has a NUL makes a post malformed. So does a
+  serial that's over 100 characters or has a NUL, even in a reading that would be left out.
+- A serial is compared exactly, so case and spaces count. One that's null or empty is none. A reading's
+  or a failure's never changes, and those from before there were serials have none.
 - A measure is missing if a rack leaves it out of a reading, or sends null. It's then neither below nor
   above its band, so a silent sensor doesn't fail its slot, even if the reading has no measures at all.
 - `cycles` is kept as the whole number that the rack sends. Racks, bands and rules only have to agree
@@ -47,15 +53,18 @@
 - An open failure whose values change is routed again at once, and keeps its id and `opened_at`. A
   claimed one shows the new values, but keeps its reviewer, queue, `rule_id` and `undecided_rule_ids`
   until it's released. A closed one never changes.
+- When two of a rack's posts overlap and change the same failures, a failure may wait for re-routing.
+  Its values are saved at once.
 - A failure that was saved before failures could get worse goes on from the values that it had.
 - A whole rack getting worse in a busy lab doesn't get its posts refused, nor anyone's claim or close.
-- Another board of the same product joins the slot's unclosed failure, and is closed with it.
+- A failing reading joins its slot's unclosed failure only if the product and the serial are the same,
+  where none equals none. A board that fails in two slots has a failure in each.
 - A failure stays until someone closes it, even if its slot recovers. The slot's next failing reading
   after that opens a new one.
-- If another product fails in a slot that has an unclosed failure, it gets a failure of its own, which
-  waits until the earlier ones are closed. Meanwhile its readings name it, but it's in no queue and
-  gets 404. It gets worse like any other, and is routed by those values when its turn comes. Its
-  `opened_at` is when the product first failed.
+- If another product or serial fails in a slot that has an unclosed failure, it gets a failure of its
+  own, which waits until the earlier ones are closed. Meanwhile its readings and its board name it, but
+  it's in no queue and gets 404. It gets worse like any other, and is routed by those values when its
+  turn comes. Its `opened_at` is when it first failed.
 - A higher priority is a larger number.
 - A rule that names a field that doesn't exist is refused when it's saved.
 - Adding or deleting a rule re-routes open failures too.
@@ -63,9 +72,24 @@
 - An edited rule keeps its age. A deleted one can still be read by its id, since records name it.
 - A rule is undecided only if its answer hangs on the missing field, so `cycles > 5 or slot = 1`
   matches slot 1 without `cycles`. A rule can't test for null.
+- Rules, searches and sorts treat a missing serial like a missing measure.
 - A failure names every undecided rule, even one below the rule that took it.
 - `contains`, `starts_with` and `like` ignore the case of ASCII letters, and `=` doesn't.
 - An open failure can be closed without a claim.
+- A close's `verdict` is `pass`, `rework` or `scrap`, and any other gets 400. It's final. A failure with
+  a serial needs one: a close that would otherwise succeed gets 400 without it, and changes nothing. A
+  null verdict is none.
+- A board is a product and a serial. It exists from its first logged reading, and may move between
+  slots and racks. Boards are listed in the order first logged, and their ids have gaps.
+- A board's status is right as soon as a post, a close or a repair has been answered.
+- A full pass is judged by the band when it's logged, and only a repair cancels it. It counts even if
+  the board was held at the time.
+- One repair covers all of a board's `rework` verdicts so far. It gets 409 unless the status is `rework`.
+- A scrapped board's readings are still logged, and open failures as usual.
+- A product that has a band and no boards has a yield of zeros. One with no band gets 404.
+- An empty filter, as in `?serial=`, filters nothing.
+- A busy lab's posts of 1,000 serials aren't refused, even while 100,000 boards are being listed or
+  counted.
 - A claim can be released by its reviewer, or by a lead or above. It's also released when its reviewer
   is taken off the queue, is disabled, or gets a role that can't reach it. It's then routed again.
 - A search leaves out closed failures unless it has `include_closed=true`, even `status = 'closed'`.
@@ -77,6 +101,7 @@
 - Anyone who's signed in can read every reading, rule, product and rack.
 - An admin can't change their own role or disable themselves, nor set an admin's password without
   demoting them first.
-- People, racks, products, queues, readings and failures are never deleted.
+- People, racks, products, queues, readings, failures and boards are never deleted.
 - Limits: 200 rules of 1,000 bytes each, 10,000 slots in a rack, 1,000 readings in a post, 50 terms
-  and 10 seconds for a search, 100 characters in a name (64 bytes in a person's) and 2,000 in a note.
+  and 10 seconds for a search, 100 characters in a serial or a name (64 bytes in a person's) and 2,000
+  in a note.
