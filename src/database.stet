@@ -283,5 +283,20 @@ pub Migrations is db.Schema {
           when (new.status = 'closed') execute function refuse()
         """,
     ),
+    db.step(
+      "add_reading_serial",
+      """
+        alter table reading add column serial text;
+        create trigger reading_keeps_its_serial after update of serial on reading
+          execute function refuse()
+        """,
+    ),
+    db.step(
+      "index_reading_by_serial",
+      """
+        create index concurrently if not exists reading_by_serial on reading (serial, id)
+        where serial is not null
+        """,
+    ),
   ]
 }

@@ -63,6 +63,7 @@ test "a reading never changes, nor does where or when a failure began" {
       expect outcome("update failure set {change}") == broke("failure_keeps_its_facts")
     }
 
+    expect outcome("update reading set serial = 'S1'") == broke("reading_keeps_its_serial")
     expect outcome("update failure set rack = 'B'") == broke("failure_keeps_its_facts")
     expect outcome("update failure set opened_at = now()") == broke("failure_keeps_its_facts")
     for change in new_values() {

@@ -90,9 +90,11 @@ pub fn with_lab(scene: fn(TestClient, TestRack)) {
   })
 }
 
+data Heat is json.Json { slot: Int, product: Text, serial: Text?, temp_mc: Int }
+
 // A reading of the temperature alone.
-pub fn hot(slot: Int, temp_mc: Int, product: Str = "PSU-1") -> Text {
-  json.object().put("slot", slot).put("product", product).put("temp_mc", temp_mc).finish()
+pub fn hot(slot: Int, temp_mc: Int, product: Str = "PSU-1", serial: Str? = none) -> Text {
+  json.encode(Heat { slot, product, serial, temp_mc })
 }
 
 pub fn queues_of(lead: TestClient, failure_ids: [Int]) -> List<Int> {

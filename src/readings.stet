@@ -20,7 +20,7 @@ pub fn add_routes(edit router: http.Router<Text>) {
   from_racks = http.Options {
     ..dispatch.may_route,
     caller_kinds: ["device"],
-    max_body: 2 << 20,
+    max_body: 4 << 20,  // JSON can take 12 bytes for each character of a product or a serial.
     slow: :finish,
   }
 
@@ -31,7 +31,15 @@ pub fn add_routes(edit router: http.Router<Text>) {
   router.read("GET /readings", list_readings)
 }
 
-data NewReading is Json { slot: Int, product: Name, measures: format.Flat<Measures> }
+type Serial = Text
+  where it.char_count() <= 100 and not it.has('\0'), "can't be over 100 characters or have a NUL"
+
+data NewReading is Json {
+  slot: Int,
+  product: Name,
+  serial: Serial? = none,
+  measures: format.Flat<Measures>,
+}
 
 type Batch = List<NewReading> where it.size <= 1_000, "can't have more than 1,000 readings"
 data Post is Json { readings: Batch }
@@ -46,6 +54,7 @@ data LogEntry is Row {
   rack_id: Int,
   slot: Int,
   product: Text,
+  serial: Text?,
   measures: Measures,
   out_of_band: List<Measure>,
   failure_id: Int?,
@@ -130,6 +139,10 @@ spec fn is_entry_for(
 ) -> Bool {
   entry.slot == reading.slot
     and entry.product == reading.product
+    and match entry.serial {
+      some(logged) => logged != "" and reading.serial is some(sent) and sent == logged
+      none => reading.serial is none or (reading.serial is some(sent) and sent == "")
+    }
     and entry.measures == reading.measures.value
     and bands_by_product.get(reading.product) is some(band)
     and entry.out_of_band == band.breaches(entry.measures)
@@ -177,6 +190,7 @@ fn judge(
       rack_id: rack.id,
       slot: reading.slot,
       product: reading.product,
+      serial: if reading.serial is some(sent) and not sent.is_empty() { sent } else { none },
       measures: reading.measures.value,
       out_of_band: band.breaches(reading.measures.value),
       failure_id: none,
@@ -256,6 +270,7 @@ data Reading is Row {
   rack_id: Int,
   slot: Int,
   product: Text,
+  serial: Text?,
   temp_mc: Int?,
   current_ma: Int?,
   voltage_mv: Int?,
@@ -267,13 +282,19 @@ data Reading is Row {
 
 Reading is Json { writes_null = true }
 
-data Wanted is http.Query { rack_id: Int? = none, slot: Int? = none, failure_id: Int? = none }
+data Wanted is http.Query {
+  rack_id: Int? = none,
+  slot: Int? = none,
+  failure_id: Int? = none,
+  serial: Text? = none,
+}
 
 // Newest first.
 fn list_readings(person: Person, wanted: Wanted, paging: owned.Wanted<500>) -> Page<Reading> {
   var rows = access.readings(person)
   if wanted.rack_id is some(rack_id) { rows = rows.where("rack_id = {rack_id}") }
   if wanted.failure_id is some(failure_id) { rows = rows.where("failure_id = {failure_id}") }
+  if wanted.serial is some(serial) { rows = rows.where("serial = {serial}") }
   if wanted.slot is some(slot) {
     error.check(wanted.rack_id is not none, "a slot needs its rack_id")
     rows = rows.where("slot = {slot}")

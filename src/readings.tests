@@ -96,3 +96,34 @@ test "a post is refused whole if no reading has a band, or if a slot isn't the r
     expect admin.get("/failures/1").status() == 404
   })
 }
+
+test "a reading's serial is logged exactly, and one that's null or empty is none" {
+  with_lab((admin, rack) => {
+    serials: List<Text> = ["S1", "s1", " S1", "S%", "🔥".repeat(100)]
+    _ = rack.post([healthy, `{"slot":1,"product":"FAN","serial":null}`, hot(1, 0, serial: "")])
+    for at in 0..3 {
+      expect admin.get("/readings").json_at("items.{at}.serial") == "null"
+    }
+
+    expect rack.post(serials.map(serial => hot(1, 0, serial: serial))).status() == 201
+    for serial in serials {
+      found = admin.get("/readings?serial={serial.percent_encode()}")
+      expect found.int_at("items.size") == 1 and found.text_at("items.0.serial") == serial
+    }
+
+    expect admin.get("/readings?serial=S1&rack_id=2").int_at("items.size") == 0
+    expect admin.get("/readings?serial=").int_at("items.size") == 8
+  })
+}
+
+test "a bad serial makes a post malformed, even in a reading that would be left out" {
+  with_lab((admin, rack) => {
+    for product in ["PSU-1", "NEW-1"] {
+      expect rack.post([healthy, hot(2, 0, product, "x".repeat(101))]).status() == 400
+      expect rack.post([healthy, hot(2, 0, product, "S\0")]).status() == 400
+    }
+
+    expect rack.post([healthy, `{"slot":2,"product":"FAN","serial":7}`]).status() == 400
+    expect admin.get("/readings").int_at("items.size") == 0
+  })
+}
