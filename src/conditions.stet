@@ -6,7 +6,14 @@ import sql { Row }
 import ./bands { Measures }
 
 // A failure's values, and where they came from.
-pub data Facts is Row { rack_id: Int, rack: Text, slot: Int, product: Text, measures: Measures }
+pub data Facts is Row {
+  rack_id: Int,
+  rack: Text,
+  slot: Int,
+  product: Text,
+  serial: Text?,
+  measures: Measures,
+}
 
 type Kind = number | text
 

@@ -1,5 +1,5 @@
 fn psu(measures: Measures) -> filters.Record {
-  Facts { rack_id: 2, rack: "North", slot: 3, product: "PSU-1", measures }.record()
+  Facts { rack_id: 2, rack: "North", slot: 3, product: "PSU-1", serial: none, measures }.record()
 }
 
 test "each field has its own value" {

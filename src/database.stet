@@ -298,5 +298,31 @@ pub Migrations is db.Schema {
         where serial is not null
         """,
     ),
+    // Each serial has its own failure in a slot. An older build would give one board's readings to
+    // another's failure.
+    db.step(
+      "add_failure_serial",
+      """
+        alter table failure add column serial text check (serial <> '');
+        create trigger failure_keeps_its_serial after update of serial on failure
+          execute function refuse();
+        drop index one_failure_per_product;
+        create unique index one_failure_per_board
+          on failure (rack_id, slot, product, coalesce(serial, '')) where status <> 'closed';
+        create or replace function check_failures_of_readings() returns trigger language plpgsql
+        set enable_seqscan = off as $$ begin
+          if exists (
+            select 1 from written
+            where failure_id is not null and failure_id is distinct from (
+              select id from failure
+              where failure.rack_id = written.rack_id and failure.slot = written.slot
+                and failure.product = written.product
+                and coalesce(failure.serial, '') = coalesce(written.serial, '')
+                and failure.status <> 'closed'))
+          then raise sqlstate '23R01' using constraint = tg_name; end if;
+          return null;
+        end $$
+        """,
+    ).block_rollback(),
   ]
 }

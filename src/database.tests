@@ -20,12 +20,18 @@ fn outcome(statement: sql.Statement) -> Text {
 fn broke(rule: Str) -> Text { "it broke the rule {rule}" }
 
 // Adds the reading after one that's fine, since a check has to look at every row of a statement.
-fn add_reading(rack_id: Int, slot: Int, failure_id: Int? = none, product: Str = "PSU-1") -> Text {
+fn add_reading(
+  rack_id: Int,
+  slot: Int,
+  failure_id: Int? = none,
+  product: Str = "PSU-1",
+  serial: Str? = none,
+) -> Text {
   out_of_band: List<Text> = if failure_id is none { [] } else { ["temp_mc"] }
   outcome("""
-    insert into reading (rack_id, slot, product, out_of_band, failure_id)
-    values (1, 4, 'FAN', array[]::text[], null),
-      ({rack_id}, {slot}, {product}, {out_of_band}::text[], {failure_id})
+    insert into reading (rack_id, slot, product, serial, out_of_band, failure_id)
+    values (1, 4, 'FAN', null, array[]::text[], null),
+      ({rack_id}, {slot}, {product}, {serial}, {out_of_band}::text[], {failure_id})
     """)
 }
 
@@ -64,6 +70,7 @@ test "a reading never changes, nor does where or when a failure began" {
     }
 
     expect outcome("update reading set serial = 'S1'") == broke("reading_keeps_its_serial")
+    expect outcome("update failure set serial = 'S1'") == broke("failure_keeps_its_serial")
     expect outcome("update failure set rack = 'B'") == broke("failure_keeps_its_facts")
     expect outcome("update failure set opened_at = now()") == broke("failure_keeps_its_facts")
     for change in new_values() {
@@ -120,11 +127,28 @@ test "a slot has one failure in a queue, and a failing reading can only join its
   })
 }
 
+test "a failing reading can only join a failure with its own serial, where none equals none" {
+  with_lab((_, rack) => {
+    _ = rack.post([hot(1, 90_000), hot(1, 90_000, serial: "S1"), hot(1, 90_000, serial: "S2")])
+    serials: List<Text?> = [none, "S1", "S2", "s1"]
+    for at, serial in serials {
+      for failure_id in 1..=3 {
+        expect add_reading(rack.id, 1, failure_id, serial: serial)
+          == if failure_id == at + 1 {
+            "saved"
+          } else {
+            broke("new_reading_joins_its_slots_failure")
+          }
+      }
+    }
+  })
+}
+
 test "a failure only waits behind another, and can't be reviewed until then" {
   with_lab((admin, rack) => {
     _ = rack.post([hot(1, 90_000)])
     expect add_failure(rack.id, 1, is_waiting: true) == "saved"
-    expect add_failure(rack.id, 1, is_waiting: true).contains("one_failure_per_product")
+    expect add_failure(rack.id, 1, is_waiting: true).contains("one_failure_per_board")
 
     stranded = broke("waiting_failure_has_one_ahead")
     expect add_failure(rack.id, 2, is_waiting: true) == stranded
@@ -232,6 +256,8 @@ test "after an upgrade, a failure goes on from the values that it had" {
       expect admin.get("/failures/1").int_at("temp_mc") == 81_000
       expect lab.with_key(admin, 1, "A").post([hot(1, 82_000)]).status() == 201
       expect admin.get("/failures/1").int_at("temp_mc") == 82_000
+      expect admin.get("/failures/1").json_at("serial") == "null"
+      expect admin.get("/readings").json_at("items.2.serial") == "null"
     },
   )
 }

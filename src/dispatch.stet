@@ -66,13 +66,15 @@ fn advance_version(edit tx: Tx) {
 // A reading that's out of band, or the worst values of several from one board.
 pub data Breach is Row { facts: Facts, out_of_band: List<Measure> }
 
-// A product in one of a rack's slots.
-pub data Board { slot: Int, product: Text }
+// A board in one of a rack's slots. Those of a product that have no serial can't be told apart.
+pub data Board { slot: Int, product: Text, serial: Text? }
 
-fn Breach.board(self) -> Board { Board { slot: @facts.slot, product: @facts.product } }
+fn Breach.board(self) -> Board {
+  Board { slot: @facts.slot, product: @facts.product, serial: @facts.serial }
+}
 
-// A slot is in one queue at a time, and a verdict on one product isn't about the next. So if a slot
-// already has a failure, another product's waits until that's closed.
+// A slot is in one queue at a time, and a verdict on one board isn't about the next. So if a slot
+// already has a failure, another board's waits until that's closed.
 data Opener is Row { breach: Breach, is_waiting: Bool }
 
 data Routed is Row { routing: Routing, rules_version: Int }
@@ -314,7 +316,9 @@ fn Breach.after(self, later: Breach, band: Band) -> Breach {
 }
 
 spec fn is_same_board(a: Breach, b: Breach) -> Bool {
-  a.facts.slot == b.facts.slot and a.facts.product == b.facts.product
+  a.facts.slot == b.facts.slot
+    and a.facts.product == b.facts.product
+    and a.facts.serial == b.facts.serial
 }
 
 spec fn has_failure(slot: Int, existing: Map<Board, Unclosed>, opened: [Opener]) -> Bool {
@@ -366,7 +370,7 @@ fn openers(breaches: [Breach], existing: Map<Board, Unclosed>) -> List<Opener> {
   found
 }
 
-// Every product's, in the slots of these breaches.
+// Every board's, in the slots of these breaches.
 fn unclosed_in(edit tx: Tx, rack_id: Int, breaches: [Breach]) -> Map<Board, Unclosed> {
   slots = breaches.map(breach => breach.facts.slot)
   found = tx.all<Unclosed>("""

@@ -148,7 +148,7 @@ test "a failure that's posted or claimed as a rule changes ends in the right que
 fn save_after(meanwhile: fn(), routing_time: Duration = 1s) {
   measures = bands.Measures { voltage_mv: 2_000 }
   breaches = [1, 2].map(slot => Breach {
-    facts: Facts { rack_id: 1, rack: "A", slot, product: "PSU-1", measures },
+    facts: Facts { rack_id: 1, rack: "A", slot, product: "PSU-1", serial: none, measures },
     out_of_band: [:voltage_mv],
   })
 

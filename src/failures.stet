@@ -26,6 +26,7 @@ pub data Failure is Row {
   rack: Text,
   slot: Int,
   product: Text,
+  serial: Text?,
   temp_mc: Int?,
   current_ma: Int?,
   voltage_mv: Int?,

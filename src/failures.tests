@@ -145,3 +145,28 @@ test "another product that fails in the same slot isn't closed with the first" {
     expect admin.get("/failures/3").status() == 404
   })
 }
+
+test "each serial that fails in a slot has its own failure, with only its own values" {
+  with_lab((admin, rack) => {
+    _ = rack.post([hot(1, 81_000), hot(1, 99_000, serial: "S1"), hot(1, 82_000, serial: "")])
+    _ = rack.post([hot(1, 83_000, serial: "s1"), hot(2, 84_000, serial: "S1")])
+    _ = rack.post([hot(1, 85_000, serial: "s1"), hot(1, 86_000, "FAN", "S1")])
+    expect test_db.rows("""
+      select concat_ws(' ', slot, product, serial, temp_mc, case when is_waiting then 'waits' end)
+      from failure order by id
+      """)
+        .map(row => row[0])
+      == [
+        "1 PSU-1 82000",
+        "1 PSU-1 S1 99000 waits",
+        "1 PSU-1 s1 85000 waits",
+        "2 PSU-1 S1 84000",
+        "1 FAN S1 86000 waits",
+      ]
+
+    expect admin.post("/failures/1/close", "\{}").json_at("serial") == "null"
+    expect admin.get("/failures/2").text_at("serial") == "S1"
+    expect admin.get("/readings?failure_id=2").int_at("items.size") == 1
+    expect admin.get("/failures/3").status() == 404
+  })
+}

@@ -116,7 +116,8 @@ fn log_readings(caller: SignedIn<Text>, edit tx: Tx, post: Rehearsed) -> Created
 fn save(edit tx: Tx, rack: OwnRack, take entries: List<LogEntry>, failure_ids: Map<Board, Int>) {
   for edit entry in entries {
     if is_failing(entry) {
-      entry.failure_id = failure_ids.get(Board { slot: entry.slot, product: entry.product })
+      board = Board { slot: entry.slot, product: entry.product, serial: entry.serial }
+      entry.failure_id = failure_ids.get(board)
     }
   }
 
@@ -233,6 +234,7 @@ spec fn describes(breach: Breach, rack: OwnRack, entry: LogEntry) -> Bool {
     and breach.facts.rack == rack.name
     and breach.facts.slot == entry.slot
     and breach.facts.product == entry.product
+    and breach.facts.serial == entry.serial
     and breach.facts.measures == entry.measures
     and breach.out_of_band == entry.out_of_band
 }
@@ -258,6 +260,7 @@ fn breaches_in(rack: OwnRack, entries: [LogEntry]) -> List<Breach> {
       rack: rack.name,
       slot: entry.slot,
       product: entry.product,
+      serial: entry.serial,
       measures: entry.measures,
     }
 

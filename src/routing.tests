@@ -9,7 +9,7 @@ fn rule_of(id: Int, priority: Int, condition: Str) -> Rule {
 // A hot supply, whose rack reported nothing else.
 fn route_hot(rules: [Rule]) -> Routing {
   measures = Measures { temp_mc: 90_000 }
-  route(rules, Facts { rack_id: 1, rack: "A", slot: 1, product: "PSU-1", measures })
+  route(rules, Facts { rack_id: 1, rack: "A", slot: 1, product: "PSU-1", serial: none, measures })
 }
 
 test "with no rule that matches, a failure goes to the default queue" {
