@@ -17,7 +17,7 @@ pub fn add_routes(edit router: http.Router<Text>) {
 
 const header: List<Text> = [
   "id", "rack", "slot", "product", "temp_mc", "current_ma", "voltage_mv", "cycles", "out_of_band",
-  "opened_at", "status", "reviewer", "rule_id", "undecided_rule_ids",
+  "opened_at", "status", "reviewer", "rule_id", "undecided_rule_ids", "serial",
 ]
 
 // Names are marked as words, so that a spreadsheet doesn't take the rack "3-4" for a date.
@@ -35,6 +35,7 @@ const formats: List<csv.ColumnFormat> = [
   :words,
   :words,
   :general,
+  :words,
   :words,
 ]
 
@@ -91,6 +92,7 @@ fn cells_of(failure: Failure, reviewer: Str) -> List<Text> {
     reviewer,
     cell_of(failure.rule_id),
     failure.undecided_rule_ids.map(rule_id => "{rule_id}").join(" "),
+    failure.serial else "",
   ]
 }
 

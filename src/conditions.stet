@@ -22,6 +22,7 @@ table Field  | kind: Kind {
   rack       | :text
   slot       | :number
   product    | :text
+  serial     | :text
   temp_mc    | :number
   current_ma | :number
   voltage_mv | :number
@@ -34,6 +35,7 @@ fn Facts.value_of(self, field: Field) -> Value? {
     :rack => Value.text(@rack)
     :slot => Value.int(@slot)
     :product => Value.text(@product)
+    :serial => Value.text(try @serial)
     :temp_mc => Value.int(try @measures.temp_mc)
     :current_ma => Value.int(try @measures.current_ma)
     :voltage_mv => Value.int(try @measures.voltage_mv)
@@ -52,11 +54,16 @@ spec fn has_text(record: filters.Record, name: Str, text: Str) -> Bool {
   record.get(name) is some(:text(value)) and value == text
 }
 
-// A measure that wasn't reported is left out. As a null it would make `not temp_mc > 85000` true,
-// where such a rule has to be undecided.
+// A measure or a serial that wasn't reported is left out. As a null it would make
+// `not temp_mc > 85000` true, where such a rule has to be undecided.
 pub fn Facts.record(self) -> filters.Record {
   claim has_number(result, "rack_id", @rack_id) and has_text(result, "rack", @rack)
   claim has_number(result, "slot", @slot) and has_text(result, "product", @product)
+  claim match @serial {
+    none => not result.has("serial")
+    some(serial) => has_text(result, "serial", serial)
+  }
+
   claim has_number(result, "temp_mc", @measures.temp_mc)
   claim has_number(result, "current_ma", @measures.current_ma)
   claim has_number(result, "voltage_mv", @measures.voltage_mv)
@@ -71,7 +78,7 @@ pub fn Facts.record(self) -> filters.Record {
 }
 
 // Reads a rule's condition. Fails with 400 unless it can decide every failure that has all of its
-// measures, so that a mistake is reported to its author, and doesn't quietly misroute failures.
+// fields, so that a mistake is reported to its author, and doesn't quietly misroute failures.
 pub fn parse(text: Str) -> Filter {
   condition = filters.parse(text)
   error.check(condition.paths() is not none, "is nested too deeply, or has a stray ^")
@@ -120,6 +127,6 @@ fn kind_of_value(value: Value) -> Kind {
 
 fn unknown_field() -> error.Error {
   error.bad_request(
-    "can only name rack_id, rack, slot, product, temp_mc, current_ma, voltage_mv and cycles"
+    "can only name rack_id, rack, slot, product, serial, temp_mc, current_ma, voltage_mv and cycles"
   )
 }

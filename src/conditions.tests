@@ -1,11 +1,11 @@
-fn psu(measures: Measures) -> filters.Record {
-  Facts { rack_id: 2, rack: "North", slot: 3, product: "PSU-1", serial: none, measures }.record()
+fn psu(measures: Measures, serial: Text? = none) -> filters.Record {
+  Facts { rack_id: 2, rack: "North", slot: 3, product: "PSU-1", serial, measures }.record()
 }
 
 test "each field has its own value" {
-  record = psu(Measures { temp_mc: 4, current_ma: 5, voltage_mv: 6, cycles: 7 })
+  record = psu(Measures { temp_mc: 4, current_ma: 5, voltage_mv: 6, cycles: 7 }, "S1")
   condition = parse("""
-    rack_id = 2 and rack = 'North' and slot = 3 and product = 'PSU-1'
+    rack_id = 2 and rack = 'North' and slot = 3 and product = 'PSU-1' and serial = 'S1'
     and temp_mc = 4 and current_ma = 5 and voltage_mv = 6 and cycles = 7
     """)
   expect condition.matches(record) == some(true)
@@ -23,6 +23,11 @@ test "a condition that hangs on a missing measure is undecided, even when it's n
   expect parse("slot = 3 and {text}").matches(psu(Measures {})) is none
 }
 
+test "so is one that hangs on a missing serial" {
+  text = each("serial = ''", "serial != 'S1'", "not serial starts_with 'S'", "serial like '%'")
+  expect parse(text).matches(psu(Measures {})) is none
+}
+
 test "a missing measure doesn't matter if the rest decides" {
   expect parse("cycles > 1 or slot = 3").matches(psu(Measures {})) == some(true)
   expect parse("cycles > 1 and slot = 4").matches(psu(Measures {})) == some(false)
@@ -38,6 +43,9 @@ test "a condition that could never be decided is refused" {
     "board.serial = 'x'",
     "temp_mc",
     "temp_mc = null",
+    "serial = null",
+    "serial = 7",
+    "verdict = 'pass'",
     "temp_mc > 'hot'",
     "temp_mc > 2027-01-01",
     "product = slot",

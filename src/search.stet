@@ -30,6 +30,7 @@ fn searchable(take rows: sql.Rows<Failures>) -> db_query.Table {
       db_query.column("rack", :text),
       db_query.column("slot", :int),
       db_query.column("product", :text),
+      db_query.column("serial", :text),
       db_query.column("temp_mc", :int),
       db_query.column("current_ma", :int),
       db_query.column("voltage_mv", :int),

@@ -46,6 +46,26 @@ test "a reviewer pages through their queue, oldest first or by their own search 
   })
 }
 
+test "a search or a sort treats a missing serial like a missing measure" {
+  with_lab((admin, rack) => {
+    _ = rack.post([undervolted, hot(1, 91_000, serial: "S1"), hot(2, 92_000, serial: "S2")])
+    _ = rack.post([`{"slot":6,"product":"FAN","voltage_mv":9000}`])
+    expect slots_found(admin, "serial = 'S1'") == [1]
+      and slots_found(admin, "serial = 's1'").is_empty()
+    expect slots_found(admin, "serial = null") == [5, 6]
+    for (by_serial, by_measure) in [
+      ("serial != 'S1'", "temp_mc != 91000"),
+      ("not serial > 'S1'", "not temp_mc > 91000"),
+      ("not serial contains '2'", "not temp_mc = 92000"),
+    ] {
+      expect slots_found(admin, by_serial) == slots_found(admin, by_measure)
+    }
+
+    expect slots_found(admin, sort: "serial,slot") == [1, 2, 5, 6]
+    expect slots_found(admin, sort: "-serial,slot") == [2, 1, 5, 6]
+  })
+}
+
 test "no search reaches past its queue" {
   with_lab((admin, rack) => {
     ann = lab.add_reviewer(admin, "ann", 1).client
