@@ -324,5 +324,15 @@ pub Migrations is db.Schema {
         end $$
         """,
     ).block_rollback(),
+    db.step(
+      "add_failure_verdict",
+      """
+        alter table failure
+          add column verdict text check (verdict in ('pass', 'rework', 'scrap')),
+          add constraint only_closed_has_verdict check (verdict is null or status = 'closed'),
+          add constraint closed_serial_has_verdict
+            check (verdict is not null or status <> 'closed' or serial is null)
+        """,
+    ),
   ]
 }

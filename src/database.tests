@@ -195,6 +195,20 @@ test "a claimed failure keeps its reviewer and its routing until it's released" 
   })
 }
 
+test "a failure with a serial has a verdict exactly when it's closed, and keeps it" {
+  with_lab((admin, rack) => {
+    bo = lab.add_person(admin, "bo", :lead)
+    _ = rack.post([hot(1, 90_000, serial: "S1")])
+    expect outcome("update failure set verdict = 'pass'").contains("only_closed_has_verdict")
+    expect outcome("update failure set status = 'closed', reviewer_id = {bo.id}")
+      .contains("closed_serial_has_verdict")
+
+    _ = lab.close_as(admin, 1, "scrap")
+    expect outcome("update failure set verdict = 'pass'")
+      == broke("claimed_stays_and_closed_is_final")
+  })
+}
+
 // Slot 1's readings had all joined its first failure. Slot 2 only had one product.
 const before_failures_waited: Sql = """
   insert into product select name, '\{}' from unnest(array['PSU', 'FAN', 'SSD']) name;

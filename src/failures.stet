@@ -10,7 +10,7 @@ import server/verbs { Verbs }
 import ./access { Failures, Person }
 import ./bands { Measure }
 import ./dispatch
-import ./review { Refusal, Review, Status, Step }
+import ./review { Refusal, Review, Status, Step, Verdict }
 
 pub fn add_routes(edit router: http.Router<Text>) {
   router.read("GET /failures/:id", show_failure)
@@ -40,6 +40,7 @@ pub data Failure is Row {
   reviewer_id: Text?,
   closed_at: Moment?,
   note: Text?,
+  verdict: Verdict?,
 }
 
 pub Failure is Json { writes_null = true }
@@ -57,14 +58,20 @@ fn release_failure(person: Person, edit tx: Tx, id: Int) -> Failure {
 }
 
 type Note = Text where it.char_count() <= 2_000, "can't be over 2,000 characters"
-data Verdict is Json { note: Note? = none }
+data Decision is Json { note: Note? = none, verdict: Verdict? = none }
 
-fn close_failure(person: Person, edit tx: Tx, id: Int, verdict: Verdict) -> Failure {
-  take_step(person, edit tx, id, :closing, verdict.note)
+fn close_failure(person: Person, edit tx: Tx, id: Int, decision: Decision) -> Failure {
+  take_step(person, edit tx, id, :closing, decision)
 }
 
 // The only way for a person to change a failure.
-fn take_step(person: Person, edit tx: Tx, id: Int, step: Step, note: Text? = none) -> Failure {
+fn take_step(
+  person: Person,
+  edit tx: Tx,
+  id: Int,
+  step: Step,
+  decision: Decision = Decision {},
+) -> Failure {
   claim before Review.after(_, asked, actor) { asked == step and actor.id == person.id }
   claim if succeeds { Review.after returned _ }
   claim if succeeds and step == :releasing {
@@ -77,10 +84,14 @@ fn take_step(person: Person, edit tx: Tx, id: Int, step: Step, note: Text? = non
   failure = error.found(tx.find<Failure>(failures, id))
   before = Review { status: failure.status, reviewer_id: failure.reviewer_id }
   next = before.after(step, access.actor(person)) catch refusal { fail error_for(refusal) }
+  if step == :closing and failure.serial is not none {
+    _ = error.check_field("verdict", decision.verdict, "is needed for a failure with a serial")
+  }
+
   saved = row.required(tx.execute_one<Failure>("""
     update {failures}
-    set status = {next.status}, reviewer_id = {next.reviewer_id}, note = {note},
-      closed_at = case when {next.status == :closed} then now() end
+    set status = {next.status}, reviewer_id = {next.reviewer_id}, note = {decision.note},
+      verdict = {decision.verdict}, closed_at = case when {next.status == :closed} then now() end
     where id = {id} returning *
     """))
 

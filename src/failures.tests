@@ -170,3 +170,43 @@ test "each serial that fails in a slot has its own failure, with only its own va
     expect admin.get("/failures/3").status() == 404
   })
 }
+
+test "a close's verdict is shown, can be searched for, and is final" {
+  with_lab((admin, rack) => {
+    _ = rack.post([hot(1, 90_000, serial: "S1"), hot(2, 90_000, serial: "S2"), hot(3, 90_000)])
+    for at, verdict in ["pass", "rework", "scrap"] {
+      expect admin.get("/failures/{at + 1}").json_at("verdict") == "null"
+      expect lab.close_as(admin, at + 1, verdict).text_at("verdict") == verdict
+      expect lab.close_as(admin, at + 1, "pass").status() == 409
+
+      search = "verdict = '{verdict}'".percent_encode()
+      found = admin.get("/queues/1/failures?include_closed=true&search={search}")
+      expect found.int_at("items.size") == 1 and found.int_at("items.0.id") == at + 1
+    }
+  })
+}
+
+test "a failure with a serial needs a verdict, once nothing else stands in the way of its close" {
+  with_lab((admin, rack) => {
+    ann = lab.add_reviewer(admin, "ann", 1).client
+    _ = rack.post([hot(1, 90_000, serial: "S1"), hot(1, 90_000, serial: "S2"), hot(2, 90_000)])
+    claimed = ann.post("/failures/1/claim", "")
+    for body in ["\{}", `{"note":"fine"}`, `{"verdict":null}`] {
+      refused = ann.post("/failures/1/close", body)
+      expect refused.status() == 400 and refused.text_at("field") == "verdict"
+    }
+
+    for verdict in [`"maybe"`, `""`, `"Pass"`, "1", `["pass"]`, `{"pass":null}`, `{"pass":[]}`] {
+      for id in [1, 3] {
+        expect ann.post("/failures/{id}/close", "\{\"verdict\":{verdict}}").status() == 400
+      }
+    }
+
+    expect ann.get("/failures/1").body == claimed.body
+    expect admin.post("/failures/1/close", "\{}").text_at("code") == "claimed_by_another"
+    expect ann.post("/failures/2/close", "\{}").status() == 404
+    expect lab.close_as(ann, 1, "pass").status() == 200
+    expect ann.post("/failures/1/close", "\{}").text_at("code") == "already_closed"
+    expect ann.post("/failures/3/close", "\{}").json_at("verdict") == "null"
+  })
+}

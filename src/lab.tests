@@ -97,6 +97,10 @@ pub fn hot(slot: Int, temp_mc: Int, product: Str = "PSU-1", serial: Str? = none)
   json.encode(Heat { slot, product, serial, temp_mc })
 }
 
+pub fn close_as(client: TestClient, failure_id: Int, verdict: Str) -> Reply {
+  client.post("/failures/{failure_id}/close", json.object().put("verdict", verdict).finish())
+}
+
 pub fn queues_of(lead: TestClient, failure_ids: [Int]) -> List<Int> {
   failure_ids.map(id => lead.get("/failures/{id}").int_at("queue_id"))
 }

@@ -6,6 +6,11 @@ pub type Status = open | claimed | closed
 pub Status is Json
 pub Status is Row
 
+// What the reviewer who closed a failure decided about its board.
+pub type Verdict = pass | rework | scrap
+pub Verdict is Json
+pub Verdict is Row
+
 // `reviewer_id` is whoever has claimed or closed it, and is none while it's open.
 pub data Review { status: Status, reviewer_id: Text? }
 

@@ -41,6 +41,7 @@ fn searchable(take rows: sql.Rows<Failures>) -> db_query.Table {
       db_query.column("reviewer_id", :text),
       db_query.column("closed_at", :time),
       db_query.column("note", :text),
+      db_query.column("verdict", :text),
     ],
     rule: filters.everything(),
   )
