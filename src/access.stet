@@ -210,3 +210,21 @@ pub fn actor(person: Person) -> review.Actor {
 
 // Every queue's, with no caller. package.stet lets only dispatch.stet call this.
 pub fn failures_for_dispatch() -> sql.Writable<Failures, sql.Everyone> { Failures.rows() }
+
+// ## Boards
+
+pub type Boards {}
+Boards is tables.Shared { name = "board" }
+
+pub Boards is row_ids.Table {
+  Key = Int
+  fn column() -> row_ids.Column { Boards.whole().ids_in("id") }
+}
+
+pub fn boards(_: Lead) -> sql.Rows<Boards> { Boards.rows().read_only() }
+
+// A board can be in any rack.
+pub fn boards_for(_: OwnRack) -> sql.Writable<Boards, sql.Everyone> { Boards.rows() }
+
+// Every queue's, and those that are waiting too.
+pub fn failures_of_boards(_: Lead) -> sql.Rows<Failures> { Failures.rows().read_only() }

@@ -68,6 +68,15 @@ pub proof fn hotter_still_fails(band: Band, read: Measures, allowed: Int, hot: I
   }
 }
 
+// A reading only shows that a board is sound if none of the sensors that matter was silent.
+pub fn Band.is_full_pass(self, read: Measures) -> Bool {
+  @breaches(read).is_empty()
+    and (@temp_mc is none or read.temp_mc is not none)
+    and (@current_ma is none or read.current_ma is not none)
+    and (@voltage_mv is none or read.voltage_mv is not none)
+    and (@cycles is none or read.cycles is not none)
+}
+
 // ## Worst values
 
 pub spec fn distance_outside(value: Int, bounds: Bounds?) -> Int {

@@ -334,5 +334,21 @@ pub Migrations is db.Schema {
             check (verdict is not null or status <> 'closed' or serial is null)
         """,
     ),
+    db.step(
+      "create_board",
+      """
+        create table board (
+          id bigserial primary key,
+          product text not null references product,
+          serial text not null check (serial <> ''),
+          has_full_pass boolean not null,
+          unique (serial, product));
+        create index board_by_product on board (product, id)
+        """,
+    ),
+    db.step(
+      "index_failure_by_serial",
+      "create index failure_by_serial on failure (serial, product) where serial is not null",
+    ),
   ]
 }

@@ -97,6 +97,12 @@ pub fn hot(slot: Int, temp_mc: Int, product: Str = "PSU-1", serial: Str? = none)
   json.encode(Heat { slot, product, serial, temp_mc })
 }
 
+// A full pass of a PSU-1.
+pub fn healthy(slot: Int, serial: Str) -> Text {
+  reading = json.object().put("slot", slot).put("product", "PSU-1").put("serial", serial)
+  reading.put("temp_mc", 50_000).put("voltage_mv", 12_000).finish()
+}
+
 pub fn close_as(client: TestClient, failure_id: Int, verdict: Str) -> Reply {
   client.post("/failures/{failure_id}/close", json.object().put("verdict", verdict).finish())
 }

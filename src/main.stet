@@ -12,6 +12,7 @@ import server/session
 import server/session_sql
 import ./access { Role }
 import ./backlog
+import ./boards
 import ./database
 import ./dispatch
 import ./failures
@@ -53,6 +54,7 @@ fn add_routes(edit router: http.Router<Text>) {
   router.background(dispatch.run_rerouting)
   search.add_routes(edit router)
   backlog.add_routes(edit router)
+  boards.add_routes(edit router)
   router.health("/healthz", () => true)
 }
 

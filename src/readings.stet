@@ -10,6 +10,7 @@ import server/row_ids
 import server/verbs { Verbs }
 import ./access { OwnRack, Person }
 import ./bands { Band, Measure, Measures }
+import ./boards { BoardKey }
 import ./conditions { Facts }
 import ./dispatch { Board, Breach, Routes }
 import ./names { Name }
@@ -76,7 +77,8 @@ fn rehearse(caller: SignedIn<Text>, _: http.CallKey, rack_id: Int, post: Post) -
   Rehearsed { rack_id, readings: post.readings, routes }
 }
 
-// The readings that have a band are logged together or not at all, along with their failures.
+// The readings that have a band are logged together or not at all, along with their failures and
+// their boards.
 fn log_readings(caller: SignedIn<Text>, edit tx: Tx, post: Rehearsed) -> Created<Receipt> {
   // Readings are saved, and failures opened or changed, only in the slots of the rack that the key
   // belongs to.
@@ -108,6 +110,7 @@ fn log_readings(caller: SignedIn<Text>, edit tx: Tx, post: Rehearsed) -> Created
   failure_ids = dispatch.failures_for(edit tx, rack.id, breaches, bands_by_product, post.routes)
   refused = left_out(bands_by_product, post.readings)
   receipt = Receipt { logged: entries.size, failing: breaches.size, refused }
+  boards.record(edit tx, rack, boards_in(entries, bands_by_product))
   save(edit tx, rack, entries, failure_ids)
   Created(receipt)
 }
@@ -266,6 +269,18 @@ fn breaches_in(rack: OwnRack, entries: [LogEntry]) -> List<Breach> {
 
     Breach { facts, out_of_band: entry.out_of_band }
   })
+}
+
+// Each board that these readings are of, in the order first logged, and whether it had a full pass.
+fn boards_in(entries: [LogEntry], bands_by_product: Map<Text, Band>) -> Map<BoardKey, Bool> {
+  var has_full_pass = Map<BoardKey, Bool>()
+  for entry in entries {
+    key: BoardKey = (entry.product, entry.serial else continue)
+    band = bands_by_product.get(entry.product) else panic("a reading isn't logged without a band")
+    has_full_pass[key] = (has_full_pass.get(key) else false) or band.is_full_pass(entry.measures)
+  }
+
+  has_full_pass
 }
 
 data Reading is Row {

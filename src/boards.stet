@@ -1,0 +1,106 @@
+// Follows each board by its product and serial, and tells leads whether it may ship.
+//
+// A board's status isn't stored, but worked out from its failures whenever it's read. So it's never
+// behind, and a close needn't write a row that the board's rack writes with every post.
+import error
+import json { Json }
+import sql { Row }
+import server/db { Page, Tx }
+import server/http
+import server/owned
+import server/row_ids { Id }
+import server/verbs { Verbs }
+import ./access { Boards, Lead, OwnRack }
+import ./standing { Standing, Status }
+
+pub fn add_routes(edit router: http.Router<Text>) {
+  router.read("GET /boards", list_boards)
+  router.read("GET /boards/:id", show_board)
+}
+
+// ## What posts record
+
+// The product and the serial.
+pub type BoardKey = (Text, Text)
+
+// Adds the boards that are new, in this order, and records those that have had a full pass.
+//
+// It reads nothing, since racks that each read and wrote 1,000 boards would all conflict. The rows
+// are numbered as they came and then written by key, so that two posts can't deadlock.
+pub fn record(edit tx: Tx, rack: OwnRack, has_full_pass: Map<BoardKey, Bool>) {
+  if has_full_pass.is_empty() { return }
+  (products, serials) = (has_full_pass.map((key, _) => key.0), has_full_pass.map((key, _) => key.1))
+  tx.execute("""
+    insert into {access.boards_for(rack)} (id, product, serial, has_full_pass)
+    select numbered.id, numbered.product, numbered.serial, numbered.passed from (
+      select nextval('board_id_seq') as id, sent.*
+      from unnest({products}::text[], {serials}::text[], {has_full_pass.values()}::boolean[])
+        sent (product, serial, passed)) numbered
+    order by numbered.product, numbered.serial
+    on conflict (product, serial) do update set has_full_pass = true
+      where excluded.has_full_pass and not board.has_full_pass
+    """)
+}
+
+// ## What leads see
+
+data History is Row {
+  id: Id<Boards>,
+  product: Text,
+  serial: Text,
+  standing: Standing,
+  failure_ids: List<Int>,
+}
+
+fn histories(lead: Lead) -> sql.Rows<History> {
+  """
+    select board.id, board.product, board.serial, board.has_full_pass, past.*
+    from {access.boards(lead)}, lateral (
+      select count(*) filter (where failure.status <> 'closed') as unclosed,
+        count(*) filter (where failure.verdict = 'scrap') as scraps,
+        count(*) filter (where failure.verdict = 'rework') as reworks,
+        coalesce(array_agg(failure.id order by failure.id), array[]::bigint[]) as failure_ids
+      from {access.failures_of_boards(lead)}
+      where failure.product = board.product and failure.serial = board.serial) past
+    """
+}
+
+// `Standing.status`, for the database to filter by.
+const status_in_sql: Sql = """
+  case when scraps > 0 then 'scrapped' when unclosed > 0 then 'held' when reworks > 0 then 'rework'
+    when has_full_pass then 'clear' else 'untested' end
+  """
+
+data Board is Json {
+  id: Id<Boards>,
+  product: Text,
+  serial: Text,
+  status: Status,
+  failure_ids: List<Int>,
+}
+
+fn History.shown(self) -> Board {
+  Board {
+    id: @id,
+    product: @product,
+    serial: @serial,
+    status: @standing.status(),
+    failure_ids: @failure_ids,
+  }
+}
+
+fn show_board(lead: Lead, id: Int) -> Board {
+  error.found(db.find<History>(histories(lead), id)).shown()
+}
+
+data Wanted is http.Query { product: Text? = none, serial: Text? = none, status: Status? = none }
+
+// In the order first logged.
+fn list_boards(lead: Lead, wanted: Wanted, paging: owned.Wanted<500>) -> Page<Board> {
+  var rows = histories(lead)
+  if wanted.product is some(product) { rows = rows.where("product = {product}") }
+  if wanted.serial is some(serial) { rows = rows.where("serial = {serial}") }
+  if wanted.status is some(status) { rows = rows.where("{status_in_sql} = {status}") }
+  found = db.page<History>(rows, "id", paging.page())
+  Page { items: found.items.map(history => history.shown()), next: found.next }
+}

@@ -1,0 +1,109 @@
+import keys
+import server/scenarios { TestClient }
+import ./lab { close_as, hot, with_lab }
+
+with scenarios
+with keys.Keys, keys.KeyChecks = lab.database_keys()
+
+// Follows the pages to the end, two boards at a time.
+fn listed(lead: TestClient, filters: Str = "") -> List<Text> {
+  var found = List<Text>(), after = ""
+  loop {
+    page = lead.get("/boards?limit=2&after={after}&{filters}")
+    for at in 0..page.int_at("items.size") {
+      fields = ["product", "serial", "status"].map(field => page.text_at("items.{at}.{field}"))
+      found.push(fields.join(" "))
+    }
+
+    if not page.contains(`"next":"`) { return found }
+    after = page.text_at("next")
+  }
+}
+
+test "boards are listed once each, in the order first logged, wherever they move" {
+  with_lab((admin, a) => {
+    _ = a.post([hot(1, 0, serial: "Z"), hot(2, 0, serial: "A"), hot(3, 0, "FAN", "Z")])
+    _ = a.post([hot(1, 0), hot(1, 0, serial: ""), hot(1, 0, "NEW-1", "N")])
+    _ = a.post([hot(1, 0, serial: "refused"), hot(99, 0)])
+    _ = lab.add_rack(admin, "B").post(["z", "A", "B", "z"].map(serial => hot(1, 0, serial: serial)))
+    expect listed(admin)
+      == ["PSU-1 Z", "PSU-1 A", "FAN Z", "PSU-1 z", "PSU-1 B"].map(board => "{board} untested")
+
+    expect listed(admin, "serial=Z") == ["PSU-1 Z untested", "FAN Z untested"]
+    expect listed(admin, "serial=Z&product=FAN") == ["FAN Z untested"]
+    expect listed(admin, "product=NEW-1").is_empty()
+    expect admin.get("/boards?status=good").status() == 400
+    expect admin.get("/boards/99").status() == 404
+  })
+}
+
+test "a board has all of its own failures, oldest first, even those that wait" {
+  with_lab((admin, rack) => {
+    _ = rack.post([hot(2, 90_000, serial: "S1"), hot(1, 90_000), hot(3, 90_000, "FAN", "S1")])
+    _ = rack.post([hot(1, 90_000, serial: "S1")])
+    _ = close_as(admin, 1, "pass")
+    expect admin.get("/boards/1").body
+      == `{"id":1,"product":"PSU-1","serial":"S1","status":"held","failure_ids":[1,4]}`
+  })
+}
+
+test "a full pass has every measure that the band then bounds, and passes in all of them" {
+  with_lab((admin, rack) => {
+    _ = rack.post([
+      hot(1, 50_000, serial: "silent"),
+      lab.healthy(1, "whole"),
+      hot(1, 50_000, serial: "whole"),
+      `{"slot":1,"product":"PSU-1","serial":"silent","voltage_mv":12000}`,
+      `{"slot":1,"product":"PSU-1","serial":"failed","temp_mc":80001,"voltage_mv":12000}`,
+    ])
+    _ = close_as(admin, 1, "pass")
+    expected: List<Text> = ["PSU-1 silent untested", "PSU-1 whole clear", "PSU-1 failed untested"]
+    expect listed(admin) == expected
+
+    // A new band doesn't judge them again, and a partial reading doesn't cancel a full pass.
+    _ = admin.put("/products/PSU-1", `{"temp_mc":{"min":0,"max":99000}}`)
+    _ = rack.post([`{"slot":1,"product":"PSU-1","serial":"whole"}`])
+    expect listed(admin) == expected
+
+    _ = rack.post([hot(1, 50_000, serial: "silent")])
+    expect listed(admin, "status=clear") == ["PSU-1 silent clear", "PSU-1 whole clear"]
+  })
+}
+
+// The bits of a board's serial say which of these have happened to it.
+const events: List<Text> = ["scrap", "unclosed", "rework", "full pass"]
+
+test "a status is the first that's true, and the filter finds exactly the boards that have it" {
+  with_lab((admin, _) => {
+    rack = lab.add_rack(admin, "B", slots: 64)
+    var failure_id = 0
+    for bits in 0..16 {
+      _ = rack.post([hot(1, 0, serial: "{bits}")])
+      for at, event in events {
+        if (bits & (8 >> at)) == 0 { continue }
+        if event == "full pass" {
+          _ = rack.post([lab.healthy(1, "{bits}")])
+          continue
+        }
+
+        failure_id += 1
+        _ = rack.post([hot(failure_id, 90_000, serial: "{bits}")])
+        if event != "unclosed" { expect close_as(admin, failure_id, event).status() == 200 }
+      }
+    }
+
+    all = listed(admin)
+    expect all == List.filled_by(16, bits => match bits {
+      0 => "PSU-1 0 untested"
+      1 => "PSU-1 1 clear"
+      2..=3 => "PSU-1 {bits} rework"
+      4..=7 => "PSU-1 {bits} held"
+      else => "PSU-1 {bits} scrapped"
+    })
+
+    for status in Status.all {
+      expect listed(admin, "status={status.name}")
+        == all.filter(board => board.ends_with(status.name))
+    }
+  })
+}
