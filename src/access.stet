@@ -223,6 +223,8 @@ pub Boards is row_ids.Table {
 
 pub fn boards(_: Lead) -> sql.Rows<Boards> { Boards.rows().read_only() }
 
+pub fn boards_to_repair(_: Lead) -> sql.Writable<Boards, sql.Everyone> { Boards.rows() }
+
 // A board can be in any rack.
 pub fn boards_for(_: OwnRack) -> sql.Writable<Boards, sql.Everyone> { Boards.rows() }
 

@@ -16,6 +16,7 @@ import ./standing { Standing, Status }
 pub fn add_routes(edit router: http.Router<Text>) {
   router.read("GET /boards", list_boards)
   router.read("GET /boards/:id", show_board)
+  router.change("POST /boards/:id/repair", repair_board)
 }
 
 // ## What posts record
@@ -54,7 +55,7 @@ data History is Row {
 
 fn histories(lead: Lead) -> sql.Rows<History> {
   """
-    select board.id, board.product, board.serial, board.has_full_pass, past.*
+    select board.id, board.product, board.serial, board.reworks_repaired, board.has_full_pass, past.*
     from {access.boards(lead)}, lateral (
       select count(*) filter (where failure.status <> 'closed') as unclosed,
         count(*) filter (where failure.verdict = 'scrap') as scraps,
@@ -67,8 +68,8 @@ fn histories(lead: Lead) -> sql.Rows<History> {
 
 // `Standing.status`, for the database to filter by.
 const status_in_sql: Sql = """
-  case when scraps > 0 then 'scrapped' when unclosed > 0 then 'held' when reworks > 0 then 'rework'
-    when has_full_pass then 'clear' else 'untested' end
+  case when scraps > 0 then 'scrapped' when unclosed > 0 then 'held'
+    when reworks > reworks_repaired then 'rework' when has_full_pass then 'clear' else 'untested' end
   """
 
 data Board is Json {
@@ -103,4 +104,16 @@ fn list_boards(lead: Lead, wanted: Wanted, paging: owned.Wanted<500>) -> Page<Bo
   if wanted.status is some(status) { rows = rows.where("{status_in_sql} = {status}") }
   found = db.page<History>(rows, "id", paging.page())
   Page { items: found.items.map(history => history.shown()), next: found.next }
+}
+
+fn repair_board(lead: Lead, edit tx: Tx, id: Int) -> Board {
+  history = error.found(tx.find<History>(histories(lead), id))
+  repaired = history.standing.after_repair()
+    else fail error.conflict("its status isn't rework", code: "not_in_rework")
+  tx.must_change("""
+    update {access.boards_to_repair(lead)}
+    set reworks_repaired = {repaired.reworks_repaired}, has_full_pass = {repaired.has_full_pass}
+    where id = {id}
+    """)
+  History { ..history, standing: repaired }.shown()
 }

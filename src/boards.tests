@@ -1,4 +1,5 @@
 import keys
+import tasks
 import server/scenarios { TestClient }
 import ./lab { close_as, hot, with_lab }
 
@@ -105,5 +106,46 @@ test "a status is the first that's true, and the filter finds exactly the boards
       expect listed(admin, "status={status.name}")
         == all.filter(board => board.ends_with(status.name))
     }
+  })
+}
+
+test "a repair covers the verdicts before it and none after, and cancels every earlier pass" {
+  with_lab((admin, rack) => {
+    _ = rack.post([lab.healthy(1, "S1"), lab.healthy(8, "S2")])
+    for failure_ids in [[1, 2], [3, 4]] {
+      expect admin.post("/boards/1/repair", "").text_at("code") == "not_in_rework"
+      _ = rack.post([hot(1, 90_000, serial: "S1"), hot(2, 90_000, serial: "S1")])
+      for id in failure_ids { _ = close_as(admin, id, "rework") }
+      _ = rack.post([lab.healthy(1, "S1")])
+      expect listed(admin, "status=rework") == ["PSU-1 S1 rework"]
+
+      expect admin.post("/boards/1/repair", "").body == admin.get("/boards/1").body
+      expect listed(admin, "status=untested") == ["PSU-1 S1 untested"]
+      _ = rack.post([lab.healthy(1, "S1")])
+      expect listed(admin, "status=clear") == ["PSU-1 S1 clear", "PSU-1 S2 clear"]
+    }
+
+    expect admin.post("/boards/99/repair", "").status() == 404
+  })
+}
+
+test "when two leads record a repair at once, one gets 409" {
+  with_lab((admin, rack) => {
+    leads = ["lee", "lou"].map(name => lab.add_person(admin, name, :lead).client)
+    _ = rack.post([hot(1, 90_000, serial: "S1")])
+    _ = close_as(admin, 1, "rework")
+    expect tasks.map_index(2, at => leads[at].post("/boards/1/repair", "").status()).sorted()
+      == [200, 409]
+  })
+}
+
+test "a post that's repeated after a repair isn't a new pass" {
+  with_lab((admin, rack) => {
+    retrying = lab.TestRack { ..rack, client: rack.client.with_header("idempotency-key", "k") }
+    _ = retrying.post([lab.healthy(1, "S1"), hot(1, 90_000, serial: "S1")])
+    _ = close_as(admin, 1, "rework")
+    _ = admin.post("/boards/1/repair", "")
+    expect retrying.post([lab.healthy(1, "S1"), hot(1, 90_000, serial: "S1")]).status() == 201
+    expect listed(admin) == ["PSU-1 S1 untested"]
   })
 }

@@ -350,5 +350,9 @@ pub Migrations is db.Schema {
       "index_failure_by_serial",
       "create index failure_by_serial on failure (serial, product) where serial is not null",
     ),
+    db.step(
+      "add_board_reworks_repaired",
+      "alter table board add column reworks_repaired bigint not null default 0",
+    ),
   ]
 }
