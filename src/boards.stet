@@ -11,12 +11,13 @@ import server/owned
 import server/row_ids { Id }
 import server/verbs { Verbs }
 import ./access { Boards, Lead, OwnRack }
-import ./standing { Standing, Status }
+import ./standing { Group, Standing, Status, Yield }
 
 pub fn add_routes(edit router: http.Router<Text>) {
   router.read("GET /boards", list_boards)
   router.read("GET /boards/:id", show_board)
   router.change("POST /boards/:id/repair", repair_board)
+  router.query("GET /yield", show_yield)
 }
 
 // ## What posts record
@@ -57,7 +58,7 @@ fn histories(lead: Lead) -> sql.Rows<History> {
   """
     select board.id, board.product, board.serial, board.reworks_repaired, board.has_full_pass, past.*
     from {access.boards(lead)}, lateral (
-      select count(*) filter (where failure.status <> 'closed') as unclosed,
+      select count(*) as failures, count(*) filter (where failure.status <> 'closed') as unclosed,
         count(*) filter (where failure.verdict = 'scrap') as scraps,
         count(*) filter (where failure.verdict = 'rework') as reworks,
         coalesce(array_agg(failure.id order by failure.id), array[]::bigint[]) as failure_ids
@@ -116,4 +117,17 @@ fn repair_board(lead: Lead, edit tx: Tx, id: Int) -> Board {
     where id = {id}
     """)
   History { ..history, standing: repaired }.shown()
+}
+
+data OfProduct is http.Query { product: Text }
+
+fn show_yield(lead: Lead, edit tx: Tx, wanted: OfProduct) -> Yield {
+  product = error.found(
+    tx.one<Text>("select name from {access.products(lead.caller)} where name = {wanted.product}")
+  )
+  standing.yield_of(tx.all<Group>("""
+    select failures, unclosed, scraps, reworks, reworks_repaired, has_full_pass, count(*) as boards
+    from {histories(lead)} history where product = {product}
+    group by failures, unclosed, scraps, reworks, reworks_repaired, has_full_pass
+    """))
 }

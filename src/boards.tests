@@ -74,7 +74,7 @@ test "a full pass has every measure that the band then bounds, and passes in all
 // The bits of a board's serial say which of these have happened to it.
 const events: List<Text> = ["scrap", "unclosed", "rework", "full pass"]
 
-test "a status is the first that's true, and the filter finds exactly the boards that have it" {
+test "a status is the first that's true, and the filter and the yield agree" {
   with_lab((admin, _) => {
     rack = lab.add_rack(admin, "B", slots: 64)
     var failure_id = 0
@@ -106,6 +106,9 @@ test "a status is the first that's true, and the filter finds exactly the boards
       expect listed(admin, "status={status.name}")
         == all.filter(board => board.ends_with(status.name))
     }
+
+    expect admin.get("/yield?product=PSU-1").body
+      == `{"boards":16,"scrapped":8,"held":4,"rework":2,"untested":1,"clear":1,"first_pass":1}`
   })
 }
 
@@ -147,5 +150,19 @@ test "a post that's repeated after a repair isn't a new pass" {
     _ = admin.post("/boards/1/repair", "")
     expect retrying.post([lab.healthy(1, "S1"), hot(1, 90_000, serial: "S1")]).status() == 201
     expect listed(admin) == ["PSU-1 S1 untested"]
+  })
+}
+
+test "a yield counts one product's boards, and needs a product that has a band" {
+  with_lab((admin, rack) => {
+    _ = rack.post([lab.healthy(1, "S1"), lab.healthy(2, "S2"), lab.healthy(3, "S3"), hot(4, 0)])
+    _ = rack.post([hot(1, 90_000, serial: "S1")])
+    _ = close_as(admin, 1, "pass")
+    expect admin.get("/yield?product=PSU-1").body
+      == `{"boards":3,"scrapped":0,"held":0,"rework":0,"untested":0,"clear":3,"first_pass":2}`
+    expect admin.get("/yield?product=FAN").body
+      == `{"boards":0,"scrapped":0,"held":0,"rework":0,"untested":0,"clear":0,"first_pass":0}`
+    expect admin.get("/yield?product=NEW-1").status() == 404
+    expect admin.get("/yield").status() == 400
   })
 }
