@@ -354,5 +354,21 @@ pub Migrations is db.Schema {
       "add_board_reworks_repaired",
       "alter table board add column reworks_repaired bigint not null default 0",
     ),
+    // Many boards can wait for one slot, so this no longer reads them all for each that's added.
+    db.step(
+      "check_slot_by_its_queued_failure",
+      """
+        create or replace function check_slot_is_queued() returns trigger language plpgsql
+        set enable_seqscan = off as $$ begin
+          if exists (select 1 from failure
+            where rack_id = new.rack_id and slot = new.slot and status <> 'closed' and not is_waiting)
+          then return null; end if;
+          if exists (select 1 from failure
+            where rack_id = new.rack_id and slot = new.slot and status <> 'closed')
+          then raise sqlstate '23R01' using constraint = tg_name; end if;
+          return null;
+        end $$
+        """,
+    ),
   ]
 }

@@ -370,12 +370,15 @@ fn openers(breaches: [Breach], existing: Map<Board, Unclosed>) -> List<Opener> {
   found
 }
 
-// Every board's, in the slots of these breaches.
+// Those of these breaches' boards, and the one that each of their slots has in a queue. Any number
+// of other serials may be waiting for those slots, so they're left out.
 fn unclosed_in(edit tx: Tx, rack_id: Int, breaches: [Breach]) -> Map<Board, Unclosed> {
   slots = breaches.map(breach => breach.facts.slot)
+  serials = breaches.filter_map(breach => breach.facts.serial)
   found = tx.all<Unclosed>("""
     select * from {access.failures_for_dispatch()}
     where rack_id = {rack_id} and slot = any({slots}) and status <> 'closed'
+      and (not is_waiting or serial is null or serial in (select unnest({serials}::text[])))
     """)
   Map.of(found, failure => (failure.shown.board(), failure))
 }
