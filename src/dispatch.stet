@@ -137,7 +137,9 @@ pub fn failures_for(
       NewFailure { opener, routed }
     })
 
-    _ = tx.insert_all(access.failures_for_dispatch(), opened)
+    // Only a row that this transaction can't see can be in the way. With `do nothing` that's a
+    // conflict, so the post is run again, and without it the post may be refused as a duplicate.
+    _ = tx.insert_all(access.failures_for_dispatch(), opened, on_conflict: "do nothing")
   }
 
   deadline = Clock.monotonic() + routing_time

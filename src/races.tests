@@ -104,6 +104,20 @@ test "another product that fails as its slot's failure is closed gets one of its
   })
 }
 
+test "when two posts overlap, and each has another board fail in a free slot, one of them waits" {
+  with_lab((admin, rack) => {
+    (held, meanwhile) = overlap(
+      () => rack.post([hot(1, 91_000, serial: "S1")]),
+      () => rack.post([hot(1, 92_000, serial: "S2")]),
+    )
+    expect held.status() == 201 and meanwhile.status() == 201
+    expect test_db.rows(
+      "select serial, temp_mc, is_waiting::int from failure where slot = 1 order by id"
+    ) == [["S2", "92000", "0"], ["S1", "91000", "1"]]
+    expect admin.get("/yield?product=PSU-1").int_at("held") == 2
+  })
+}
+
 type Loss = taken_off | demoted | disabled
 
 test "someone who loses a queue as they claim in it isn't left holding the failure" {

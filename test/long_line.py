@@ -2,6 +2,7 @@
 """Thousands of boards fail in one slot before anyone reviews it, and each waits its turn."""
 import os
 import time
+from concurrent.futures import ThreadPoolExecutor
 
 import lab
 
@@ -30,3 +31,18 @@ with lab.server(port) as admin:
 
     counts = admin.call("GET", "/yield?product=PSU")
     assert (counts["scrapped"], counts["held"]) == (3, POSTS * 1000 - 3), counts
+
+    # Two posts overlap, and each is the first to fail in the same slots, with its own boards.
+    path, key = admin.add_rack("B", 1000)
+
+    def post_boards(lot, slots):
+        reading = {"product": "PSU", "temp_mc": 90000}
+        readings = [reading | {"slot": slot, "serial": f"{lot}{slot}"} for slot in slots]
+        lab.Client(port, key).call("POST", path, {"readings": readings})
+
+    with ThreadPoolExecutor(2) as pool:
+        for first in range(1, 1001, 50):
+            list(pool.map(post_boards, "XY", [range(first, first + 50)] * 2))
+
+    assert len(admin.backlog(1)) == 1 + 1000
+    assert admin.call("GET", "/yield?product=PSU")["held"] == counts["held"] + 2000
