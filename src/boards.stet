@@ -17,7 +17,7 @@ pub fn add_routes(edit router: http.Router<Text>) {
   router.read("GET /boards", list_boards)
   router.read("GET /boards/:id", show_board)
   router.change("POST /boards/:id/repair", repair_board)
-  router.query("GET /yield", show_yield)
+  router.read("GET /yield", show_yield)
 }
 
 // ## What posts record
@@ -45,6 +45,9 @@ pub fn record(edit tx: Tx, rack: OwnRack, has_full_pass: Map<BoardKey, Bool>) {
 }
 
 // ## What leads see
+//
+// A yield, or a search for a rare status, goes through every board. So those are sent as long
+// reads, which take turns at a quarter of the connections, and leave the rest for the racks.
 
 data History is Row {
   id: Id<Boards>,
@@ -102,8 +105,15 @@ fn list_boards(lead: Lead, wanted: Wanted, paging: owned.Wanted<500>) -> Page<Bo
   var rows = histories(lead)
   if wanted.product is some(product) { rows = rows.where("product = {product}") }
   if wanted.serial is some(serial) { rows = rows.where("serial = {serial}") }
-  if wanted.status is some(status) { rows = rows.where("{status_in_sql} = {status}") }
-  found = db.page<History>(rows, "id", paging.page())
+  found = match wanted.status {
+    none => db.page<History>(rows, "id", paging.page())
+    some(status) => {
+      matching = rows.where("{status_in_sql} = {status}")
+      var unused = 0
+      db.long_snapshot(edit unused, (tx, _) => tx.page<History>(matching, "id", paging.page()))
+    }
+  }
+
   Page { items: found.items.map(history => history.shown()), next: found.next }
 }
 
@@ -121,13 +131,19 @@ fn repair_board(lead: Lead, edit tx: Tx, id: Int) -> Board {
 
 data OfProduct is http.Query { product: Text }
 
-fn show_yield(lead: Lead, edit tx: Tx, wanted: OfProduct) -> Yield {
+fn show_yield(lead: Lead, wanted: OfProduct) -> Yield {
   product = error.found(
-    tx.one<Text>("select name from {access.products(lead.caller)} where name = {wanted.product}")
+    db.one<Text>("select name from {access.products(lead.caller)} where name = {wanted.product}")
   )
-  standing.yield_of(tx.all<Group>("""
-    select failures, unclosed, scraps, reworks, reworks_repaired, has_full_pass, count(*) as boards
-    from {histories(lead)} history where product = {product}
-    group by failures, unclosed, scraps, reworks, reworks_repaired, has_full_pass
-    """))
+
+  var groups = List<Group>()
+  db.each_batch<Group>(
+    """
+      select failures, unclosed, scraps, reworks, reworks_repaired, has_full_pass, count(*) as boards
+      from {histories(lead)} history where product = {product}
+      group by failures, unclosed, scraps, reworks, reworks_repaired, has_full_pass
+      """,
+    batch => groups.append(batch),
+  )
+  standing.yield_of(groups)
 }
