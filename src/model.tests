@@ -1,6 +1,6 @@
-// Runs generated actions on the server and on a plain model of the lab, and compares every failure
-// and reading after each. The model is written from SPEC.md and NOTES.md, and shares no code with
-// the server.
+// Runs generated actions on the server and on a plain model of the lab, and compares every failure,
+// reading and board after each. The model is written from SPEC.md, README.md and NOTES.md, and
+// shares no code with the server.
 import json { Json }
 import keys
 import server/scenarios { TestClient, kill, start, wait }
@@ -13,9 +13,20 @@ with keys.Keys, keys.KeyChecks = lab.database_keys()
 
 type Small = Int where 0 <= it <= 2
 type Heat = far_over | over | on_bound | unreported | under
-type Question = anything | very_hot | not_very_hot | low_slot | fans | rack_b_or_very_hot
+
+type Question =
+  | anything
+  | very_hot
+  | not_very_hot
+  | low_slot
+  | fans
+  | rack_b_or_very_hot
+  | not_first
+
 type Person = ann | lee
 type Rank = reviewer | lead
+type Serial = absent | empty | first | second
+type Verdict = no_verdict | pass | rework | scrap
 
 // Rack A has two slots, and B has three.
 table Rack | id: Int | title: Str | slots: Int {
@@ -27,19 +38,27 @@ table Rack | id: Int | title: Str | slots: Int {
 const products: List<Text> = ["PSU-1", "FAN", "SSD", "NEW-1"]
 type AnyProduct = Int where 0 <= it <= 3
 
-data Sample { slot: Small, product: AnyProduct, heat: Heat, is_undervolted: Bool }
+data Sample {
+  slot: Small,
+  product: AnyProduct,
+  heat: Heat,
+  is_undervolted: Bool,
+  serial: Serial = :absent,
+}
+
 type Samples = List<Sample> where it.size <= 3
 
 data RuleText { question: Question, priority: Small, queue: Small }
 
-// Counts back from the newest failure, and wraps around.
+// Counts back from the newest failure or board, and wraps around.
 type Pick = Int where 0 <= it <= 7
 
 type Action =
   | post(Rack, Samples)
   | claim_failure(Person, Pick)
   | release_failure(Person, Pick)
-  | close_failure(Person, Pick)
+  | close_failure(Person, Pick, Verdict)
+  | repair(Person, Pick)
   | add_rule(RuleText)
   | edit_rule(Small, RuleText)
   | delete_rule(Small)
@@ -56,6 +75,13 @@ table temp_of(heat: Heat) -> Int? {
   :under      => -10_000  // as far outside as :far_over, unless the band is wide
 }
 
+table text_of(serial: Serial) -> Str? {
+  :absent => none
+  :empty  => ""
+  :first  => "S1"
+  :second => "s1"
+}
+
 table condition_of(question: Question) -> Str {
   :anything           => "true"
   :very_hot           => "temp_mc > 85000"
@@ -63,6 +89,7 @@ table condition_of(question: Question) -> Str {
   :low_slot           => "slot < 2"
   :fans               => "product = 'FAN'"
   :rack_b_or_very_hot => "temp_mc > 85000 or (rack = 'B' and rack_id = 2)"
+  :not_first          => "serial != 'S1'"
 }
 
 fn RuleText.body(self) -> Text {
@@ -71,11 +98,12 @@ fn RuleText.body(self) -> Text {
 
 // ## The model
 
-// These two have the fields of the server's replies, so that they can be compared whole.
+// These have the fields of the server's replies, so that they can be compared whole.
 data Reading is Json {
   rack_id: Int,
   slot: Int,
   product: Text,
+  serial: Text?,
   temp_mc: Int?,
   voltage_mv: Int,
   out_of_band: List<Text>,
@@ -88,6 +116,7 @@ data Failure is Json {
   rack: Text,
   slot: Int,
   product: Text,
+  serial: Text?,
   temp_mc: Int?,
   voltage_mv: Int,
   out_of_band: List<Text>,
@@ -96,15 +125,21 @@ data Failure is Json {
   undecided_rule_ids: List<Int> = [],
   status: Text = "open",
   reviewer_id: Text? = none,
+  verdict: Text? = none,
 }
+
+data Board is Json { product: Text, serial: Text, status: Text, failure_ids: List<Int> }
 
 data Refused is Json { index: Int, slot: Int, product: Text }
 data Receipt is Json { logged: Int, failing: Int, refused: List<Refused> }
 
+// Something that happened to a board: "logged", "full pass", "repair" or a verdict.
+data Event { product: Text, serial: Text?, what: Text }
+
 data Rule { id: Int, text: RuleText }
 data Worker { id: Text, client: TestClient, rank: Rank, queue_ids: List<Int> = [] }
 
-// Rules, readings and failures are oldest first.
+// Rules, readings, failures and events are oldest first.
 data Model {
   admin: TestClient,
   racks: List<lab.TestRack>,
@@ -113,6 +148,7 @@ data Model {
   rules: List<Rule> = [],
   readings: List<Reading> = [],
   failures: List<Failure> = [],
+  events: List<Event> = [],
 }
 
 fn answer(question: Question, failure: Failure) -> Bool? {
@@ -123,6 +159,7 @@ fn answer(question: Question, failure: Failure) -> Bool? {
     :low_slot => failure.slot < 2
     :fans => failure.product == "FAN"
     :rack_b_or_very_hot => failure.rack == "B" or (try failure.temp_mc) > 85_000
+    :not_first => (try failure.serial) != "S1"
   }
 }
 
@@ -164,13 +201,14 @@ fn Failure.count(edit self, reading: Reading, max_temp: Int) {
   @out_of_band = usual_order.filter(measure => seen.has(measure))
 }
 
-// Counts the reading in the unclosed failure for its slot and product, and opens one if there's
-// none. Returns its id.
+// Counts the reading in the unclosed failure for its slot, product and serial, and opens one if
+// there's none. Returns its id.
 fn Model.failure_for(edit self, reading: Reading) -> Int {
   max_temp = @max_temps[products.find(reading.product) else panic("it has a band")]
   for edit failure in @failures {
     is_same_slot = failure.rack_id == reading.rack_id and failure.slot == reading.slot
-    if is_same_slot and failure.product == reading.product and failure.status != "closed" {
+    is_same_board = failure.product == reading.product and failure.serial == reading.serial
+    if is_same_slot and is_same_board and failure.status != "closed" {
       failure.count(reading, max_temp)
       return failure.id
     }
@@ -182,6 +220,7 @@ fn Model.failure_for(edit self, reading: Reading) -> Int {
     rack: Rack.all[reading.rack_id - 1].title,
     slot: reading.slot,
     product: reading.product,
+    serial: reading.serial,
     temp_mc: reading.temp_mc,
     voltage_mv: reading.voltage_mv,
     out_of_band: reading.out_of_band,
@@ -203,6 +242,7 @@ fn Model.post(edit self, rack: Rack, samples: [Sample]) {
       rack_id: rack.id,
       slot: sample.slot + 1,
       product: products[sample.product],
+      serial: if sample.serial == :empty { none } else { text_of(sample.serial) },
       temp_mc: temp_of(sample.heat),
       voltage_mv: if sample.is_undervolted { 10_999 } else { 11_000 },
       out_of_band,
@@ -210,10 +250,12 @@ fn Model.post(edit self, rack: Rack, samples: [Sample]) {
     }
   })
 
-  reply = @racks[Int(rack)].post(readings.map(reading => {
+  reply = @racks[Int(rack)].post(List.filled_by(readings.size, at => {
+    reading = readings[at]
     json.object()
       .put("slot", reading.slot)
       .put("product", reading.product)
+      .put("serial", text_of(samples[at].serial))
       .put("temp_mc", reading.temp_mc)
       .put("voltage_mv", reading.voltage_mv)
       .finish()
@@ -238,6 +280,9 @@ fn Model.post(edit self, rack: Rack, samples: [Sample]) {
 
     failure_id = if reading.out_of_band.is_empty() { none } else { some(@failure_for(reading)) }
     @readings.push(Reading { ..reading, failure_id })
+    is_full_pass = failure_id is none and reading.temp_mc is not none
+    what = if is_full_pass { "full pass" } else { "logged" }
+    @events.push(Event { product: reading.product, serial: reading.serial, what })
     receipt.logged += 1
     if failure_id is not none { receipt.failing += 1 }
   }
@@ -247,7 +292,7 @@ fn Model.post(edit self, rack: Rack, samples: [Sample]) {
 
 fn Worker.reaches(self, queue_id: Int) -> Bool { @rank == :lead or @queue_ids.has(queue_id) }
 
-fn Model.review(edit self, person: Person, pick: Pick, step: Str) {
+fn Model.review(edit self, person: Person, pick: Pick, step: Str, choice: Verdict = :no_verdict) {
   at = @failures.size - 1 - pick % @failures.size
   (worker, failure) = (copy @workers[Int(person)], copy @failures[at])
   is_allowed = match failure.status {
@@ -258,14 +303,80 @@ fn Model.review(edit self, person: Person, pick: Pick, step: Str) {
   }
 
   is_seen = worker.reaches(failure.queue_id) and not @is_waiting(failure)
-  expected = if not is_seen { 404 } else if is_allowed { 200 } else { 409 }
-  expect worker.client.post("/failures/{failure.id}/{step}", "\{}").status() == expected
+  verdict: Text? = if choice == :no_verdict { none } else { choice.name }
+  lacks_verdict = step == "close" and failure.serial is not none and verdict is none
+  expected = if not is_seen {
+    404
+  } else if not is_allowed {
+    409
+  } else if lacks_verdict {
+    400
+  } else {
+    200
+  }
+
+  body = if verdict is some(word) { json.object().put("verdict", word).finish() } else { "\{}" }
+  expect worker.client.post("/failures/{failure.id}/{step}", body).status() == expected
   if expected != 200 { return }
+
+  if verdict is some(what) {
+    @events.push(Event { product: failure.product, serial: failure.serial, what })
+  }
 
   @failures[at] = match step {
     "claim" => Failure { ..failure, status: "claimed", reviewer_id: worker.id }
     "release" => Failure { ..failure, status: "open", reviewer_id: none }
-    else => Failure { ..failure, status: "closed", reviewer_id: worker.id }
+    else => Failure { ..failure, status: "closed", reviewer_id: worker.id, verdict }
+  }
+}
+
+fn Model.board(self, product: Text, serial: Text) -> Board {
+  failures =
+    @failures.filter(failure => failure.product == product and failure.serial == some(serial))
+  events = @events
+    .filter(event => event.product == product and event.serial == some(serial))
+    .map(event => event.what)
+  since_repair = events[(events.find_last_where(what => what == "repair") else 0)..]
+  status = if events.has("scrap") {
+    "scrapped"
+  } else if failures.any(failure => failure.status != "closed") {
+    "held"
+  } else if since_repair.has("rework") {
+    "rework"
+  } else if not since_repair.has("full pass") {
+    "untested"
+  } else {
+    "clear"
+  }
+
+  Board { product, serial, status, failure_ids: failures.map(failure => failure.id) }
+}
+
+fn Model.boards(self) -> List<Board> {
+  var boards = List<Board>()
+  for event in @events {
+    if event.serial is some(serial) { _ = boards.push_unique(@board(event.product, serial)) }
+  }
+
+  boards
+}
+
+fn Model.repair(edit self, person: Person, pick: Pick) {
+  (worker, boards) = (copy @workers[Int(person)], @boards())
+  if boards.is_empty() { return }
+  at = boards.size - 1 - pick % boards.size
+  id = @admin.get("/boards").int_at("items.{at}.id")
+  expected = if worker.rank == :reviewer {
+    403
+  } else if boards[at].status == "rework" {
+    200
+  } else {
+    409
+  }
+
+  expect worker.client.post("/boards/{id}/repair", "").status() == expected
+  if expected == 200 {
+    @events.push(Event { product: boards[at].product, serial: boards[at].serial, what: "repair" })
   }
 }
 
@@ -310,7 +421,8 @@ fn Model.apply(edit self, action: Action) {
     :post(rack, samples) => @post(rack, samples)
     :claim_failure(person, pick) => @review(person, pick, "claim")
     :release_failure(person, pick) => @review(person, pick, "release")
-    :close_failure(person, pick) => @review(person, pick, "close")
+    :close_failure(person, pick, verdict) => @review(person, pick, "close", verdict)
+    :repair(person, pick) => @repair(person, pick)
     :add_rule(text) =>
       @rules.push(Rule { id: @admin.post("/rules", text.body()).int_at("id"), text })
     :edit_rule(at, text) => if at < @rules.size {
@@ -345,6 +457,22 @@ data Queue is Json { id: Int }
 
 fn items_of<T: Json + Owned>(client: TestClient, path: Str) -> List<T> {
   json.decode<List<T>>(client.get(path).json_at("items"))
+}
+
+fn Model.expect_same_boards(self) {
+  boards = @boards()
+  expect items_of<Board>(@admin, "/boards") == boards
+
+  supplies = boards.filter(board => board.product == "PSU-1")
+  counts = @admin.get("/yield?product=PSU-1")
+  expect counts.int_at("boards") == supplies.size
+  expect counts.int_at("first_pass")
+    == supplies.count(board => board.status == "clear" and board.failure_ids.is_empty())
+  for status in ["scrapped", "held", "rework", "untested", "clear"] {
+    expect counts.int_at(status) == supplies.count(board => board.status == status)
+    expect items_of<Board>(@admin, "/boards?status={status}")
+      == boards.filter(board => board.status == status)
+  }
 }
 
 fn Model.expect_same(self) {
@@ -396,6 +524,7 @@ fn play(actions: [Action]) {
       wait(2s)  // for re-routing
       model.expect_same()
       model.apply(action)
+      model.expect_same_boards()  // at once
     }
 
     wait(2s)
@@ -415,8 +544,8 @@ test "the lab agrees with the model where one thing could be taken for its neigh
     // A slot's second and third products each wait until the one before is closed.
     :add_rule(RuleText { question: :fans, priority: 1, queue: 2 }),
     :claim_failure(:lee, 3),
-    :close_failure(:lee, 4),
-    :close_failure(:lee, 3),
+    :close_failure(:lee, 4, :no_verdict),
+    :close_failure(:lee, 3, :no_verdict),
 
     // A reading is judged by its own product's latest band, and joins its own rack's failure.
     :set_band(1, true),
@@ -453,7 +582,7 @@ test "the lab agrees with the model as failures get worse" {
   play([
     // One that's waiting keeps its value on a tie, and is routed by it when its turn comes.
     :post(:a, [cold, hot, Sample { ..cold, product: 2, is_undervolted: true }]),
-    :close_failure(:lee, 4),
+    :close_failure(:lee, 4, :no_verdict),
 
     // Under a wider band the tie is broken, so a new failure ends on its second reading.
     :set_band(1, true),
@@ -461,9 +590,59 @@ test "the lab agrees with the model as failures get worse" {
 
     // A claim gets worse while the rules stay the same, and moves once its reviewer loses it.
     :post(:a, [Sample { ..hot, slot: 1, product: 0, heat: :over }]),
-    :close_failure(:lee, 1),
+    :close_failure(:lee, 1, :no_verdict),
     :claim_failure(:ann, 0),
     :post(:a, [Sample { ..hot, slot: 1, product: 0 }]),
     :toggle_seat(:ann, 0),
   ])
+}
+
+// A supply in rack B's third slot, which the opening leaves free.
+fn supply(serial: Serial, heat: Heat) -> Sample {
+  Sample { slot: 2, product: 0, heat, is_undervolted: false, serial }
+}
+
+test "the lab agrees with the model as boards fail, move and are repaired" {
+  play([
+    // Two serials and none fail in one slot, and a rule can only decide the serials.
+    :add_rule(RuleText { question: :not_first, priority: 2, queue: 2 }),
+    :post(:b, [supply(:first, :on_bound), supply(:first, :over), supply(:second, :far_over)]),
+    :post(:b, [supply(:empty, :under), supply(:absent, :far_over), supply(:second, :on_bound)]),
+    :close_failure(:lee, 2, :no_verdict),
+    :close_failure(:lee, 2, :rework),
+    :close_failure(:lee, 1, :scrap),
+
+    // The first fails in another rack before its repair, and again after it.
+    :post(:a, [Sample { ..supply(:first, :over), slot: 1 }]),
+    :repair(:lee, 1),
+    :close_failure(:lee, 0, :pass),
+    :repair(:ann, 1),
+    :repair(:lee, 1),
+    :post(:b, [supply(:first, :unreported), supply(:first, :on_bound), supply(:first, :over)]),
+    :close_failure(:lee, 2, :scrap),
+    :close_failure(:lee, 0, :rework),
+    :repair(:lee, 1),
+    :post(:b, [supply(:first, :on_bound)]),
+  ])
+}
+
+// Most of the actions above do nothing to a board, so these keep to one.
+type Turn = passes | is_silent | is_hot(has_moved: Bool) | is_closed(Small, Verdict) | is_repaired
+
+test "the lab agrees with the model over one board's life" (turns: [Turn; 12]) {
+  set_time_limit(5m)
+  begins: List<Action> = [:post(:b, [supply(:first, :over)]), :close_failure(:lee, 0, :rework)]
+  play(
+    begins + turns.map(turn => match turn {
+      :passes => Action.post(:b, [supply(:first, :on_bound)])
+      :is_silent => :post(:b, [supply(:first, :unreported)])
+      :is_hot(has_moved) => if has_moved {
+        :post(:a, [Sample { ..supply(:first, :over), slot: 1 }])
+      } else {
+        :post(:b, [supply(:first, :over)])
+      }
+      :is_closed(pick, verdict) => :close_failure(:lee, pick, verdict)
+      :is_repaired => :repair(:lee, 0)
+    })
+  )
 }
