@@ -11,7 +11,7 @@ import ./lab { hot, queues_of, rule_json, with_lab }
 with scenarios
 with keys.Keys, keys.KeyChecks = lab.database_keys()
 
-// The first statement that writes a failure or a reading waits for the test's lock.
+// The first statement that writes a failure, a reading or a board waits for the test's lock.
 const set_trap: Sql = """
   do $do$ begin
     create sequence writes;
@@ -21,6 +21,7 @@ const set_trap: Sql = """
     end $$;
     create trigger hold before insert or update on failure execute function hold();
     create trigger hold before insert or update on reading execute function hold();
+    create trigger hold before insert or update on board execute function hold();
   end $do$
   """
 
@@ -220,5 +221,71 @@ test "a failure that gets worse while the job is about to move it isn't routed b
     )
     expect rule.status() == 201 and post.status() == 201
     expect queues_of(admin, [1]) == [thermal]
+  })
+}
+
+// Board 1 has had a full pass, and is waiting for a repair. That's recorded as this reading is
+// posted.
+fn repair_during(admin: TestClient, rack: lab.TestRack, reading: Text, is_post_held: Bool) {
+  _ = rack.post([lab.healthy(1, "S1"), hot(1, 90_000, serial: "S1")])
+  _ = lab.close_as(admin, 1, "rework")
+  replies = if is_post_held {
+    overlap(() => rack.post([reading]), () => admin.post("/boards/1/repair", ""))
+  } else {
+    overlap(() => admin.post("/boards/1/repair", ""), () => rack.post([reading]))
+  }
+
+  expect [replies.0.status(), replies.1.status()].sorted() == [200, 201]
+}
+
+test "a pass that overlaps a repair only counts if it's logged after it" {
+  is_post_held = each(true, false)
+  with_lab((admin, rack) => {
+    repair_during(admin, rack, lab.healthy(1, "S1"), is_post_held)
+    expect admin.get("/boards/1").text_at("status")
+      == if is_post_held { "clear" } else { "untested" }
+  })
+}
+
+test "a repair doesn't cover a failure that opens as it's recorded" {
+  is_post_held = each(true, false)
+  with_lab((admin, rack) => {
+    repair_during(admin, rack, hot(2, 90_000, serial: "S1"), is_post_held)
+    board = admin.get("/boards/1")
+    expect board.text_at("status") == "held"
+    expect lab.close_as(admin, board.int_at("failure_ids.1"), "rework").status() == 200
+    _ = rack.post([lab.healthy(1, "S1")])
+    expect admin.get("/boards/1").text_at("status") == "rework"
+  })
+}
+
+test "two racks that log a new board at once make one board, which keeps its pass" {
+  is_pass_held = each(true, false)
+  with_lab((admin, a) => {
+    b = lab.add_rack(admin, "B")
+    readings = [lab.healthy(1, "S1"), hot(1, 0, serial: "S1")]
+    (held, meanwhile) = overlap(
+      () => a.post([readings[if is_pass_held { 0 } else { 1 }]]),
+      () => b.post([readings[if is_pass_held { 1 } else { 0 }]]),
+    )
+    expect held.status() == 201 and meanwhile.status() == 201
+    boards = admin.get("/boards")
+    expect boards.int_at("items.size") == 1 and boards.text_at("items.0.status") == "clear"
+  })
+}
+
+test "a board that fails again as its failure is closed is held, unless that failure shows it" {
+  is_post_held = each(true, false)
+  with_lab((admin, rack) => {
+    _ = rack.post([lab.healthy(1, "S1"), hot(1, 81_000, serial: "S1")])
+    again = hot(1, 95_000, serial: "S1")
+    if is_post_held {
+      _ = overlap(() => rack.post([again]), () => lab.close_as(admin, 1, "pass"))
+    } else {
+      _ = overlap(() => lab.close_as(admin, 1, "pass"), () => rack.post([again]))
+    }
+
+    expect (admin.get("/failures/1").int_at("temp_mc"), admin.get("/boards/1").text_at("status"))
+      == if is_post_held { (81_000, "held") } else { (95_000, "clear") }
   })
 }
