@@ -68,8 +68,19 @@ pub proof fn hotter_still_fails(band: Band, read: Measures, allowed: Int, hot: I
   }
 }
 
+spec fn is_read_within(value: Int?, bounds: Bounds?) -> Bool {
+  set = bounds else return true
+  value is some(read) and set.min <= read <= set.max
+}
+
 // A reading only shows that a board is sound if none of the sensors that matter was silent.
 pub fn Band.is_full_pass(self, read: Measures) -> Bool {
+  claim result
+    == (is_read_within(read.temp_mc, @temp_mc)
+      and is_read_within(read.current_ma, @current_ma)
+      and is_read_within(read.voltage_mv, @voltage_mv)
+      and is_read_within(read.cycles, @cycles))
+
   @breaches(read).is_empty()
     and (@temp_mc is none or read.temp_mc is not none)
     and (@current_ma is none or read.current_ma is not none)

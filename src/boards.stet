@@ -118,6 +118,8 @@ fn list_boards(lead: Lead, wanted: Wanted, paging: owned.Wanted<500>) -> Page<Bo
 }
 
 fn repair_board(lead: Lead, edit tx: Tx, id: Int) -> Board {
+  claim if succeeds { Standing.after_repair returned some(_) }
+
   history = error.found(tx.find<History>(histories(lead), id))
   repaired = history.standing.after_repair()
     else fail error.conflict("its status isn't rework", code: "not_in_rework")

@@ -70,6 +70,10 @@ pub data Breach is Row { facts: Facts, out_of_band: List<Measure> }
 pub data Board { slot: Int, product: Text, serial: Text? }
 
 fn Breach.board(self) -> Board {
+  claim result.slot == @facts.slot
+    and result.product == @facts.product
+    and result.serial == @facts.serial
+
   Board { slot: @facts.slot, product: @facts.product, serial: @facts.serial }
 }
 

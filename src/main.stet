@@ -33,6 +33,8 @@ claim never uses access.readings_of except [readings.log_readings]
 claim never uses dispatch.failures_for except [readings.log_readings]
 claim never uses access.rules_to_edit except [dispatch.rules_to_change]
 claim never uses access.failures_to_review except [access.failures, failures.take_step]
+claim never uses access.boards_for except [readings.log_readings]
+claim never uses access.boards_to_repair except [boards.repair_board]
 
 claim never uses access.failures_for_dispatch except [
   dispatch.route_ahead,

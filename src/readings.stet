@@ -103,6 +103,11 @@ fn log_readings(caller: SignedIn<Text>, edit tx: Tx, post: Rehearsed) -> Created
   claim before save(_, _, entries, _) { judge returned entries }
   claim if succeeds { dispatch.failures_for returned _ and save returned _ }
 
+  // Its boards are recorded too, by the same bands.
+  claim before boards_in(entries, used) { judge(_, used, _) returned entries }
+  claim before boards.record(_, _, found) { boards_in returned found }
+  claim if succeeds { boards.record returned _ }
+
   rack = access.own_rack(edit tx, caller, post.rack_id)
   bands_by_product = load_bands(edit tx, rack, post.readings)
   entries = judge(rack, bands_by_product, post.readings)
@@ -271,8 +276,25 @@ fn breaches_in(rack: OwnRack, entries: [LogEntry]) -> List<Breach> {
   })
 }
 
+spec fn is_of(entry: LogEntry, key: BoardKey) -> Bool {
+  entry.product == key.0 and entry.serial is some(serial) and serial == key.1
+}
+
+spec fn is_full_pass(entry: LogEntry, bands_by_product: Map<Text, Band>) -> Bool {
+  bands_by_product.get(entry.product) is some(band) and band.is_full_pass(entry.measures)
+}
+
 // Each board that these readings are of, in the order first logged, and whether it had a full pass.
 fn boards_in(entries: [LogEntry], bands_by_product: Map<Text, Band>) -> Map<BoardKey, Bool> {
+  claim every key: BoardKey {
+    result.has(key) == any entry in entries { is_of(entry, key) }
+  }
+
+  // The harms: a board ships on another's pass, or its own is forgotten.
+  claim every key, passed in result {
+    passed == any entry in entries { is_of(entry, key) and is_full_pass(entry, bands_by_product) }
+  }
+
   var has_full_pass = Map<BoardKey, Bool>()
   for entry in entries {
     key: BoardKey = (entry.product, entry.serial else continue)

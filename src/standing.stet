@@ -17,6 +17,12 @@ pub data Standing is Row {
 }
 
 pub fn Standing.status(self) -> Status {
+  claim (result == :scrapped) == (@scraps > 0)
+  claim (result == :held) == (@scraps == 0 and @unclosed > 0)
+  claim (result == :rework) == (@scraps + @unclosed == 0 and @reworks > @reworks_repaired)
+  claim (result == :clear)
+    == (@scraps + @unclosed == 0 and @reworks <= @reworks_repaired and @has_full_pass)
+
   if @scraps > 0 { return :scrapped }
   if @unclosed > 0 { return :held }
   if @reworks > @reworks_repaired { return :rework }
@@ -25,8 +31,24 @@ pub fn Standing.status(self) -> Status {
 
 // Returns none if the board isn't waiting for a repair.
 pub fn Standing.after_repair(self) -> Standing? {
+  claim (result is not none) == (@status() == :rework)
+  claim if result is some(repaired) {
+    repaired.status() == :untested
+      and Standing { ..repaired, has_full_pass: true }.status() == :clear
+  }
+
   if @status() != :rework { return none }
   Standing { ..self, reworks_repaired: @reworks, has_full_pass: false }
+}
+
+// The harm to a customer: a board that's sent for rework again ships on the strength of its last
+// repair, however it tests.
+pub proof fn a_repair_covers_no_later_verdict(board: Standing, later: Standing) {
+  claim if board.after_repair() is some(repaired)
+      and later.reworks_repaired == repaired.reworks_repaired
+      and later.reworks > board.reworks {
+    later.status() != :clear
+  }
 }
 
 // ## Yield
@@ -47,7 +69,29 @@ pub data Yield {
 
 pub Yield is Json
 
+spec fn boards_with(groups: [Group], status: Status) -> Int {
+  groups.filter(group => group.standing.status() == status).sum(group => group.boards)
+}
+
 pub fn yield_of(groups: [Group]) -> Yield {
+  claim result.scrapped == boards_with(groups, :scrapped)
+  claim result.held == boards_with(groups, :held)
+  claim result.rework == boards_with(groups, :rework)
+  claim result.untested == boards_with(groups, :untested)
+  claim result.clear == boards_with(groups, :clear)
+  claim result.first_pass == groups.sum(group => {
+    if group.standing.status() == :clear and group.standing.failures == 0 {
+      group.boards
+    } else {
+      0
+    }
+  })
+
+  // The harm: a board is counted twice, or not at all.
+  claim result.boards == groups.sum(group => group.boards)
+  claim result.boards
+    == result.scrapped + result.held + result.rework + result.untested + result.clear
+
   Yield {
     boards: groups.sum(group => group.boards),
     scrapped: count(groups, :scrapped),
