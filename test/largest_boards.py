@@ -1,0 +1,42 @@
+#!/usr/bin/env python3
+"""The largest post of serials, and the largest replies that show them."""
+import os
+import urllib.parse
+
+import lab
+
+port = int(os.environ["PORT"])
+
+# JSON takes twelve bytes for each of these characters.
+PRODUCT = "\N{FIRE}" * 100
+SERIALS = ["".join(chr(0x20000 + (at * 7919 + place**3) % 40000) for place in range(100)) for at in range(1000)]
+MEASURES = {measure: -(2**63) for measure in ["temp_mc", "current_ma", "voltage_mv", "cycles"]}
+
+with lab.server(port) as admin:
+    product, last = urllib.parse.quote(PRODUCT), urllib.parse.quote(SERIALS[-1])
+    admin.call("PUT", f"/products/{product}", lab.BAND)
+    path, key = admin.add_rack(PRODUCT, 10000)
+
+    def post(serials):
+        reading = {"product": PRODUCT} | MEASURES
+        readings = [reading | {"slot": 10000 - at, "serial": serial} for at, serial in enumerate(serials)]
+        assert lab.Client(port, key).call("POST", path, {"readings": readings})["failing"] == 1000
+
+    post(SERIALS)
+    page = admin.call("GET", f"/boards?product={product}&status=held&limit=500")
+    assert [board["serial"] for board in page["items"]] == SERIALS[:500]
+    assert [row["serial"] for row in admin.backlog(1)] == SERIALS
+
+    page = admin.call("GET", "/queues/1/failures?sort=-serial,product,rack&limit=100")
+    assert admin.call("GET", f"/queues/1/failures?sort=-serial,product,rack&after={page['next']}")["items"]
+
+    post(SERIALS[-1:] * 1000)  # One board fails in every slot.
+    [board] = admin.call("GET", f"/boards?serial={last}")["items"]
+    assert board["failure_ids"] == list(range(1000, 2000))
+    assert len(admin.call("GET", f"/readings?serial={last}&limit=500")["items"]) == 500
+    assert admin.call("GET", f"/yield?product={product}")["held"] == 1000
+
+    admin.call("POST", "/failures/1/close", {"verdict": "rework", "note": "\N{FIRE}" * 2000})
+    retrying = lab.Client(port, admin.headers["authorization"].split()[1], idempotency_key="repair")
+    repaired = retrying.call("POST", "/boards/1/repair")
+    assert repaired["status"] == "untested" and retrying.call("POST", "/boards/1/repair") == repaired
