@@ -97,6 +97,8 @@
   sort by a measure, a failure that gets worse between two pages may be on both or on neither.
 - A backlog is a queue's open and claimed failures. Its sheet is read in batches, so a failure that
   arrives or leaves during the download may or may not be in it.
+- The sheet's last column is `serial`. Like a rack's name, one that a spreadsheet would take for a
+  number, a date or a formula has a `'` put before it.
 - Roles are ranked, so a manager may do all that a lead may, such as editing rules.
 - Anyone who's signed in can read every reading, rule, product and rack.
 - An admin can't change their own role or disable themselves, nor set an admin's password without

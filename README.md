@@ -2,8 +2,9 @@
 
 An HTTP service for a burn-in lab. Racks post their slots' readings, each failing slot is routed to
 one queue by the leads' rules, and reviewers claim and close the failures there. A failure shows the
-worst values that its slot has read, and is routed again as they change. The service keeps its data
-in Postgres 14 or later, and any number of copies can share the database.
+worst values that its slot has read, and is routed again as they change. If the racks send
+serials, leads can ask whether each board may ship. The service keeps its data in Postgres 14 or later,
+and any number of copies can share the database.
 
 ## Running it
 `stet build` writes the program to tmp/main. It makes its own tables, and listens on 127.0.0.1:8080
@@ -27,12 +28,16 @@ Then, from another shell:
     key=$(admin $api/racks/1/keys --json '{"label": "controller", "password": "choose a long secret"}' | field key)
 
     curl -s -H "Authorization: Bearer $key" $api/racks/1/readings --json '{"readings": [
-      {"slot": 7, "product": "PSU-1", "temp_mc": 91000, "current_ma": 850, "voltage_mv": 12010, "cycles": 40}]}'
+      {"slot": 7, "product": "PSU-1", "serial": "L7-01", "temp_mc": 91000, "current_ma": 850}]}'
 
     admin -G $api/queues/2/failures --data-urlencode 'search=status = "open"' -d sort=-temp_mc
     admin -X POST $api/failures/1/claim
     admin $api/queues/2/backlog.csv
-    admin $api/failures/1/close --json '{"note": "cold joint"}'
+    admin $api/failures/1/close --json '{"verdict": "rework", "note": "cold joint"}'
+    admin -X POST $api/boards/1/repair
+    admin "$api/yield?product=PSU-1"
+
+When you upgrade from a build without serials, stop its copies first. It can't be started again after.
 
 ## Routes
 The roles are reviewer, lead, manager and admin, and each may do all that those before it may. A
@@ -41,10 +46,10 @@ reviewer works only the queues that they're on, and the others work every queue.
 | Who | Route | Body or query |
 |-|-|-|
 | Anyone | `POST /login` | `name`, `password` |
-| A rack's key | `POST /racks/:id/readings` | `readings`, each with a `slot`, a `product` and any of the measures |
+| A rack's key | `POST /racks/:id/readings` | `readings`, each with a `slot`, a `product`, any of the measures and perhaps a `serial` |
 | Reviewer | `GET /queues/:id/failures` | `search`, `sort`, `include_closed` |
-| | `GET /failures/:id`, and `POST` to its `/claim`, `/release` or `/close` | `/close` takes `{}` or a `note` |
-| | `GET /readings` | `rack_id`, `slot`, `failure_id` |
+| | `GET /failures/:id`, and `POST` to its `/claim`, `/release` or `/close` | `/close` takes a `note` and a `verdict`, or `{}` |
+| | `GET /readings` | `rack_id`, `slot`, `failure_id`, `serial` |
 | | `GET /queues`, `/rules`, `/rules/:id`, `/products`, `/racks` | |
 | | `POST /logout`, `PUT /password` | `/password` takes `old_password`, `password` |
 | Lead | `PUT /products/:name` | a `min` and a `max` for any of the measures |
@@ -52,6 +57,9 @@ reviewer works only the queues that they're on, and the others work every queue.
 | | `POST /queues` | `name` |
 | | `GET /people`, `GET /queues/:id/reviewers` | |
 | | `PUT` or `DELETE /queues/:id/reviewers/:person_id` | |
+| | `GET /boards`, `GET /boards/:id` | the list takes `product`, `serial`, `status` |
+| | `POST /boards/:id/repair` | |
+| | `GET /yield` | `product` |
 | Manager | `GET /queues/:id/backlog.csv` | |
 | Admin | `POST /people` | `name`, `role`, `password` |
 | | `PUT /people/:id/access`, `PUT /people/:id/password` | `role` and `disabled`, or `password` |
@@ -65,12 +73,37 @@ reply's `refused`, which lists any readings that were left out because their pro
 
     {"logged": 2, "failing": 1, "refused": [{"index": 0, "slot": 1, "product": "NEW-1"}]}
 
-A rule's condition can name the measures, `product`, `rack`, `rack_id` and `slot`. It can use `=`,
-`!=`, `<`, `<=`, `>`, `>=`, `in (…)`, `contains`, `starts_with`, `like`, `and`, `or`, `not` and
-parentheses. A search can also name `id`, `status`, `rule_id`, `reviewer_id`, `note`, `opened_at` and
-`closed_at`, and say `cycles = null` or `reviewer_id = $me`. A sort is a list of those fields, as in
-`-temp_mc,slot`. A failure's `rule_id` is the rule that took it, and `undecided_rule_ids` are those
-that couldn't decide.
+A rule's condition can name the measures, `product`, `serial`, `rack`, `rack_id` and `slot`. It can use
+`=`, `!=`, `<`, `<=`, `>`, `>=`, `in (…)`, `contains`, `starts_with`, `like`, `and`, `or`, `not` and
+parentheses. A search can also name `id`, `status`, `rule_id`, `reviewer_id`, `note`, `verdict`,
+`opened_at` and `closed_at`, and say `cycles = null` or `reviewer_id = $me`. A sort is a list of those
+fields, as in `-temp_mc,slot`. A failure's `rule_id` is the rule that took it, and `undecided_rule_ids`
+are those that couldn't decide.
+
+## Boards
+A board is a product and a serial. **A reading without a serial counts for no board.** So if a rack
+leaves a board's serial out of a failing reading, that failure doesn't hold the board, and its verdict
+isn't the board's. The same goes for everything that was logged before there were serials.
+
+A failure with a serial is closed with a `verdict` of `pass`, `rework` or `scrap`. A board's `status`
+is the first of these that's true:
+
+| Status | When |
+|-|-|
+| `scrapped` | One of its failures was closed as `scrap` |
+| `held` | It has an unclosed failure anywhere, even one that's waiting for its slot |
+| `rework` | One of its failures was closed as `rework`, and no repair has been recorded since |
+| `untested` | It has had no full pass since its last repair, or none at all |
+| `clear` | It may ship |
+
+A full pass is a logged reading that passes, and has every measure that its band then bounds. A board's
+record has its `id`, `product`, `serial`, `status` and `failure_ids`, oldest first. A product's yield
+counts its boards by status, and `first_pass` is the clear ones that never had a failure:
+
+    {"boards": 5, "scrapped": 1, "held": 1, "rework": 0, "untested": 1, "clear": 2, "first_pass": 1}
+
+A yield goes through all of a product's boards, and so may a filter by `status`. They take turns so
+that racks can keep posting, and one that isn't done in 30 seconds gets 504.
 
 ## What's proved, and what's tested
 A proof sees which functions are called and with what, but not what a SQL statement does. So each
@@ -84,14 +117,21 @@ one starts from rows that were loaded, and stops where its answer is saved.
   and it's empty or some reading has a band. Every reading that has one is judged as it was sent, by
   that band, and exactly the failing ones are passed on to be routed. The list of those left out has
   exactly the others, in order.
-- Given the failures that aren't closed, each product that fails in a slot and has none there gets
-  one. It waits exactly if the slot has an earlier one.
+- Given the failures that aren't closed, each product and serial that fails in a slot and has none
+  there gets one. It waits exactly if the slot has an earlier one.
 - Given a band, a reading's value replaces a failure's exactly when the failure has none, or the new
   one is further outside. So a measure that either has outside is still outside afterward.
 - Given those failures and the bands, a post works out each failing board's values from its failure's
   and then from each of its own failing readings, in order. `out_of_band` has exactly the measures that
   any of those named. Each failure that this changes is among those to be saved.
-- A rule sees each field of a failure under its own name, and doesn't see a missing measure.
+- Given the bands, the boards that a post passes on to be recorded are exactly those of its logged
+  readings. Each is marked as having a full pass exactly if one of its own readings was one.
+- Given the counts of a board's unclosed failures, verdicts and repaired verdicts, and whether it has
+  a full pass, its status is as in the table above. A repair is allowed exactly when that's `rework`.
+  It leaves the board `untested`, and covers no later verdict. Counting those is only tested.
+- Given the same for a product's boards, its yield counts each under its own status, and the five add
+  up to `boards`.
+- A rule sees each field of a failure under its own name, and doesn't see a missing measure or serial.
   Comparing a missing measure with a whole number is undecided, even under `not`.
 - Given the rules, a failure goes to the highest-priority one that matches, then to the oldest, and
   to the default queue only if none matches.
@@ -99,14 +139,15 @@ one starts from rows that were loaded, and stops where its answer is saved.
 - Until a claim is released, only its reviewer can close the failure, and nobody else can claim it. A
   closed one is final.
 - The functions that open the rules for a change, or release a claim, ask for re-routing. The compiler
-  keeps other routes from writing rules or failures, unless src/access.stet gives them a new way.
+  keeps other routes from writing rules, failures or boards, unless src/access.stet gives them a new way.
 
 **Checked by the database on every write:**
-- A reading or a failure is in one of its rack's slots, and its rack, slot and product never change.
-  Nor do a reading's measures.
+- A reading or a failure is in one of its rack's slots, and its rack, slot, product and serial never
+  change. Nor do a reading's measures.
 - If a slot has failures that aren't closed, exactly one of them is in a queue, and the rest wait.
-- Each reading that's marked out of band belongs for good to a failure of the same rack, slot and
-  product, which wasn't closed when the reading joined it.
+- Each reading that's marked out of band belongs for good to a failure of the same rack, slot,
+  product and serial, which wasn't closed when the reading joined it.
+- Only a closed failure has a verdict, and one with a serial can't be closed without.
 - A claimed failure keeps its reviewer, its queue, its `rule_id` and its `undecided_rule_ids` until
   it's released, and a closed one doesn't change at all.
 
@@ -118,15 +159,20 @@ failure, or a waiting failure behind it, just as that's being closed.
 - Loading the right rack, bands, failures and rules, carrying each decision above to the row that's
   saved or to the reply, routing a failure again when it gets worse, choosing which waiting failure is
   next, and releasing the claims of someone who loses a queue. Failures, readings and the replies to
-  posts are compared with a plain model of two racks, four products and two people, over generated
-  actions.
+  posts are compared with a plain model of two racks, four products, two serials and two people, over
+  generated actions.
+- Saving boards in order, with their passes and repairs, counting their failures, and filtering them.
+  Boards and a yield are compared with the same model after each action.
 - Reading a condition's text, and what it means beyond a measure's `<` or `>` a whole number.
   Generated conditions on the measures are compared with a plain version.
 - That re-routing then happens, through kills and outages, and with two copies of the server.
 - Requests that overlap: a post with a change to the rules, re-routing, another post, a claim, a
-  release or a close, and a claim with re-routing, another claim or the loss of its queue.
+  release, a close or a repair, a claim with re-routing, another claim or the loss of its queue, and
+  two repairs.
 - That the largest posts, closes and releases aren't refused while other racks keep posting, and that
   no post, claim or close is while whole racks get worse.
+- That posts of 1,000 serials aren't refused while 100,000 boards are listed and counted, or while
+  20,000 boards wait for one slot.
 - Which roles may call each route, that a reviewer can't tell what was decided in a queue that they
   aren't on, and that a rack's key lasts until it's revoked.
 - Searching, and the sheet.
