@@ -1,9 +1,12 @@
 # Notes
 
 ## Open questions about the spec
-- **Should a board have to pass again after a failure that's closed as `pass`?** It doesn't now. By the
-  ticket only a repair cancels a full pass, so a board that passed, then failed, and was closed as
-  `pass` is `clear` at once, though its latest reading failed.
+- **Should a failure be reopened while the same board has another unclosed one in that slot?** It gets
+  409 now, since the board's next readings could only join one of the two, and it would be reviewed
+  twice over (rule 2). The other failure holds the board meanwhile, but doesn't show the closed one's
+  values. If it's closed as `pass` too, the board can be `clear` until a lead asks again.
+- **Should a reopened failure go ahead of another board's that's in a queue for its slot?** It waits
+  now, as a new one would (rule 2). Its board is held at once, but nobody can review it until then.
 
 ## What must always hold
 1. A reading fails exactly when one of its measures is below the band's lower bound or above its
@@ -22,6 +25,8 @@
    `rework` verdict until it's been repaired and has passed again.
 10. A failure never has another board's readings or values.
 11. A rack needn't send serials, and its failures then need no verdict.
+12. Once a failure has been reopened, its board isn't `clear` until that failure has been closed again.
+13. A `rework` or `scrap` verdict is never undone.
 
 ## Other rules
 - The rack says which product is in a slot, in each reading.
@@ -52,7 +57,7 @@
   band, in the order `temp_mc`, `current_ma`, `voltage_mv`, `cycles`.
 - An open failure whose values change is routed again at once, and keeps its id and `opened_at`. A
   claimed one shows the new values, but keeps its reviewer, queue, `rule_id` and `undecided_rule_ids`
-  until it's released. A closed one never changes.
+  until it's released. A closed one only changes by being reopened.
 - When two of a rack's posts overlap and change the same failures, a failure may wait for re-routing.
   Its values are saved at once.
 - A failure that was saved before failures could get worse goes on from the values that it had.
@@ -62,9 +67,9 @@
 - A failure stays until someone closes it, even if its slot recovers. The slot's next failing reading
   after that opens a new one.
 - If another product or serial fails in a slot that has an unclosed failure, it gets a failure of its
-  own, which waits until the earlier ones are closed. Meanwhile its readings and its board name it, but
-  it's in no queue and gets 404. It gets worse like any other, and is routed by those values when its
-  turn comes. Its `opened_at` is when it first failed.
+  own, which waits. Meanwhile its readings and its board name it, but it's in no queue, and gets 404
+  for anything but a reopen. It gets worse like any other. When the slot's failure is closed, the oldest
+  that's waiting joins a queue, and is routed by its values. Its `opened_at` is when it first failed.
 - A higher priority is a larger number.
 - A rule that names a field that doesn't exist is refused when it's saved.
 - Adding or deleting a rule re-routes open failures too.
@@ -76,9 +81,20 @@
 - A failure names every undecided rule, even one below the rule that took it.
 - `contains`, `starts_with` and `like` ignore the case of ASCII letters, and `=` doesn't.
 - An open failure can be closed without a claim.
-- A close's `verdict` is `pass`, `rework` or `scrap`, and any other gets 400. It's final. A failure with
-  a serial needs one: a close that would otherwise succeed gets 400 without it, and changes nothing. A
-  null verdict is none.
+- A close's `verdict` is `pass`, `rework` or `scrap`, and any other gets 400. A failure with a serial
+  needs one: a close that would otherwise succeed gets 400 without it, and changes nothing. A null
+  verdict is none.
+- A board needn't pass again after a `pass` verdict, even if its latest reading failed. That verdict is
+  the reviewer's word that the failure doesn't count against it.
+- A lead or above can reopen a failure that was closed as `pass` or with no verdict, however long ago,
+  whoever closed it and any number of times. Any other gets 409, even one that's waiting for its slot.
+  A reopen that's refused says why, and changes nothing.
+- A reopened failure keeps its id, `opened_at`, values and readings, and loses its `reviewer_id`,
+  `closed_at`, `note` and `verdict`. It's routed at once by the present rules, and is then like any
+  other that nobody has claimed. Its board keeps its repair and its full pass.
+- If another board's failure is in a queue for its slot, a reopened failure waits, in its place by age.
+  If its slot has an unclosed failure with the same product and serial, where none equals none, the
+  reopen gets 409.
 - A board is a product and a serial. It exists from its first logged reading, and may move between
   slots and racks. Boards are listed in the order first logged, and their ids have gaps.
 - A board's status is right as soon as a post, a close or a repair has been answered.
