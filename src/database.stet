@@ -370,5 +370,21 @@ pub Migrations is db.Schema {
         end $$
         """,
     ),
+    // The one change to a closed failure is to reopen it as it was, without its review.
+    db.step(
+      "let_passed_failures_be_reopened",
+      """
+        create trigger closed_failure_is_only_reopened after update on failure for each row
+          when (old.status = 'closed' and not (
+            coalesce(old.verdict, 'pass') = 'pass'
+            and new.status = 'open' and new.closed_at is null and new.note is null
+            and (new.id, new.temp_mc, new.current_ma, new.voltage_mv, new.cycles, new.out_of_band)
+              is not distinct from
+              (old.id, old.temp_mc, old.current_ma, old.voltage_mv, old.cycles, old.out_of_band)))
+          execute function refuse()
+        """,
+    ),
+    // `only_an_open_failure_is_routed` keeps a claimed failure in its queue.
+    db_rules.drop("claimed_stays_and_closed_is_final"),
   ]
 }

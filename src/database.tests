@@ -205,7 +205,41 @@ test "a failure with a serial has a verdict exactly when it's closed, and keeps 
 
     _ = lab.close_as(admin, 1, "scrap")
     expect outcome("update failure set verdict = 'pass'")
-      == broke("claimed_stays_and_closed_is_final")
+      == broke("closed_failure_is_only_reopened")
+  })
+}
+
+const reopening: Sql = """
+  status = 'open', reviewer_id = null, closed_at = null, note = null, verdict = null
+  """
+
+test "a closed failure can only be reopened, and not if its verdict was rework or scrap" {
+  with_lab((admin, rack) => {
+    _ = rack.post(List.filled_by(4, at => hot(at + 1, 90_000)))
+    _ = admin.post("/failures/1/close", `{"note":"fine"}`)
+    _ = admin.post("/failures/2/close", `{"note":"fine","verdict":"pass"}`)
+    _ = lab.close_as(admin, 3, "rework")
+    _ = lab.close_as(admin, 4, "scrap")
+    refusal = broke("closed_failure_is_only_reopened")
+    others: List<sql.Fragment<Migrations>> = [
+      "note = 'x'",
+      "verdict = 'rework'",
+      "status = 'claimed', closed_at = null, note = null, verdict = null",
+      "status = 'open', reviewer_id = null, closed_at = null, note = 'x', verdict = null",
+      "status = 'open', reviewer_id = null, note = null, verdict = null",
+    ]
+    for id in 1..=4 {
+      for change in others {
+        expect outcome("update failure set {change} where id = {id}") == refusal
+      }
+
+      for change in new_values() {
+        expect outcome("update failure set {reopening}, {change} where id = {id}") == refusal
+      }
+
+      expect outcome("update failure set {reopening} where id = {id}")
+        == if id <= 2 { "saved" } else { refusal }
+    }
   })
 }
 
