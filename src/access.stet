@@ -180,6 +180,9 @@ pub fn failures_to_review(person: Person) -> sql.Writable<Failures, sql.Everyone
     .where("not is_waiting and queue_id in (select worked.id from {queues(person)} worked)")
 }
 
+// Every queue's, and those that are waiting too.
+pub fn every_failure(_: Lead) -> sql.Rows<Failures> { Failures.rows().read_only() }
+
 // What a person has claimed in one queue.
 pub fn claims_in(_: Lead, person_id: Str, queue_id: Int) -> sql.Rows<Failures> {
   claims_of(person_id).where("queue_id = {queue_id}")
@@ -227,6 +230,3 @@ pub fn boards_to_repair(_: Lead) -> sql.Writable<Boards, sql.Everyone> { Boards.
 
 // A board can be in any rack.
 pub fn boards_for(_: OwnRack) -> sql.Writable<Boards, sql.Everyone> { Boards.rows() }
-
-// Every queue's, and those that are waiting too.
-pub fn failures_of_boards(_: Lead) -> sql.Rows<Failures> { Failures.rows().read_only() }

@@ -65,7 +65,7 @@ fn histories(lead: Lead) -> sql.Rows<History> {
         count(*) filter (where failure.verdict = 'scrap') as scraps,
         count(*) filter (where failure.verdict = 'rework') as reworks,
         coalesce(array_agg(failure.id order by failure.id), array[]::bigint[]) as failure_ids
-      from {access.failures_of_boards(lead)}
+      from {access.every_failure(lead)}
       where failure.product = board.product and failure.serial = board.serial) past
     """
 }

@@ -404,6 +404,17 @@ pub fn open_successor(edit tx: Tx, closed_id: Int) {
   route_again(edit tx, [next], current_version(edit tx))
 }
 
+// Takes back a failure's close. The rules may have changed since it was routed, and so may its
+// values while it was claimed, so it's routed again.
+pub fn reopen(edit tx: Tx, id: Int) {
+  reopened = row.required(tx.execute_one<OpenFailure>("""
+    update {access.failures_for_dispatch()}
+    set status = 'open', reviewer_id = null, closed_at = null, note = null, verdict = null
+    where id = {id} returning *
+    """))
+  route_again(edit tx, [reopened], current_version(edit tx))
+}
+
 // ## Routing again
 
 type Rerouting {}

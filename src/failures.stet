@@ -1,4 +1,4 @@
-// Reviewers work through the failures in their queues.
+// Reviewers work through the failures in their queues, and a lead can take a close back.
 import error
 import json { Json }
 import sql { Row }
@@ -7,7 +7,7 @@ import server/http
 import server/row
 import server/row_ids { Id }
 import server/verbs { Verbs }
-import ./access { Failures, Person }
+import ./access { Failures, Lead, Person }
 import ./bands { Measure }
 import ./dispatch
 import ./review { Refusal, Review, Status, Step, Verdict }
@@ -16,7 +16,10 @@ pub fn add_routes(edit router: http.Router<Text>) {
   router.read("GET /failures/:id", show_failure)
   router.change("POST /failures/:id/claim", claim_failure)
   router.change("POST /failures/:id/release", release_failure)
-  router.with(dispatch.may_route, group => group.change("POST /failures/:id/close", close_failure))
+  router.with(dispatch.may_route, group => {
+    group.change("POST /failures/:id/close", close_failure)
+    group.change("POST /failures/:id/reopen", reopen_failure)
+  })
 }
 
 // Each measure is the worst of its readings', so they may come from different ones.
@@ -64,7 +67,7 @@ fn close_failure(person: Person, edit tx: Tx, id: Int, decision: Decision) -> Fa
   take_step(person, edit tx, id, :closing, decision)
 }
 
-// The only way for a person to change a failure.
+// The only way for a person to change a failure that isn't closed.
 fn take_step(
   person: Person,
   edit tx: Tx,
@@ -104,10 +107,21 @@ fn take_step(
   saved
 }
 
+// The only way for a closed failure to change.
+fn reopen_failure(lead: Lead, edit tx: Tx, id: Int) -> Failure {
+  failures = access.every_failure(lead)
+  failure = error.found(tx.find<Failure>(failures, id))
+  review.check_reopening(failure.status, failure.verdict) catch refusal { fail error_for(refusal) }
+  dispatch.reopen(edit tx, id)
+  row.required(tx.find<Failure>(failures, id))
+}
+
 fn error_for(refusal: Refusal) -> error.Error {
   match refusal {
     :already_closed => error.conflict("it has been closed", code: "already_closed")
     :claimed_by_another => error.conflict("someone else has claimed it", code: "claimed_by_another")
     :not_claimed => error.conflict("nobody has claimed it", code: "not_claimed")
+    :not_closed => error.conflict("it isn't closed", code: "not_closed")
+    :final_verdict => error.conflict("a rework or scrap verdict is final", code: "final_verdict")
   }
 }

@@ -107,6 +107,10 @@ pub fn close_as(client: TestClient, failure_id: Int, verdict: Str) -> Reply {
   client.post("/failures/{failure_id}/close", json.object().put("verdict", verdict).finish())
 }
 
+pub fn reopen(client: TestClient, failure_id: Int) -> Reply {
+  client.post("/failures/{failure_id}/reopen", "")
+}
+
 pub fn queues_of(lead: TestClient, failure_ids: [Int]) -> List<Int> {
   failure_ids.map(id => lead.get("/failures/{id}").int_at("queue_id"))
 }

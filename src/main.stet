@@ -31,6 +31,7 @@ claim never uses access.readings_of except [readings.log_readings]
 
 // A route that's added later can't go round the claims on these functions.
 claim never uses dispatch.failures_for except [readings.log_readings]
+claim never uses dispatch.reopen except [failures.reopen_failure]
 claim never uses access.rules_to_edit except [dispatch.rules_to_change]
 claim never uses access.failures_to_review except [access.failures, failures.take_step]
 claim never uses access.boards_for except [readings.log_readings]
@@ -40,6 +41,7 @@ claim never uses access.failures_for_dispatch except [
   dispatch.route_ahead,
   dispatch.failures_for,
   dispatch.open_successor,
+  dispatch.reopen,
   dispatch.reroute_later,
   dispatch.release_all,
   dispatch.reroute_batch,

@@ -51,7 +51,7 @@ table least_role(route: Str) -> Role? {
   "PUT /queues/:id/reviewers/:person_id"       => :lead
   "DELETE /queues/:id/reviewers/:person_id"    => :lead
   "GET /boards" or "GET /boards/:id" or "POST /boards/:id/repair" => :lead
-  "GET /yield"                                 => :lead
+  "GET /yield" or "POST /failures/:id/reopen"  => :lead
   "GET /queues/:id/backlog.csv"                => :manager
   "POST /people" or "PUT /people/:id/access"   => :admin
   "PUT /people/:id/password" or "POST /racks"  => :admin

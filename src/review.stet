@@ -1,4 +1,4 @@
-// Who may claim, release and close a failure that they can see.
+// Who may claim, release and close a failure that they can see, and which closes can be taken back.
 import json { Json }
 import sql { Row }
 
@@ -15,7 +15,7 @@ pub Verdict is Row
 pub data Review { status: Status, reviewer_id: Text? }
 
 pub type Step = claiming | releasing | closing
-pub type Refusal = already_closed | claimed_by_another | not_claimed
+pub type Refusal = already_closed | claimed_by_another | not_claimed | not_closed | final_verdict
 
 pub data Actor { id: Text, may_release_others: Bool }
 
@@ -55,4 +55,9 @@ pub fn Review.after(self, step: Step, actor: Actor) -> Review {
     :releasing => Review { status: :open, reviewer_id: none }
     :closing => Review { status: :closed, reviewer_id: actor.id }
   }
+}
+
+pub fn check_reopening(status: Status, verdict: Verdict?) {
+  if status != :closed { fail Refusal.not_closed }
+  if verdict is some(given) and given != :pass { fail Refusal.final_verdict }
 }
