@@ -404,15 +404,24 @@ pub fn open_successor(edit tx: Tx, closed_id: Int) {
   route_again(edit tx, [next], current_version(edit tx))
 }
 
-// Takes back a failure's close. The rules may have changed since it was routed, and so may its
-// values while it was claimed, so it's routed again.
+// Takes back a failure's close. It gets the place in its slot that a new failure would, and is
+// routed again, since the rules may have changed, and so may its values while it was claimed.
 pub fn reopen(edit tx: Tx, id: Int) {
-  reopened = row.required(tx.execute_one<OpenFailure>("""
-    update {access.failures_for_dispatch()}
-    set status = 'open', reviewer_id = null, closed_at = null, note = null, verdict = null
-    where id = {id} returning *
-    """))
-  route_again(edit tx, [reopened], current_version(edit tx))
+  failures = access.failures_for_dispatch()
+  shown = row.required(tx.one<Breach>("select * from {failures} where id = {id}"))
+  existing = unclosed_in(edit tx, shown.facts.rack_id, [shown])
+  [opener] = openers([shown], existing) else fail error.conflict(
+    "its slot has an unclosed failure with the same product and serial",
+    code: "has_unclosed_failure",
+  )
+
+  tx.must_change("""
+    update {failures}
+    set status = 'open', reviewer_id = null, closed_at = null, note = null, verdict = null,
+      is_waiting = {opener.is_waiting}
+    where id = {id}
+    """)
+  route_again(edit tx, [OpenFailure { id, facts: shown.facts }], current_version(edit tx))
 }
 
 // ## Routing again

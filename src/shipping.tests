@@ -2,6 +2,7 @@
 import json
 import keys
 import server/scenarios { Reply, TestClient }
+import server/test_db
 import ./lab { TestRack, close_as, reopen }
 
 with scenarios
@@ -266,10 +267,10 @@ test "a failure that's closed with no verdict can be reopened, more than once" {
 }
 
 fn expect_not_reopened(lead: TestClient, id: Int, code: Str) {
-  before = lead.get("/failures/{id}").body
+  before = test_db.rows("select * from failure order by id")
   refused = reopen(lead, id)
   expect refused.status() == 409 and refused.text_at("code") == code
-  expect lead.get("/failures/{id}").body == before
+  expect test_db.rows("select * from failure order by id") == before
 }
 
 test "only a lead can reopen, and not a failure that's open, claimed or sent for rework" {
@@ -324,5 +325,49 @@ test "a reopened failure goes at once where the present rules send its latest va
     reopened = reopen(lead, 1)
     expect reopened.int_at("queue_id") == power and reopened.int_at("rule_id") == taker
     expect reopened.json_at("undecided_rule_ids") == "[{undecided}]"
+  })
+}
+
+test "a reopened failure holds its board at once, but waits while another board's has its slot" {
+  is_claimed = each(true, false)
+  with_supplies((lead, rack) => {
+    send(rack, Sent {})
+    send(rack, Sent { temp_mc: 81_000 })
+    expect close_as(lead, 1, "pass").status() == 200
+    for serial in ["S2", "S3"] { send(rack, Sent { serial, temp_mc: 82_000 }) }
+    if is_claimed { expect lead.post("/failures/2/claim", "").status() == 200 }
+    ahead = lead.get("/queues/{default_queue}/failures").body
+
+    expect reopen(lead, 1).text_at("status") == "open" and status(lead) == "held"
+    expect lead.get("/queues/{default_queue}/failures").body == ahead
+    expect lead.get("/failures/1").status() == 404
+    expect_not_reopened(lead, 1, "not_closed")
+
+    // It gets worse as it waits, and is older than the other that's waiting.
+    send(rack, Sent { temp_mc: 95_000 })
+    expect close_as(lead, 2, "pass").status() == 200
+    expect shown(lead, 1) == "{thermal} 95000 500" and lead.get("/failures/3").status() == 404
+    expect status(lead) == "held"
+    expect close_as(lead, 1, "pass").status() == 200 and status(lead) == "clear"
+    expect lead.get("/failures/3").status() == 200
+  })
+}
+
+test "a failure isn't reopened while its board has another in the same slot, even one that waits" {
+  (serial, is_behind) = (each<Text?>("S1", none), each(true, false))
+  with_supplies((lead, rack) => {
+    send(rack, Sent { serial, temp_mc: 95_000 })
+    expect close_as(lead, 1, "pass").status() == 200
+    if is_behind { send(rack, Sent { serial: "S2", temp_mc: 81_000 }) }
+    send(rack, Sent { serial, temp_mc: 81_000 })
+    expect_not_reopened(lead, 1, "has_unclosed_failure")
+
+    for id in 2..=(if is_behind { 3 } else { 2 }) {
+      expect close_as(lead, id, "pass").status() == 200
+    }
+
+    // One in another slot isn't in the way.
+    send(rack, Sent { slot: 2, serial, temp_mc: 81_000 })
+    expect reopen(lead, 1).status() == 200 and shown(lead, 1) == "{thermal} 95000 500"
   })
 }
