@@ -58,6 +58,7 @@ type Action =
   | claim_failure(Person, Pick)
   | release_failure(Person, Pick)
   | close_failure(Person, Pick, Verdict)
+  | reopen_failure(Person, Pick)
   | repair(Person, Pick)
   | add_rule(RuleText)
   | edit_rule(Small, RuleText)
@@ -148,6 +149,7 @@ data Model {
   rules: List<Rule> = [],
   readings: List<Reading> = [],
   failures: List<Failure> = [],
+  waiting_ids: List<Int> = [],
   events: List<Event> = [],
 }
 
@@ -175,10 +177,11 @@ fn Model.route_open(edit self) {
   }
 }
 
-// A failure is in no queue while an older one of its slot isn't closed.
-fn Model.is_waiting(self, failure: Failure) -> Bool {
-  @failures[..failure.id - 1].any(older => {
-    older.rack_id == failure.rack_id and older.slot == failure.slot and older.status != "closed"
+fn Model.is_waiting(self, failure: Failure) -> Bool { @waiting_ids.has(failure.id) }
+
+fn Model.unclosed_in(self, rack_id: Int, slot: Int) -> List<Failure> {
+  @failures.filter(other => {
+    other.rack_id == rack_id and other.slot == slot and other.status != "closed"
   })
 }
 
@@ -212,6 +215,10 @@ fn Model.failure_for(edit self, reading: Reading) -> Int {
       failure.count(reading, max_temp)
       return failure.id
     }
+  }
+
+  if not @unclosed_in(reading.rack_id, reading.slot).is_empty() {
+    @waiting_ids.push(@failures.size + 1)
   }
 
   @failures.push(Failure {
@@ -328,6 +335,35 @@ fn Model.review(edit self, person: Person, pick: Pick, step: Str, choice: Verdic
     "release" => Failure { ..failure, status: "open", reviewer_id: none }
     else => Failure { ..failure, status: "closed", reviewer_id: worker.id, verdict }
   }
+
+  if step == "close" and @unclosed_in(failure.rack_id, failure.slot).first()?.id is some(oldest) {
+    @waiting_ids.retain(id => id != oldest)
+  }
+}
+
+fn Model.reopen(edit self, person: Person, pick: Pick) {
+  at = @failures.size - 1 - pick % @failures.size
+  (worker, failure) = (copy @workers[Int(person)], copy @failures[at])
+  others = @unclosed_in(failure.rack_id, failure.slot)
+  is_passed = failure.status == "closed" and (failure.verdict else "pass") == "pass"
+  has_failed_again =
+    others.any(other => other.product == failure.product and other.serial == failure.serial)
+  expected = if worker.rank == :reviewer {
+    403
+  } else if is_passed and not has_failed_again {
+    200
+  } else {
+    409
+  }
+
+  reply = lab.reopen(worker.client, failure.id)
+  expect reply.status() == expected
+  if expected != 200 { return }
+
+  if not others.is_empty() { @waiting_ids.push(failure.id) }
+  @failures[at] = Failure { ..failure, status: "open", reviewer_id: none, verdict: none }
+  @route_open()
+  expect json.decode<Failure>(reply.body) == @failures[at]
 }
 
 fn Model.board(self, product: Text, serial: Text) -> Board {
@@ -422,6 +458,7 @@ fn Model.apply(edit self, action: Action) {
     :claim_failure(person, pick) => @review(person, pick, "claim")
     :release_failure(person, pick) => @review(person, pick, "release")
     :close_failure(person, pick, verdict) => @review(person, pick, "close", verdict)
+    :reopen_failure(person, pick) => @reopen(person, pick)
     :repair(person, pick) => @repair(person, pick)
     :add_rule(text) =>
       @rules.push(Rule { id: @admin.post("/rules", text.body()).int_at("id"), text })
@@ -627,7 +664,13 @@ test "the lab agrees with the model as boards fail, move and are repaired" {
 }
 
 // Most of the actions above do nothing to a board, so these keep to one.
-type Turn = passes | is_silent | is_hot(has_moved: Bool) | is_closed(Small, Verdict) | is_repaired
+type Turn =
+  | passes
+  | is_silent
+  | is_hot(has_moved: Bool)
+  | is_closed(Small, Verdict)
+  | is_reopened(Small)
+  | is_repaired
 
 test "the lab agrees with the model over one board's life" (turns: [Turn; 12]) {
   set_time_limit(5m)
@@ -642,7 +685,29 @@ test "the lab agrees with the model over one board's life" (turns: [Turn; 12]) {
         :post(:b, [supply(:first, :over)])
       }
       :is_closed(pick, verdict) => :close_failure(:lee, pick, verdict)
+      :is_reopened(pick) => :reopen_failure(:lee, pick)
       :is_repaired => :repair(:lee, 0)
+    })
+  )
+}
+
+// A reopen seldom finds a passed failure above, so these keep to one slot that begins with three.
+type SlotTurn = fails_as(Serial, Heat) | is_claimed(Small) | is_passed(Small) | is_reopened(Small)
+
+test "the lab agrees with the model as one slot's failures are reopened" (turns: [SlotTurn; 12]) {
+  set_time_limit(5m)
+  begins: List<Action> = [
+    :post(:b, [supply(:first, :over), supply(:second, :far_over), supply(:absent, :over)]),
+    :close_failure(:lee, 2, :pass),
+    :close_failure(:lee, 1, :pass),
+    :close_failure(:lee, 0, :no_verdict),
+  ]
+  play(
+    begins + turns.map(turn => match turn {
+      :fails_as(serial, heat) => Action.post(:b, [supply(serial, heat)])
+      :is_claimed(pick) => :claim_failure(:lee, pick)
+      :is_passed(pick) => :close_failure(:lee, pick, :pass)
+      :is_reopened(pick) => :reopen_failure(:lee, pick)
     })
   )
 }
