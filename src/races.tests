@@ -289,3 +289,103 @@ test "a board that fails again as its failure is closed is held, unless that fai
       == if is_post_held { (81_000, "held") } else { (95_000, "clear") }
   })
 }
+
+// Closes S1's failure as `pass`, which leaves it clear and slot 1 free.
+fn pass_first(admin: TestClient, rack: lab.TestRack) {
+  _ = rack.post([lab.healthy(1, "S1"), hot(1, 81_000, serial: "S1")])
+  expect lab.close_as(admin, 1, "pass").status() == 200
+}
+
+// Returns the reply to reopening failure 1, and then the other's.
+fn reopen_during(
+  admin: TestClient,
+  is_reopen_held: Bool,
+  other: concurrent fn() -> Reply,
+) -> (Reply, Reply) {
+  if is_reopen_held { return overlap(() => lab.reopen(admin, 1), other) }
+  (held, meanwhile) = overlap(other, () => lab.reopen(admin, 1))
+  (meanwhile, held)
+}
+
+// The serial and the temperature of each, oldest first.
+fn unclosed() -> List<Text> {
+  test_db.rows("""
+    select concat_ws(' ', serial, temp_mc, case when is_waiting then 'waits' end)
+    from failure where status <> 'closed' order by id
+    """)
+    .map(row => row[0] else panic("concat_ws is never null"))
+}
+
+test "a board that fails again as its failure is reopened has one failure, which shows it" {
+  is_reopen_held = each(true, false)
+  with_lab((admin, rack) => {
+    pass_first(admin, rack)
+    (reopened, post) =
+      reopen_during(admin, is_reopen_held, () => rack.post([hot(1, 95_000, serial: "S1")]))
+    expect reopened.status() == if is_reopen_held { 409 } else { 200 }
+    if is_reopen_held { expect reopened.text_at("code") == "has_unclosed_failure" }
+    expect post.status() == 201 and unclosed() == ["S1 95000"]
+  })
+}
+
+test "when another board fails in a slot as its failure is reopened, the later one waits" {
+  is_reopen_held = each(true, false)
+  with_lab((admin, rack) => {
+    pass_first(admin, rack)
+    (reopened, post) =
+      reopen_during(admin, is_reopen_held, () => rack.post([hot(1, 95_000, serial: "S2")]))
+    expect reopened.status() == 200 and post.status() == 201
+    expect unclosed()
+      == if is_reopen_held {
+        ["S1 81000 waits", "S2 95000"]
+      } else {
+        ["S1 81000", "S2 95000 waits"]
+      }
+  })
+}
+
+test "a failure that's reopened as the one ahead of it is closed isn't left waiting" {
+  is_reopen_held = each(true, false)
+  with_lab((admin, rack) => {
+    pass_first(admin, rack)
+    _ = rack.post([hot(1, 95_000, serial: "S2")])
+    (reopened, closed) = reopen_during(admin, is_reopen_held, () => lab.close_as(admin, 2, "pass"))
+    expect reopened.status() == 200 and closed.status() == 200 and unclosed() == ["S1 81000"]
+  })
+}
+
+test "when two of a slot's failures are reopened at once, the later one waits" {
+  with_lab((admin, rack) => {
+    pass_first(admin, rack)
+    _ = rack.post([hot(1, 95_000, serial: "S2")])
+    _ = lab.close_as(admin, 2, "pass")
+    (held, meanwhile) = overlap(() => lab.reopen(admin, 1), () => lab.reopen(admin, 2))
+    expect held.status() == 200 and meanwhile.status() == 200
+    expect unclosed() == ["S1 81000 waits", "S2 95000"]
+  })
+}
+
+test "a reopen doesn't undo a verdict that's given after it has looked" {
+  with_lab((admin, rack) => {
+    pass_first(admin, rack)
+    (held, scrapped) = overlap(
+      () => lab.reopen(admin, 1),
+      () => {
+        expect lab.reopen(admin, 1).status() == 200
+        lab.close_as(admin, 1, "scrap")
+      },
+    )
+    expect held.text_at("code") == "final_verdict" and scrapped.status() == 200
+    expect admin.get("/boards/1").text_at("status") == "scrapped"
+  })
+}
+
+test "a failure that's reopened as the rules change follows the new ones" {
+  with_lab((admin, rack) => {
+    thermal = lab.add_queue(admin, "thermal")
+    pass_first(admin, rack)
+    (reopened, rule) =
+      overlap(() => lab.reopen(admin, 1), () => admin.post("/rules", rule_json("true", 0, thermal)))
+    expect reopened.status() == 200 and rule.status() == 201 and queues_of(admin, [1]) == [thermal]
+  })
+}
