@@ -415,12 +415,18 @@ pub fn reopen(edit tx: Tx, id: Int) {
     code: "has_unclosed_failure",
   )
 
+  // It waits first, even for a free slot. If a post has just taken the slot, that write conflicts
+  // with what the post read, so this is run again. Taking the slot would be refused as a duplicate.
   tx.must_change("""
     update {failures}
     set status = 'open', reviewer_id = null, closed_at = null, note = null, verdict = null,
-      is_waiting = {opener.is_waiting}
+      is_waiting = true
     where id = {id}
     """)
+  if not opener.is_waiting {
+    tx.must_change("update {failures} set is_waiting = false where id = {id}")
+  }
+
   route_again(edit tx, [OpenFailure { id, facts: shown.facts }], current_version(edit tx))
 }
 
