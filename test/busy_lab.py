@@ -36,12 +36,13 @@ with lab.server(port) as admin:
     path, key = admin.add_rack("overheated", 1000)
     is_over = threading.Event()
 
-    # Each post opens a failure, since the last is closed first.
+    # Each post opens a failure, since the last is closed first. It's also reopened once.
     def keep_failing(rack_id, path, key):
         while not is_over.wait(0.1):
             lab.Client(port, key).call("POST", path, hot([1]))
             [reading] = admin.call("GET", f"/readings?rack_id={rack_id}&limit=1")["items"]
-            admin.call("POST", f"/failures/{reading['failure_id']}/close", {})
+            for step, body in [("close", {}), ("reopen", None), ("close", {})]:
+                admin.call("POST", f"/failures/{reading['failure_id']}/{step}", body)
 
     def overheated(queue):
         return [row["id"] for row in admin.backlog(queue) if row["rack"] == "overheated"]

@@ -40,3 +40,8 @@ with lab.server(port) as admin:
     retrying = lab.Client(port, admin.headers["authorization"].split()[1], idempotency_key="repair")
     repaired = retrying.call("POST", "/boards/1/repair")
     assert repaired["status"] == "untested" and retrying.call("POST", "/boards/1/repair") == repaired
+
+    opened = admin.call("GET", "/failures/2")
+    admin.call("POST", "/failures/2/close", {"verdict": "pass", "note": "\N{FIRE}" * 2000})
+    retrying.headers["idempotency-key"] = "reopen"
+    assert [retrying.call("POST", "/failures/2/reopen") for _ in range(2)] == [opened] * 2

@@ -32,6 +32,17 @@ with lab.server(port) as admin:
     counts = admin.call("GET", "/yield?product=PSU")
     assert (counts["scrapped"], counts["held"]) == (3, POSTS * 1000 - 3), counts
 
+    # A reopened failure waits for the one that has its slot, and is then the oldest in the line.
+    [passed] = admin.backlog(1)
+    admin.call("POST", f"/failures/{passed['id']}/close", {"verdict": "pass"})
+    began = time.monotonic()
+    admin.call("POST", f"/failures/{passed['id']}/reopen")
+    print(f"a reopen took {time.monotonic() - began:.2f} s")
+    [ahead] = admin.backlog(1)
+    admin.call("POST", f"/failures/{ahead['id']}/close", {"verdict": "pass"})
+    admin.call("POST", f"/failures/{ahead['id']}/reopen")
+    assert ahead["serial"] == "L0-4" and admin.backlog(1) == [passed]
+
     # Two posts overlap, and each is the first to fail in the same slots, with its own boards.
     path, key = admin.add_rack("B", 1000)
 

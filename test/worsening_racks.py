@@ -1,8 +1,9 @@
 #!/usr/bin/env python3
-"""Whole racks get hotter with every post, while reviewers claim and close their failures.
+"""Whole racks get hotter with every post, while their failures are claimed, closed and reopened.
 
 Nothing may be refused, and each failure has to end up with its worst value, in the right queue.
 """
+import json
 import os
 import time
 from concurrent.futures import ThreadPoolExecutor
@@ -33,6 +34,13 @@ with lab.server(port) as admin:
     assert len(ids) == RACKS * SLOTS
     claimed, closed = {}, {}
 
+    def reopen(failure_id):
+        status, reply = admin.send("POST", f"/failures/{failure_id}/reopen")
+        if status == 200:
+            del claimed[failure_id], closed[failure_id]
+        else:  # Its slot has already failed again.
+            assert (status, json.loads(reply).get("code")) == (409, "has_unclosed_failure"), reply
+
     # The step spreads each reviewer's failures over all of the racks.
     def review(reviewer):
         for turn in range(reviewer, len(ids), REVIEWERS):
@@ -42,6 +50,8 @@ with lab.server(port) as admin:
             claimed[failure_id] = admin.call("POST", f"/failures/{failure_id}/claim")["queue_id"]
             if turn % 2:
                 closed[failure_id] = admin.call("POST", f"/failures/{failure_id}/close", {})
+            if turn % 4 == 3:
+                reopen(failure_id)
             time.sleep(0.05)
 
     with ThreadPoolExecutor(RACKS + REVIEWERS) as pool:
