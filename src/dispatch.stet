@@ -407,6 +407,12 @@ pub fn open_successor(edit tx: Tx, closed_id: Int) {
 // Takes back a failure's close. It gets the place in its slot that a new failure would, and is
 // routed again, since the rules may have changed, and so may its values while it was claimed.
 pub fn reopen(edit tx: Tx, id: Int) {
+  claim if succeeds {
+    any route_again(_, routed, _) returned _ {
+      any failure in routed { failure.id == id }
+    }
+  }
+
   failures = access.failures_for_dispatch()
   shown = row.required(tx.one<Breach>("select * from {failures} where id = {id}"))
   existing = unclosed_in(edit tx, shown.facts.rack_id, [shown])

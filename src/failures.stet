@@ -109,6 +109,15 @@ fn take_step(
 
 // The only way for a closed failure to change.
 fn reopen_failure(lead: Lead, edit tx: Tx, id: Int) -> Failure {
+  // It's judged by the status and the verdict that were loaded in this transaction.
+  claim before dispatch.reopen(_, reopened) {
+    reopened == id and any db.Tx.find<Failure>(_, _, _) returned some(found) {
+      review.check_reopening(found.status, found.verdict) returned _
+    }
+  }
+
+  claim if succeeds { dispatch.reopen returned _ }
+
   failures = access.every_failure(lead)
   failure = error.found(tx.find<Failure>(failures, id))
   review.check_reopening(failure.status, failure.verdict) catch refusal { fail error_for(refusal) }

@@ -58,6 +58,12 @@ pub fn Review.after(self, step: Step, actor: Actor) -> Review {
 }
 
 pub fn check_reopening(status: Status, verdict: Verdict?) {
+  claim succeeds == (status == :closed and (verdict is none or verdict == some(Verdict.pass)))
+
+  // The harms: a bad board's verdict is undone, or my claim is taken from me.
+  claim if verdict == some(Verdict.rework) or verdict == some(Verdict.scrap) { fails }
+  claim if status == :claimed { fails }
+
   if status != :closed { fail Refusal.not_closed }
   if verdict is some(given) and given != :pass { fail Refusal.final_verdict }
 }
