@@ -309,3 +309,28 @@ test "after an upgrade, a failure goes on from the values that it had" {
     },
   )
 }
+
+// It was closed a year ago, before there were verdicts, by someone who has since left.
+const closed_long_ago: Sql = """
+  insert into st_member (id, name, login_name, disabled, stamp)
+  values ('ann', 'ann', 'ann', true, '');
+  update failure
+  set status = 'closed', reviewer_id = 'ann', closed_at = now() - interval '1 year', note = 'fine'
+  """
+
+test "after an upgrade, a failure that was closed long ago can be reopened" {
+  older = Migrations.steps[..26]  // up to keep_readings_with_their_product
+  test_db.run(
+    main.main,
+    older,
+    settings: lab.admin_settings,
+    inserts: [before_failures_got_worse, closed_long_ago],
+    () => {
+      admin = lab.signed_in("admin")
+      expect admin.get("/failures/1").text_at("note") == "fine"
+      reopened = lab.reopen(admin, 1)
+      expect reopened.text_at("status") == "open" and reopened.int_at("temp_mc") == 81_000
+      expect admin.get("/queues/1/failures").json_at("items") == "[{reopened.body}]"
+    },
+  )
+}
