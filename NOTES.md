@@ -97,7 +97,7 @@
   reopen gets 409.
 - A board is a product and a serial. It exists from its first logged reading, and may move between
   slots and racks. Boards are listed in the order first logged, and their ids have gaps.
-- A board's status is right as soon as a post, a close or a repair has been answered.
+- A board's status is right as soon as a post, a close, a reopen or a repair has been answered.
 - A full pass is judged by the band when it's logged, and only a repair cancels it. It counts even if
   the board was held at the time.
 - One repair covers all of a board's `rework` verdicts so far. It gets 409 unless the status is `rework`.

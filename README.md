@@ -57,6 +57,7 @@ reviewer works only the queues that they're on, and the others work every queue.
 | | `POST /queues` | `name` |
 | | `GET /people`, `GET /queues/:id/reviewers` | |
 | | `PUT` or `DELETE /queues/:id/reviewers/:person_id` | |
+| | `POST /failures/:id/reopen` | |
 | | `GET /boards`, `GET /boards/:id` | the list takes `product`, `serial`, `status` |
 | | `POST /boards/:id/repair` | |
 | | `GET /yield` | `product` |
@@ -105,6 +106,18 @@ counts its boards by status, and `first_pass` is the clear ones that never had a
 A yield goes through all of a product's boards, and so may a filter by `status`. They take turns so
 that racks can keep posting, and one that isn't done in 30 seconds gets 504.
 
+## Reopening a failure
+A lead can take back a close whose verdict was `pass`, or that had none. The failure keeps its id,
+values and readings, loses its review, and is routed by the present rules. It holds its board until
+it's closed again. If another board's failure now has its slot, it waits for that to be closed, so it's
+in no queue yet and `GET /failures/:id` gets 404. A reopen that can't be done gets 409 and a `code`:
+
+| Code | When |
+|-|-|
+| `not_closed` | The failure is open, waiting or claimed |
+| `final_verdict` | It was closed as `rework` or `scrap` |
+| `has_unclosed_failure` | The same product and serial, or lack of one, has failed in that slot again. Ask again once that failure is closed |
+
 ## What's proved, and what's tested
 A proof sees which functions are called and with what, but not what a SQL statement does. So each
 one starts from rows that were loaded, and stops where its answer is saved.
@@ -118,7 +131,7 @@ one starts from rows that were loaded, and stops where its answer is saved.
   that band, and exactly the failing ones are passed on to be routed. The list of those left out has
   exactly the others, in order.
 - Given the failures that aren't closed, each product and serial that fails in a slot and has none
-  there gets one. It waits exactly if the slot has an earlier one.
+  there gets one. It waits exactly if the slot already has one.
 - Given a band, a reading's value replaces a failure's exactly when the failure has none, or the new
   one is further outside. So a measure that either has outside is still outside afterward.
 - Given those failures and the bands, a post works out each failing board's values from its failure's
@@ -137,7 +150,9 @@ one starts from rows that were loaded, and stops where its answer is saved.
   to the default queue only if none matches.
 - A rule that can't decide never takes a failure, and exactly those rules are named.
 - Until a claim is released, only its reviewer can close the failure, and nobody else can claim it. A
-  closed one is final.
+  closed one can't be claimed, released or closed again unless it's reopened.
+- A failure is only passed on to be reopened if it was loaded as closed, with a `pass` verdict or none.
+  It's then passed on to be routed. That the slot lets it be reopened, or makes it wait, is only tested.
 - The functions that open the rules for a change, or release a claim, ask for re-routing. The compiler
   keeps other routes from writing rules, failures or boards, unless src/access.stet gives them a new way.
 
@@ -149,7 +164,9 @@ one starts from rows that were loaded, and stops where its answer is saved.
   product and serial, which wasn't closed when the reading joined it.
 - Only a closed failure has a verdict, and one with a serial can't be closed without.
 - A claimed failure keeps its reviewer, its queue, its `rule_id` and its `undecided_rule_ids` until
-  it's released, and a closed one doesn't change at all.
+  it's released.
+- A closed failure only changes by being reopened with the same values, and one with a `rework` or
+  `scrap` verdict doesn't change at all.
 
 These don't look back at rows from before they were added, or stop a row from being deleted, which
 the server never does. A program that doesn't use serializable transactions can add a reading to a
@@ -162,15 +179,16 @@ failure, or a waiting failure behind it, just as that's being closed.
   posts are compared with a plain model of two racks, four products, two serials and two people, over
   generated actions.
 - Saving boards in order, with their passes and repairs, counting their failures, and filtering them.
-  Boards and a yield are compared with the same model after each action.
+  That includes a reopened failure holding its board. Boards and a yield are compared with the same
+  model after each action.
 - Reading a condition's text, and what it means beyond a measure's `<` or `>` a whole number.
   Generated conditions on the measures are compared with a plain version.
 - That re-routing then happens, through kills and outages, and with two copies of the server.
 - Requests that overlap: a post with a change to the rules, re-routing, another post, a claim, a
-  release, a close or a repair, a claim with re-routing, another claim or the loss of its queue, and
-  two repairs.
+  release, a close or a repair, a claim with re-routing, another claim or the loss of its queue, two
+  repairs, and a reopen with a post, a close, a change to the rules or another reopen.
 - That the largest posts, closes and releases aren't refused while other racks keep posting, and that
-  no post, claim or close is while whole racks get worse.
+  no post, claim, close or reopen is refused for the load while whole racks get worse.
 - That posts of 1,000 serials aren't refused while 100,000 boards are listed and counted, or while
   20,000 boards wait for one slot.
 - Which roles may call each route, that a reviewer can't tell what was decided in a queue that they
