@@ -119,42 +119,44 @@ in no queue yet and `GET /failures/:id` gets 404. A reopen that can't be done ge
 | `has_unclosed_failure` | The same product and serial, or lack of one, has failed in that slot again. Ask again once that failure is closed |
 
 ## What's proved, and what's tested
-A proof sees which functions are called and with what, but not what a SQL statement does. So each
-one starts from rows that were loaded, and stops where its answer is saved.
+The proofs are about the functions that make each decision, and don't see what SQL does. So for every
+rule that's proved, it's only tested that the right rows are loaded and handed to that function, and
+that its answer is then saved or sent.
 
-**Proved,** of the functions that make these decisions:
-- Given a band, a reading fails exactly when a measure is below its lower bound or above its upper.
-- A post is only passed on to be saved for the rack whose key sent it, and for slots that this rack
-  has. Checking the key itself is left to the library.
-- Given the rack and the bands, a post is accepted exactly when each reading is in one of its slots,
-  and it's empty or some reading has a band. Every reading that has one is judged as it was sent, by
-  that band, and exactly the failing ones are passed on to be routed. The list of those left out has
-  exactly the others, in order.
-- Given the failures that aren't closed, each product and serial that fails in a slot and has none
-  there gets one. It waits exactly if the slot already has one.
-- Given a band, a reading's value replaces a failure's exactly when the failure has none, or the new
-  one is further outside. So a measure that either has outside is still outside afterward.
-- Given those failures and the bands, a post works out each failing board's values from its failure's
-  and then from each of its own failing readings, in order. `out_of_band` has exactly the measures that
-  any of those named. Each failure that this changes is among those to be saved.
-- Given the bands, the boards that a post passes on to be recorded are exactly those of its logged
-  readings. Each is marked as having a full pass exactly if one of its own readings was one.
-- Given the counts of a board's unclosed failures, verdicts and repaired verdicts, and whether it has
-  a full pass, its status is as in the table above. A repair is allowed exactly when that's `rework`.
-  It leaves the board `untested`, and covers no later verdict. Counting those is only tested.
-- Given the same for a product's boards, its yield counts each under its own status, and the five add
-  up to `boards`.
+**Proved:**
+- A reading fails exactly when a measure is below its band's lower bound or above its upper. A missing
+  measure never fails.
+- A post can only log readings for the rack whose key sent it, in slots that this rack has. Checking
+  the key itself is left to the library.
+- A well-formed post passes its checks exactly when all its slots are the rack's, and it's empty or
+  some reading has a band. That doesn't promise that a busy server will save it.
+- Each reading that has a band is judged by it, as it was sent, and exactly the failing ones go on to
+  be routed. The rest are listed as refused, in order.
+- A product and serial that fails in a slot gets a failure, unless it has an unclosed one there. The
+  new failure waits exactly if the slot already has another.
+- A reading's value replaces a failure's exactly when the failure has none, or the new one is further
+  outside the present band. So a value that's outside is never replaced by one that's inside.
+- A post changes a failure's values only by that board's own failing readings, and misses none of
+  them. `out_of_band` gains exactly the measures that they had outside. That they count in the order
+  sent, which settles ties, is only tested.
+- A post records exactly the boards of its logged readings. It gives a board a full pass exactly if one
+  of that board's own readings was one.
+- A board's status follows the table above. A repair is allowed exactly when that's `rework`, leaves
+  the board `untested`, and covers no later verdict. Counting the board's failures and verdicts is only
+  tested, so it isn't proved that a new or reopened failure holds its board.
+- A yield counts each board under its own status, and the five counts add up to `boards`.
 - A rule sees each field of a failure under its own name, and doesn't see a missing measure or serial.
   Comparing a missing measure with a whole number is undecided, even under `not`.
-- Given the rules, a failure goes to the highest-priority one that matches, then to the oldest, and
-  to the default queue only if none matches.
+- A failure goes to the highest-priority rule that matches, with ties going to the oldest, or to the
+  default queue if none matches.
 - A rule that can't decide never takes a failure, and exactly those rules are named.
-- Until a claim is released, only its reviewer can close the failure, and nobody else can claim it. A
-  closed one can't be claimed, released or closed again unless it's reopened.
-- A failure is only passed on to be reopened if it was loaded as closed, with a `pass` verdict or none.
-  It's then passed on to be routed. That the slot lets it be reopened, or makes it wait, is only tested.
-- The functions that open the rules for a change, or release a claim, ask for re-routing. The compiler
-  keeps other routes from writing rules, failures or boards, unless src/access.stet gives them a new way.
+- Until a claim is released, only its reviewer can close the failure, and nobody else can claim it.
+  That it takes a lead or above to release someone else's claim is only tested.
+- A closed failure can't be claimed, released or closed again unless it's reopened.
+- Only a failure that was closed as `pass`, or with no verdict, can be reopened, and it then goes on to
+  be routed. Whether its slot lets it be reopened, or makes it wait, is only tested.
+- Changing a rule or releasing a claim asks for re-routing. Rules, failures and boards can only be
+  written by way of the functions listed in src/main.stet, unless src/access.stet adds a new way.
 
 **Checked by the database on every write:**
 - A reading or a failure is in one of its rack's slots, and its rack, slot, product and serial never
@@ -188,7 +190,8 @@ failure, or a waiting failure behind it, just as that's being closed.
   release, a close or a repair, a claim with re-routing, another claim or the loss of its queue, two
   repairs, and a reopen with a post, a close, a change to the rules or another reopen.
 - That the largest posts, closes and releases aren't refused while other racks keep posting, and that
-  no post, claim, close or reopen is refused for the load while whole racks get worse.
+  no post, claim, close or reopen is refused for the load while four whole racks get worse. In a larger
+  lab, posts can get 503 while the rules are being edited (REVIEWS.md), so a rack should retry.
 - That posts of 1,000 serials aren't refused while 100,000 boards are listed and counted, or while
   20,000 boards wait for one slot.
 - Which roles may call each route, that a reviewer can't tell what was decided in a queue that they
