@@ -63,3 +63,56 @@ The band is `temp_mc` 0 to 80000, and the rule `temp_mc > 85000` goes to thermal
   once: each accepted reading was logged, each failure had its worst value, each open one ended in the
   right queue, and each failing slot was in exactly one.
 - Killing the server while it re-routed 100,000 failures. It had finished 40 s after the restart.
+
+## 2027-01-07, a second review, at cb9b63f
+This looked where the first didn't. The code hasn't changed since, so the two bugs above are still open.
+
+### Bugs
+
+**1. One serial with thousands of failures stops the yield and the filter by status.**
+- Input: Postgres 15, and a band of `temp_mc` 0 to 80000. 100,000 boards each have a passing reading,
+  and none has failed. Five racks of 1,000 slots then each post all their slots at 90000 with the serial
+  `UNKNOWN`, as racks might that can't read their labels. Wait a minute or so, until Postgres has
+  analyzed the failures by itself. Then ask for `GET /yield?product=PSU` or `GET /boards?status=held`.
+- Right answer: 100,001 boards with one `held`, in about a second. The yield took 0.2 s before those
+  posts, and 5 s in a lab with 2,000,000 boards and 40,000 failures. README.md allows a 504 after 30 s,
+  but nobody else was calling, and this is under a second's work.
+- What it did: both got 504 after 30 s, in each of two runs, and still did once all 5,000 failures had
+  been closed. With just one such rack, the yield took 19 s.
+- It's narrow, since hardly any other serial can have failed. With one other it still got 504. With two,
+  and an `analyze` by hand, it took 0.7 s.
+
+### For the owner to decide
+Each was seen. The band is `temp_mc` 0 to 80000, and bounds nothing else.
+
+1. **A rule on a measure that's unbounded, or inside its band, only sees the first value.** The rule
+   `current_ma > 5000` goes to power. A board reads 81000 and 500 mA, and then 82000 and 9000 mA. Its
+   failure shows 500 mA and stays in the default queue, while a board that sent only the second reading
+   goes to power. NOTES.md allows this, but README.md says that a failure shows its worst values.
+2. **An `Idempotency-Key` only lasts a day, and no document says so.** A board passes, fails, is closed as
+   `rework` and is repaired. If its rack retries that first post over a day later, the board is `clear`
+   with no new test. (Seen by ageing the key in the database.) Readings carry no time of their own, so
+   an old pass can't be told from a new one.
+3. **A misspelled filter is ignored.** `GET /boards?Status=clear` gets 200 and lists `held` boards too.
+   `?serial_no=S9&status=clear` lists other clear boards though S9 doesn't exist, and so does an empty
+   `serial`. A shipping script that only checks for a result would ship the board. Should these get 400?
+4. **An upgrade from the first build leaves earlier overheats hidden.** A slot read 81000 and then 150000
+   before it. Afterwards its failure is still in the default queue at 81000, though the second reading
+   is in its log. NOTES.md allows this.
+
+### Also tried, with nothing found
+- Upgrading a database from the first build (ac7dd5d), and retrying a post across it. Starting this build
+  beside the one before (257b8fe) while that took posts, and closing there a failure reopened here.
+- Cutting the database's connections every 0.4 s during posts and rule edits. Each retried post was
+  logged once, and re-routing finished. A sheet came whole when they were cut during its download, and
+  broke off with an error when its manager was disabled.
+- 200 random rules and 400 searches against a plain version, with `like`, `in`, text outside ASCII,
+  fractions, missing fields and extreme priorities. Paging by long notes, and searching by times.
+- A lab that grew to 2,000,000 boards and 40,000 closed failures. Posts stayed within 0.5 s.
+- The load of the first review's bug 1, with band edits, releases, searches, sheets or the disabling of
+  a reviewer with 3,000 claims in place of rule edits, and with 200 long rules. Nothing was refused.
+- 100 racks of 1,000 slots failing at the same moment, and then their next boards (the slowest post took
+  28 s). A quiet lab that suddenly fails, a post for each slot at once, and 1,000 closes or repairs
+  while their rack posts.
+- Sessions after a disabling or a new password, other spellings of an admin's own id, a restart with a
+  disabled admin's `ADMIN_NAME`, and two racks using the same `Idempotency-Key`.
