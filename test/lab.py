@@ -38,6 +38,14 @@ class Client:
         assert 200 <= status < 300, (method, path, status, reply)
         return json.loads(reply) if reply else None
 
+    def items(self, path):
+        """Follows a list to its end. The path has to have a query."""
+        after = ""
+        while after is not None:
+            page = self.call("GET", f"{path}&after={after}")
+            yield from page["items"]
+            after = page.get("next")
+
     def add_rack(self, name, slots):
         """Returns the path that the rack posts to, and its key."""
         rack = self.call("POST", "/racks", {"name": name, "slots": slots})["id"]

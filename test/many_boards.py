@@ -29,11 +29,7 @@ with lab.server(port) as admin:
         lab.Client(port, key).call("POST", path, {"readings": readings})
 
     def boards(filters):
-        after = ""
-        while after is not None:
-            page = admin.call("GET", f"/boards?limit=500&after={after}&{filters}")
-            yield from page["items"]
-            after = page.get("next")
+        return admin.items(f"/boards?limit=500&{filters}")
 
     def count():
         counts = admin.call("GET", "/yield?product=PSU")

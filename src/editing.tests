@@ -1,0 +1,71 @@
+// A lead keeps changing the rules during a post that's slow on every try, as in a busy lab.
+import keys
+import sql
+import tasks
+import server/db
+import server/scenarios { Reply, TestClient, becomes_true, wait }
+import server/test_db
+import ./lab { hot, rule_json, with_lab }
+
+with scenarios
+with keys.Keys, keys.KeyChecks = lab.database_keys()
+
+// A row at 95 °C waits for the test's lock, if it's written to a table that's listed as slow.
+const set_trap: Sql = """
+  do $do$ begin
+    create table slow (name text);
+    create function hold() returns trigger language plpgsql as $$ begin
+      if new.temp_mc = 95000 and tg_table_name in (select name from slow)
+      then perform pg_advisory_xact_lock(7); end if;
+      return new;
+    end $$;
+    create trigger hold before insert on failure for each row execute function hold();
+    create trigger hold before insert on reading for each row execute function hold();
+  end $do$
+  """
+
+// Posts S1 at 95 °C. Each try is held as it writes this table, while `change` is made and routed.
+fn post_slowly(rack: lab.TestRack, table_name: Str, change: concurrent fn(Int)) -> Reply {
+  with db.Pool = db.new_pool(), db.Db = test_db.of_scene() {
+    _ = db.execute("{set_trap}")
+    _ = db.execute("insert into slow values ({table_name})")
+    replies = tasks.map_index(2, at => {
+      if at == 0 {
+        wait(500ms)
+        return some(rack.post([hot(1, 95_000, serial: "S1")]))
+      }
+
+      for round in 0..20 {
+        var unused = 0
+        is_waiting = db.long_snapshot(edit unused, (tx, _) => {
+          _ = tx.one<Int>("select 1 from pg_advisory_xact_lock(7)")
+          wait(1s)
+          is_held = test_db.rows("select 1 from pg_locks where objid = 7 and not granted").size > 0
+          if is_held { change(round) }
+          wait(2s)
+          is_held
+        })
+
+        if not is_waiting { break }
+      }
+
+      none
+    })
+
+    replies[0] else panic("the post is answered")
+  }
+}
+
+test "a slow post is logged, though a rule is edited during every try" {
+  with_lab((admin, rack) => {
+    thermal = lab.add_queue(admin, "thermal")
+    rule = lab.add_rule(admin, "temp_mc > 85000", 0, 1)
+    _ = rack.post([hot(1, 81_000, serial: "S1")])
+    posted = post_slowly(rack, "failure", round => {
+      _ = admin.put("/rules/{rule}", rule_json("temp_mc > {80_500 - round}", 0, thermal))
+    })
+
+    expect posted.status() == 201 and admin.get("/readings").int_at("items.size") == 2
+    expect becomes_true(5s, () => lab.queues_of(admin, [1]) == [thermal])
+  })
+}
