@@ -25,6 +25,7 @@ const set_trap: Sql = """
   """
 
 // Posts S1 at 95 °C. Each try is held as it writes this table, while `change` is made and routed.
+// That's given the number of earlier tries.
 fn post_slowly(rack: lab.TestRack, table_name: Str, change: concurrent fn(Int)) -> Reply {
   with db.Pool = db.new_pool(), db.Db = test_db.of_scene() {
     _ = db.execute("{set_trap}")
@@ -67,5 +68,45 @@ test "a slow post is logged, though a rule is edited during every try" {
 
     expect posted.status() == 201 and admin.get("/readings").int_at("items.size") == 2
     expect becomes_true(5s, () => lab.queues_of(admin, [1]) == [thermal])
+  })
+}
+
+type Change = added | edited | deleted
+type SlotState = sound | open | claimed | has_another_board
+
+test "no change to the rules makes a post run again, and its failure follows the change" {
+  set_time_limit(120s)
+  (change, state) = (each(Change.all), each(SlotState.all))
+  table_name = each("failure", "reading")
+  with_lab((admin, rack) => {
+    (before, after) = (lab.add_queue(admin, "before"), lab.add_queue(admin, "after"))
+    _ = lab.add_rule(admin, "true", 0, after)
+    rule = lab.add_rule(admin, "true", 1, before)
+
+    // A neighbor gives the job something else to route in the same rack.
+    _ = rack.post([hot(2, 81_000)])
+    match state {
+      :sound => {}
+      :open | :claimed => _ = rack.post([hot(1, 81_000, serial: "S1")])
+      :has_another_board => _ = rack.post([hot(1, 81_000, serial: "S2")])
+    }
+
+    if state == :claimed { _ = admin.post("/failures/2/claim", "") }
+    posted = post_slowly(rack, table_name, earlier_tries => {
+      expect earlier_tries == 0
+      reply = match change {
+        :added => admin.post("/rules", rule_json("true", 2, after))
+        :edited => admin.put("/rules/{rule}", rule_json("true", 1, after))
+        :deleted => admin.delete("/rules/{rule}")
+      }
+
+      expect reply.status() < 300
+    })
+
+    expect posted.status() == 201
+    wait(5s)
+    expect test_db.rows("select temp_mc, queue_id from failure where serial = 'S1'")
+      == [["95000", "{if state == :claimed { before } else { after }}"]]
+    expect lab.queues_of(admin, [1]) == [after]
   })
 }

@@ -108,6 +108,10 @@ fn log_readings(caller: SignedIn<Text>, edit tx: Tx, post: Rehearsed) -> Created
   claim before boards.record(_, _, found) { boards_in returned found }
   claim if succeeds { boards.record returned _ }
 
+  // The harm: it conflicts with every change to the rules, and loses its readings.
+  claim never uses access.rules_for_dispatch
+  claim never uses access.rulebook_for_dispatch
+
   rack = access.own_rack(edit tx, caller, post.rack_id)
   bands_by_product = load_bands(edit tx, rack, post.readings)
   entries = judge(rack, bands_by_product, post.readings)
