@@ -1,12 +1,7 @@
 # Notes
 
 ## Open questions about the spec
-- **Should a failure be reopened while the same board has another unclosed one in that slot?** It gets
-  409 now, since the board's next readings could only join one of the two, and it would be reviewed
-  twice over (rule 2). The other failure holds the board meanwhile, but doesn't show the closed one's
-  values. If it's closed as `pass` too, the board can be `clear` until a lead asks again.
-- **Should a reopened failure go ahead of another board's that's in a queue for its slot?** It waits
-  now, as a new one would (rule 2). Its board is held at once, but nobody can review it until then.
+None.
 
 ## What must always hold
 1. A reading fails exactly when one of its measures is below the band's lower bound or above its
@@ -27,6 +22,7 @@
 11. A rack needn't send serials, and its failures then need no verdict.
 12. Once a failure has been reopened, its board isn't `clear` until that failure has been closed again.
 13. A `rework` or `scrap` verdict is never undone.
+14. Editing the rules never costs a rack its readings.
 
 ## Other rules
 - The rack says which product is in a slot, in each reading.
@@ -72,7 +68,8 @@
   that's waiting joins a queue, and is routed by its values. Its `opened_at` is when it first failed.
 - A higher priority is a larger number.
 - A rule that names a field that doesn't exist is refused when it's saved.
-- Adding or deleting a rule re-routes open failures too.
+- Adding or deleting a rule re-routes open failures too, even while their racks keep posting.
+- A post that overlaps a change to the rules may route by the old ones, and re-routing then follows.
 - A failure may be claimed before re-routing reaches it, and then stays in the old queue.
 - An edited rule keeps its age. A deleted one can still be read by its id, since records name it.
 - A rule is undecided only if its answer hangs on the missing field, so `cycles > 5 or slot = 1`

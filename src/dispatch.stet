@@ -3,7 +3,11 @@
 //
 // Each failure records the version of the rules that routed it, and a job routes the open ones
 // whose version is behind. So the job keeps no place of its own, and is safe to repeat or to run
-// twice.
+// twice. It may have finished before a transaction that used older rules commits, so whatever else
+// routes a failure asks for the job too.
+//
+// A post that lost a conflict on every try would lose its readings. So its transaction doesn't read
+// the rules, and the job keeps out of its way.
 import error
 import sql { Row }
 import tasks
@@ -25,6 +29,10 @@ const batch_size = 25
 // This is behind every version of the rules, so the job routes any open failure that has it.
 const not_routed = 0
 
+// Each rack has a lock, which its posts share and the job takes for itself. So the job waits for a
+// post that's under way, where it would otherwise change the post's failures and make it run again.
+const rack_locks: Sql = "'rack'::regclass::oid::int"
+
 // For a route that may open failures. With a time limit, `cpu` applies between waits.
 pub const may_route = http.Options { time_limit: 2m, cpu: 5s }
 
@@ -32,10 +40,17 @@ pub const may_route = http.Options { time_limit: 2m, cpu: 5s }
 
 data StoredRule is Row { id: Int, priority: Int, queue_id: Int, condition: Text }
 
-fn load_rules(edit tx: Tx) -> List<Rule> {
+// The rules as they were at one version, oldest first.
+data Rulebook { version: Int = not_routed, stored: List<StoredRule> = [] }
+
+fn load_rulebook(edit tx: Tx) -> Rulebook {
   stored =
     tx.all<StoredRule>("select * from {access.rules_for_dispatch()} where not deleted order by id")
-  stored.map(rule => {
+  Rulebook { version: current_version(edit tx), stored }
+}
+
+fn Rulebook.rules(self) -> List<Rule> {
+  @stored.map(rule => {
     condition = conditions.parse(rule.condition) catch _ {
       panic("a rule's condition was checked when it was saved")
     }
@@ -86,28 +101,36 @@ data NewFailure is Row { opener: Opener, routed: Routed }
 data Unclosed is Row { id: Int, status: Status, shown: Breach, routed: Routed }
 data Rewritten is Row { id: Int, shown: Breach, routed: Routed }
 
-// Where the failures that a post is about to open or make worse should go.
-pub type Routes { by_facts: Map<Facts, Routed> = Map() }
+// Where the failures that a post is about to open or make worse should go, and by which rules.
+pub type Routes { rulebook: Rulebook = Rulebook {}, by_facts: Map<Facts, Routed> = Map() }
 
 // Does the slow part of `failures_for`, outside any transaction.
 pub fn route_ahead(rack_id: Int, breaches: [Breach], bands_by_product: Map<Text, Band>) -> Routes {
-  var routes = Routes {}
-  if breaches.is_empty() { return routes }
-  existing = db.snapshot(tx => unclosed_in(edit tx, rack_id, breaches))
+  if breaches.is_empty() { return Routes {} }
+  (existing, rulebook) =
+    db.snapshot(tx => (unclosed_in(edit tx, rack_id, breaches), load_rulebook(edit tx)))
   changes = changes_for(breaches, existing, bands_by_product)
   wanted = changes.opened.map(opener => opener.breach.facts)
     + changes.worsened
       .filter(failure => failure.status == :open)
       .map(failure => failure.shown.facts)
-  if wanted.is_empty() { return routes }
+  Routes { by_facts: route_all(rulebook, wanted), rulebook }
+}
 
-  (rules, rules_version) = db.snapshot(tx => (load_rules(edit tx), current_version(edit tx)))
+// This lets other requests run as it goes, so it's for outside a transaction.
+fn route_all(rulebook: Rulebook, wanted: [Facts]) -> Map<Facts, Routed> {
+  var by_facts = Map<Facts, Routed>()
+  if wanted.is_empty() { return by_facts }
+  rules = rulebook.rules()
   for facts in wanted {
     if not tasks.yield_now() { fail error.unavailable("routing ran out of time") }
-    routes.by_facts[facts] = Routed { routing: routing.route(rules, facts), rules_version }
+    by_facts[facts] = Routed {
+      routing: routing.route(rules, facts),
+      rules_version: rulebook.version,
+    }
   }
 
-  routes
+  by_facts
 }
 
 // Makes sure that each of these boards in one rack has a failure that isn't closed, and that it
@@ -128,11 +151,12 @@ pub fn failures_for(
   claim if succeeds and breaches.size > 0 { changes_for returned _ }
 
   if breaches.is_empty() { return Map() }
+  _ = tx.one<Int>("select 1 from pg_advisory_xact_lock_shared({rack_locks}, {rack_id}::int)")
   existing = unclosed_in(edit tx, rack_id, breaches)
   changes = changes_for(breaches, existing, bands_by_product)
   if changes.opened.is_empty() and changes.worsened.is_empty() { return ids_of(existing) }
 
-  (rules, rules_version) = (load_rules(edit tx), current_version(edit tx))
+  (rules, rules_version) = (ahead.rulebook.rules(), ahead.rulebook.version)
   for batch in changes.opened.chunks(batch_size) {
     opened = batch.map(opener => {
       // A board is missing if it still had a failure a moment ago.
@@ -160,13 +184,7 @@ pub fn failures_for(
   }
 
   save_worsened(edit tx, worsened)
-
-  // If the rules have changed since, their job may have finished without seeing these.
-  is_behind = ahead.by_facts.any((_, routed) => routed.rules_version < rules_version)
-  if is_behind or worsened.any(failure => failure.routed.rules_version == not_routed) {
-    request_rerouting(edit tx)
-  }
-
+  request_rerouting(edit tx)
   if changes.opened.is_empty() { return ids_of(existing) }
   ids_of(unclosed_in(edit tx, rack_id, breaches))
 }
@@ -180,15 +198,17 @@ const take_values: Sql = """
     voltage_mv = excluded.voltage_mv, cycles = excluded.cycles, out_of_band = excluded.out_of_band
   """
 
+const take_route: Sql = """
+  queue_id = excluded.queue_id, rule_id = excluded.rule_id,
+    undecided_rule_ids = excluded.undecided_rule_ids, rules_version = excluded.rules_version
+  """
+
 // Every row is already there. An insert is the quick way to write many, and with an update for
 // each, a whole rack's post took long enough to be refused.
 fn save_worsened(edit tx: Tx, worsened: [Unclosed]) {
   failures = access.failures_for_dispatch()
   _ = tx.insert_all(failures, rows_of(worsened, :claimed), on_conflict: "{take_values}")
-  _ = tx.insert_all(failures, rows_of(worsened, :open), on_conflict: """
-    {take_values}, queue_id = excluded.queue_id, rule_id = excluded.rule_id,
-      undecided_rule_ids = excluded.undecided_rule_ids, rules_version = excluded.rules_version
-    """)
+  _ = tx.insert_all(failures, rows_of(worsened, :open), on_conflict: "{take_values}, {take_route}")
 }
 
 fn rows_of(failures: [Unclosed], status: Status) -> List<Rewritten> {
@@ -401,16 +421,14 @@ pub fn open_successor(edit tx: Tx, closed_id: Int) {
     else return
 
   tx.must_change("update {failures} set is_waiting = false where id = {next.id}")
-  route_again(edit tx, [next], current_version(edit tx))
+  route_again(edit tx, next)
 }
 
 // Takes back a failure's close. It gets the place in its slot that a new failure would, and is
 // routed again, since the rules may have changed, and so may its values while it was claimed.
 pub fn reopen(edit tx: Tx, id: Int) {
   claim if succeeds {
-    any route_again(_, routed, _) returned _ {
-      any failure in routed { failure.id == id }
-    }
+    any route_again(_, routed) returned _ { routed.id == id }
   }
 
   failures = access.failures_for_dispatch()
@@ -433,10 +451,24 @@ pub fn reopen(edit tx: Tx, id: Int) {
     tx.must_change("update {failures} set is_waiting = false where id = {id}")
   }
 
-  route_again(edit tx, [OpenFailure { id, facts: shown.facts }], current_version(edit tx))
+  route_again(edit tx, OpenFailure { id, facts: shown.facts })
 }
 
-// ## Routing again
+data OpenFailure is Row { id: Int, facts: Facts }
+
+fn route_again(edit tx: Tx, failure: OpenFailure) {
+  rulebook = load_rulebook(edit tx)
+  routed = routing.route(rulebook.rules(), failure.facts)
+  tx.must_change("""
+    update {access.failures_for_dispatch()}
+    set queue_id = {routed.queue_id}, rule_id = {routed.rule_id},
+      undecided_rule_ids = {routed.undecided_rule_ids}::bigint[], rules_version = {rulebook.version}
+    where id = {failure.id}
+    """)
+  request_rerouting(edit tx)
+}
+
+// ## Routing in the background
 
 type Rerouting {}
 Rerouting is jobs_sql.Queue<Text> { name = "rerouting" }
@@ -479,44 +511,58 @@ pub fn run_rerouting() {
   Rerouting {}.run_calls(:exact, (_: Text, _: jobs.Job<Text>) => reroute(), options)
 }
 
-const batches_per_try = 40
+const failures_per_turn = 1_000
 
+// Gives one turn to each rack that has failures to route, or to as many as there's time for.
 fn reroute() {
-  for _ in 0..batches_per_try {
-    if db.transaction(reroute_batch) < batch_size { return }
+  deadline = Clock.monotonic() + 10s
+  var rack_ids = List<Int>()
+  while Clock.monotonic() < deadline {
+    turn = db.snapshot(tx => next_turn(edit tx, rack_ids)) else break
+    take_turn(turn)
+    rack_ids.push(turn.rack_id)
   }
 
+  if rack_ids.is_empty() { return }
+
+  // A post that began during its rack's turn may be run again. This lets it in before the next.
+  _ = tasks.sleep(250ms)
   fail jobs.again_in(0s)
 }
 
-data OpenFailure is Row { id: Int, facts: Facts }
+data Turn { rack_id: Int, stale: List<Rewritten>, rulebook: Rulebook }
 
-// Returns how many failures it routed. The transaction is serializable, so if one of them is
-// claimed meanwhile, either this or the claim runs again.
-fn reroute_batch(edit tx: Tx) -> Int {
-  (failures, version) = (access.failures_for_dispatch(), current_version(edit tx))
-  stale = tx.all<OpenFailure>("""
-    select * from {failures} where status = 'open' and rules_version < {version}
-    order by rules_version, id limit {batch_size}
+// The turn of whichever other rack has the open failure that's furthest behind the rules.
+fn next_turn(edit tx: Tx, done_rack_ids: [Int]) -> Turn? {
+  version = current_version(edit tx)
+  behind = access.failures_for_dispatch().where("status = 'open' and rules_version < {version}")
+  rack_id = try tx.one<Int>("""
+    select rack_id from {behind} where rack_id <> all({done_rack_ids})
+    order by rules_version, id limit 1
     """)
-  if not stale.is_empty() { route_again(edit tx, stale, version) }
-  stale.size
+  stale = tx.all<Rewritten>("""
+    select * from {behind} where rack_id = {rack_id}
+    order by rules_version, id limit {failures_per_turn}
+    """)
+  Turn { rack_id, stale, rulebook: load_rulebook(edit tx) }
 }
 
-fn route_again(edit tx: Tx, failures: [OpenFailure], version: Int) {
-  rules = load_rules(edit tx)
-  for failure in failures {
-    routed = Routed { routing: routing.route(rules, failure.facts), rules_version: version }
-    save_route(edit tx, failure.id, routed)
-  }
-}
+// Leaves out any failure that has been claimed, closed, routed or made worse since it was read.
+fn take_turn(turn: Turn) {
+  routes = route_all(turn.rulebook, turn.stale.map(failure => failure.shown.facts))
+  rerouted = turn.stale.map(failure => {
+    Rewritten { ..failure, routed: routes.get(failure.shown.facts) else panic("each was routed") }
+  })
 
-fn save_route(edit tx: Tx, id: Int, routed: Routed) {
-  tx.must_change("""
-    update {access.failures_for_dispatch()}
-    set queue_id = {routed.routing.queue_id}, rule_id = {routed.routing.rule_id},
-      undecided_rule_ids = {routed.routing.undecided_rule_ids}::bigint[],
-      rules_version = {routed.rules_version}
-    where id = {id}
-    """)
+  // If this were serializable, it would conflict with what any rack's post had read.
+  db.read_committed(tx => {
+    _ = tx.one<Int>("select 1 from pg_advisory_xact_lock({rack_locks}, {turn.rack_id}::int)")
+    _ = tx.insert_all(access.failures_for_dispatch(), rerouted, on_conflict: """
+      (id) do update set {take_route}
+      where failure.status = 'open' and failure.rules_version < excluded.rules_version
+        and (failure.temp_mc, failure.current_ma, failure.voltage_mv, failure.cycles)
+          is not distinct from
+          (excluded.temp_mc, excluded.current_ma, excluded.voltage_mv, excluded.cycles)
+      """)
+  })
 }

@@ -208,3 +208,33 @@ test "failures that another post has just made worse are routed by the values of
     expect admin.get("/failures/1").int_at("temp_mc") == 90_000
   })
 }
+
+test "the job only saves a route for a failure that's still as it was read" {
+  with_lab((admin, rack) => {
+    other = lab.add_queue(admin, "other")
+    _ = rack.post(List.filled_by(8, at => hot(at + 1, 90_000)))
+    with db.Pool = db.new_pool(), db.Db = test_db.of_scene() {
+      rule = StoredRule {
+        id: lab.add_rule(admin, "false", 0, other),
+        priority: 0,
+        queue_id: other,
+        condition: "true",
+      }
+
+      stale = db.all<Rewritten>("select * from failure order by id")
+
+      _ = rack.post([
+        hot(2, 91_000),
+        `{"slot":3,"product":"PSU-1","temp_mc":90000,"current_ma":1}`,
+        `{"slot":4,"product":"PSU-1","temp_mc":90000,"voltage_mv":12000}`,
+        `{"slot":5,"product":"PSU-1","temp_mc":90000,"cycles":1}`,
+      ])
+      _ = admin.post("/failures/6/claim", "")
+      _ = admin.post("/failures/7/close", "\{}")
+      _ = db.execute("update failure set rules_version = 10 where id = 8")
+      take_turn(Turn { rack_id: rack.id, stale, rulebook: Rulebook { version: 9, stored: [rule] } })
+    }
+
+    expect test_db.rows("select id from failure where queue_id = {other}") == [["1"]]
+  })
+}

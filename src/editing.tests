@@ -11,11 +11,13 @@ with scenarios
 with keys.Keys, keys.KeyChecks = lab.database_keys()
 
 // A row at 95 °C waits for the test's lock, if it's written to a table that's listed as slow.
+// The job's writes aren't serializable, so they don't wait.
 const set_trap: Sql = """
   do $do$ begin
     create table slow (name text);
     create function hold() returns trigger language plpgsql as $$ begin
       if new.temp_mc = 95000 and tg_table_name in (select name from slow)
+        and current_setting('transaction_isolation') = 'serializable'
       then perform pg_advisory_xact_lock(7); end if;
       return new;
     end $$;

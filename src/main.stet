@@ -44,7 +44,7 @@ claim never uses access.failures_for_dispatch except [
   dispatch.reopen,
   dispatch.reroute_later,
   dispatch.release_all,
-  dispatch.reroute_batch,
+  dispatch.reroute,
 ]
 
 fn add_routes(edit router: http.Router<Text>) {

@@ -1,7 +1,7 @@
 #!/usr/bin/env python3
 """A lead edits a rule every 0.3 seconds, while 20 racks all fail at once and then get worse.
 
-No post may be refused, and the failures have to follow the last edit.
+No post may be refused, and the failures have to follow the last edit while a rack keeps posting.
 """
 import itertools
 import os
@@ -46,6 +46,21 @@ with lab.server(port) as admin:
 
     editing.result()
     assert set(statuses) == {201}, statuses
-    admin.call("PUT", "/rules/1", rule | {"queue_id": thermal})
-    lab.wait_until(100, lambda: admin.call("GET", "/queues/1/failures?limit=1")["items"] == [])
+
+    # These posts overlap and change nothing, so only the job can move their rack's failures.
+    def keep_posting():
+        while not is_over.is_set():
+            assert post(0, TEMPS[0]) == 201
+
+    is_over.clear()
+    with ThreadPoolExecutor(2) as pool:
+        posting = [pool.submit(keep_posting) for _ in range(2)]
+        try:
+            admin.call("PUT", "/rules/1", rule | {"queue_id": thermal})
+            lab.wait_until(100, lambda: admin.call("GET", "/queues/1/failures?limit=1")["items"] == [])
+        finally:
+            is_over.set()
+
+    for rack in posting:
+        rack.result()
     assert [int(row["temp_mc"]) for row in admin.backlog(thermal)] == [TEMPS[-1]] * RACKS * SLOTS
