@@ -107,6 +107,11 @@ pub fn close_as(client: TestClient, failure_id: Int, verdict: Str) -> Reply {
   client.post("/failures/{failure_id}/close", json.object().put("verdict", verdict).finish())
 }
 
+pub fn close_version(client: TestClient, failure_id: Int, verdict: Str?, version: Int?) -> Reply {
+  body = json.object().put("verdict", verdict).put("version", version)
+  client.post("/failures/{failure_id}/close", body.finish())
+}
+
 pub fn reopen(client: TestClient, failure_id: Int) -> Reply {
   client.post("/failures/{failure_id}/reopen", "")
 }

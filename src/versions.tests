@@ -1,0 +1,48 @@
+// A close can say which version of a failure was judged.
+import keys
+import server/scenarios { TestClient, becomes_true }
+import ./lab { close_version, healthy, hot, with_lab }
+
+with scenarios
+with keys.Keys, keys.KeyChecks = lab.database_keys()
+
+fn version_of(lead: TestClient) -> Int { lead.get("/failures/1").int_at("version") }
+
+fn board_status(lead: TestClient) -> Text { lead.get("/boards/1").text_at("status") }
+
+test "a reviewer can't pass a failure that got worse after they read it" {
+  with_lab((admin, rack) => {
+    ann = lab.add_reviewer(admin, "ann", 1).client
+    _ = rack.post([healthy(1, "S1"), hot(1, 86_000, serial: "S1")])
+    judged = ann.post("/failures/1/claim", "").int_at("version")
+    _ = rack.post([hot(1, 150_000, serial: "S1")])
+
+    worse = ann.get("/failures/1")
+    refused = close_version(ann, 1, "pass", judged)
+    expect refused.status() == 409 and refused.text_at("code") == "changed"
+    expect ann.get("/failures/1").body == worse.body and board_status(admin) == "held"
+    expect worse.text_at("status") == "claimed" and worse.json_at("verdict") == "null"
+    expect close_version(ann, 1, "scrap", worse.int_at("version")).status() == 200
+  })
+}
+
+test "milder readings, a claim and re-routing keep a failure's version, and a reopen doesn't" {
+  with_lab((admin, rack) => {
+    thermal = lab.add_queue(admin, "thermal")
+    rule = lab.add_rule(admin, "temp_mc > 85000", 0, thermal)
+    _ = rack.post([healthy(1, "S2"), hot(1, 90_000, serial: "S2")])
+    judged = version_of(admin)
+    for temp_mc in [88_000, 50_000] { _ = rack.post([hot(1, temp_mc, serial: "S2")]) }
+    for step in ["claim", "release"] { _ = admin.post("/failures/1/{step}", "") }
+    _ = admin.put("/rules/{rule}", lab.rule_json("temp_mc > 95000", 0, thermal))
+    expect becomes_true(5s, () => lab.queues_of(admin, [1]) == [1])
+    expect version_of(admin) == judged
+    expect close_version(admin, 1, "pass", judged).int_at("version") == judged
+    expect board_status(admin) == "clear"
+
+    expect lab.reopen(admin, 1).int_at("version") > judged
+    expect close_version(admin, 1, "pass", judged).text_at("code") == "changed"
+    expect board_status(admin) == "held"
+    expect lab.close_as(admin, 1, "pass").status() == 200
+  })
+}
