@@ -58,6 +58,7 @@ type Action =
   | claim_failure(Person, Pick)
   | release_failure(Person, Pick)
   | close_failure(Person, Pick, Verdict)
+  | close_version(Person, Pick, Verdict, changes_ago: Small)
   | reopen_failure(Person, Pick)
   | repair(Person, Pick)
   | add_rule(RuleText)
@@ -127,6 +128,7 @@ data Failure is Json {
   status: Text = "open",
   reviewer_id: Text? = none,
   verdict: Text? = none,
+  version: Int = 1,
 }
 
 data Board is Json { product: Text, serial: Text, status: Text, failure_ids: List<Int> }
@@ -278,6 +280,7 @@ fn Model.post(edit self, rack: Rack, samples: [Sample]) {
     return
   }
 
+  before = copy @failures
   var receipt = Receipt { logged: 0, failing: 0, refused: [] }
   for index, reading in readings {
     if reading.product == "NEW-1" {
@@ -294,12 +297,24 @@ fn Model.post(edit self, rack: Rack, samples: [Sample]) {
     if failure_id is not none { receipt.failing += 1 }
   }
 
+  // A post can only change a failure's values and its `out_of_band`.
+  for at, failure in before {
+    if @failures[at] != failure { @failures[at].version += 1 }
+  }
+
   expect reply.status() == 201 and json.decode<Receipt>(reply.body) == receipt
 }
 
 fn Worker.reaches(self, queue_id: Int) -> Bool { @rank == :lead or @queue_ids.has(queue_id) }
 
-fn Model.review(edit self, person: Person, pick: Pick, step: Str, choice: Verdict = :no_verdict) {
+fn Model.review(
+  edit self,
+  person: Person,
+  pick: Pick,
+  step: Str,
+  choice: Verdict = :no_verdict,
+  changes_ago: Small? = none,
+) {
   at = @failures.size - 1 - pick % @failures.size
   (worker, failure) = (copy @workers[Int(person)], copy @failures[at])
   is_allowed = match failure.status {
@@ -318,12 +333,16 @@ fn Model.review(edit self, person: Person, pick: Pick, step: Str, choice: Verdic
     409
   } else if lacks_verdict {
     400
+  } else if (changes_ago else 0) > 0 {
+    409
   } else {
     200
   }
 
-  body = if verdict is some(word) { json.object().put("verdict", word).finish() } else { "\{}" }
-  expect worker.client.post("/failures/{failure.id}/{step}", body).status() == expected
+  var body = json.object()
+  if verdict is some(word) { body = body.put("verdict", word) }
+  if changes_ago is some(count) { body = body.put("version", failure.version - count) }
+  expect worker.client.post("/failures/{failure.id}/{step}", body.finish()).status() == expected
   if expected != 200 { return }
 
   if verdict is some(what) {
@@ -362,6 +381,7 @@ fn Model.reopen(edit self, person: Person, pick: Pick) {
 
   if not others.is_empty() { @waiting_ids.push(failure.id) }
   @failures[at] = Failure { ..failure, status: "open", reviewer_id: none, verdict: none }
+  @failures[at].version += 1
   @route_open()
   expect json.decode<Failure>(reply.body) == @failures[at]
 }
@@ -458,6 +478,7 @@ fn Model.apply(edit self, action: Action) {
     :claim_failure(person, pick) => @review(person, pick, "claim")
     :release_failure(person, pick) => @review(person, pick, "release")
     :close_failure(person, pick, verdict) => @review(person, pick, "close", verdict)
+    :close_version(person, pick, verdict, ago) => @review(person, pick, "close", verdict, ago)
     :reopen_failure(person, pick) => @reopen(person, pick)
     :repair(person, pick) => @repair(person, pick)
     :add_rule(text) =>
@@ -692,7 +713,12 @@ test "the lab agrees with the model over one board's life" (turns: [Turn; 12]) {
 }
 
 // A reopen seldom finds a passed failure above, so these keep to one slot that begins with three.
-type SlotTurn = fails_as(Serial, Heat) | is_claimed(Small) | is_passed(Small) | is_reopened(Small)
+type SlotTurn =
+  | fails_as(Serial, Heat)
+  | is_claimed(Small)
+  | is_passed(Small)
+  | is_passed_as_read(Small, changes_ago: Small)
+  | is_reopened(Small)
 
 test "the lab agrees with the model as one slot's failures are reopened" (turns: [SlotTurn; 12]) {
   set_time_limit(5m)
@@ -707,6 +733,7 @@ test "the lab agrees with the model as one slot's failures are reopened" (turns:
       :fails_as(serial, heat) => Action.post(:b, [supply(serial, heat)])
       :is_claimed(pick) => :claim_failure(:lee, pick)
       :is_passed(pick) => :close_failure(:lee, pick, :pass)
+      :is_passed_as_read(pick, ago) => :close_version(:lee, pick, :pass, ago)
       :is_reopened(pick) => :reopen_failure(:lee, pick)
     })
   )

@@ -196,6 +196,22 @@ test "a worse reading that comes as its failure is closed is shown by that one o
   })
 }
 
+test "a close that names a version doesn't pass a reading that overlaps it" {
+  is_post_held = each(true, false)
+  with_lab((admin, rack) => {
+    _ = rack.post([lab.healthy(1, "S1"), hot(1, 81_000, serial: "S1")])
+    (judged, worse) = (admin.get("/failures/1").int_at("version"), hot(1, 95_000, serial: "S1"))
+    closed = if is_post_held {
+      overlap(() => rack.post([worse]), () => lab.close_version(admin, 1, "pass", judged)).1
+    } else {
+      overlap(() => lab.close_version(admin, 1, "pass", judged), () => rack.post([worse])).0
+    }
+
+    expect closed.status() == if is_post_held { 200 } else { 409 }
+    expect unclosed() == ["S1 95000"] and admin.get("/boards/1").text_at("status") == "held"
+  })
+}
+
 test "two posts that overlap both count, and the failure is routed by their values together" {
   with_lab((admin, rack) => {
     both = lab.add_queue(admin, "both")

@@ -46,3 +46,29 @@ test "milder readings, a claim and re-routing keep a failure's version, and a re
     expect lab.close_as(admin, 1, "pass").status() == 200
   })
 }
+
+test "any close that would otherwise succeed is refused exactly if it names another version" {
+  verdict: Text? = each(none, "pass", "rework", "scrap")
+  (is_claimed, serial) = (each(true, false), each("", "S1"))
+  with_lab((admin, rack) => {
+    bo = lab.add_reviewer(admin, "bo", 1).client
+    for temp_mc in [81_000, 82_000] { _ = rack.post([hot(1, temp_mc, serial: serial)]) }
+    if is_claimed { _ = admin.post("/failures/1/claim", "") }
+    (before, present) = (admin.get("/failures/1"), version_of(admin))
+    lacks_verdict = serial != "" and verdict is none
+    for version in [present - 1, present + 1, 0, -1] {
+      refused = close_version(admin, 1, verdict, version)
+      if lacks_verdict { expect refused.status() == 400 } else { expect refused.text_at("code") == "changed" }
+      if is_claimed {
+        expect close_version(bo, 1, verdict, version).text_at("code") == "claimed_by_another"
+      }
+    }
+
+    expect admin.post("/failures/1/close", `{"verdict":"pass","version":1.5}`).status() == 400
+    expect admin.get("/failures/1").body == before.body
+    expect close_version(admin, 1, verdict else "pass", present).status() == 200
+    expect close_version(admin, 1, verdict, 0).text_at("code") == "already_closed"
+    _ = rack.post([hot(2, 81_000, serial: serial)])
+    expect close_version(admin, 2, verdict else "pass", none).status() == 200
+  })
+}
