@@ -23,6 +23,7 @@ None.
 12. Once a failure has been reopened, its board isn't `clear` until that failure has been closed again.
 13. A `rework` or `scrap` verdict is never undone.
 14. Editing the rules never costs a rack its readings.
+15. A close that names a `version` never closes a failure that has changed since.
 
 ## Other rules
 - The rack says which product is in a slot, in each reading.
@@ -81,6 +82,9 @@ None.
 - A close's `verdict` is `pass`, `rework` or `scrap`, and any other gets 400. A failure with a serial
   needs one: a close that would otherwise succeed gets 400 without it, and changes nothing. A null
   verdict is none.
+- A failure's `version` starts at 1, even if it was saved before there were versions. It goes up by one
+  for each post that changes its values or `out_of_band`, and for each reopen.
+- A close only gets `changed` if nothing else refuses it, so a missing verdict's 400 comes first.
 - A board needn't pass again after a `pass` verdict, even if its latest reading failed. That verdict is
   the reviewer's word that the failure doesn't count against it.
 - A lead or above can reopen a failure that was closed as `pass` or with no verdict, however long ago,

@@ -31,9 +31,9 @@ Then, from another shell:
       {"slot": 7, "product": "PSU-1", "serial": "L7-01", "temp_mc": 91000, "current_ma": 850}]}'
 
     admin -G $api/queues/2/failures --data-urlencode 'search=status = "open"' -d sort=-temp_mc
-    admin -X POST $api/failures/1/claim
+    version=$(admin -X POST $api/failures/1/claim | field version)
     admin $api/queues/2/backlog.csv
-    admin $api/failures/1/close --json '{"verdict": "rework", "note": "cold joint"}'
+    admin $api/failures/1/close --json '{"verdict": "rework", "note": "cold joint", "version": '$version'}'
     admin -X POST $api/boards/1/repair
     admin "$api/yield?product=PSU-1"
 
@@ -48,7 +48,7 @@ reviewer works only the queues that they're on, and the others work every queue.
 | Anyone | `POST /login` | `name`, `password` |
 | A rack's key | `POST /racks/:id/readings` | `readings`, each with a `slot`, a `product`, any of the measures and perhaps a `serial` |
 | Reviewer | `GET /queues/:id/failures` | `search`, `sort`, `include_closed` |
-| | `GET /failures/:id`, and `POST` to its `/claim`, `/release` or `/close` | `/close` takes a `note` and a `verdict`, or `{}` |
+| | `GET /failures/:id`, and `POST` to its `/claim`, `/release` or `/close` | `/close` takes a `note`, a `verdict` and a `version`, or `{}` |
 | | `GET /readings` | `rack_id`, `slot`, `failure_id`, `serial` |
 | | `GET /queues`, `/rules`, `/rules/:id`, `/products`, `/racks` | |
 | | `POST /logout`, `PUT /password` | `/password` takes `old_password`, `password` |
@@ -80,6 +80,13 @@ parentheses. A search can also name `id`, `status`, `rule_id`, `reviewer_id`, `n
 `opened_at` and `closed_at`, and say `cycles = null` or `reviewer_id = $me`. A sort is a list of those
 fields, as in `-temp_mc,slot`. A failure's `rule_id` is the rule that took it, and `undecided_rule_ids`
 are those that couldn't decide.
+
+## Closing what you've read
+A failure can get worse while it's being reviewed. Its `version` goes up when, and only when, its values
+or `out_of_band` change, or it's reopened. Send the `version` that you read with a close. If that isn't
+the present one, the close gets 409 with the code `changed`, and changes nothing.
+
+**A close without `version`, or with null, isn't checked,** so it can pass values that nobody has seen.
 
 ## Boards
 A board is a product and a serial. **A reading without a serial counts for no board.** So if a rack

@@ -386,5 +386,24 @@ pub Migrations is db.Schema {
     ),
     // `only_an_open_failure_is_routed` keeps a claimed failure in its queue.
     db_rules.drop("claimed_stays_and_closed_is_final"),
+    // The database counts a failure's versions, so no statement can forget to.
+    db.step(
+      "add_failure_version",
+      """
+        alter table failure add column version bigint not null default 1;
+        create function advance_failure_version() returns trigger language plpgsql as $$ begin
+          new.version := old.version + 1;
+          return new;
+        end $$;
+        create trigger changed_failure_gets_a_version before update on failure for each row
+          when ((old.status = 'closed' and new.status <> 'closed')
+            or (new.temp_mc, new.current_ma, new.voltage_mv, new.cycles, new.out_of_band)
+              is distinct from
+              (old.temp_mc, old.current_ma, old.voltage_mv, old.cycles, old.out_of_band))
+          execute function advance_failure_version();
+        create trigger failure_version_is_never_set after update of version on failure
+          execute function refuse()
+        """,
+    ),
   ]
 }

@@ -98,6 +98,18 @@ test "a failure's values can only change until it's closed" {
   })
 }
 
+test "a failure's version goes up with each change to its values, and can't be set" {
+  with_lab((admin, rack) => {
+    _ = rack.post([hot(1, 90_000)])
+    for at, change in new_values() {
+      for _ in 0..2 { expect outcome("update failure set {change}") == "saved" }
+      expect admin.get("/failures/1").int_at("version") == at + 2
+    }
+
+    expect outcome("update failure set version = 1") == broke("failure_version_is_never_set")
+  })
+}
+
 test "a slot has one failure in a queue, and a failing reading can only join its board's" {
   with_lab((admin, a) => {
     b = lab.add_rack(admin, "B")
@@ -302,7 +314,9 @@ test "after an upgrade, a failure goes on from the values that it had" {
     () => {
       admin = lab.signed_in("admin")
       expect admin.get("/failures/1").int_at("temp_mc") == 81_000
+      expect admin.get("/failures/1").int_at("version") == 1
       expect lab.with_key(admin, 1, "A").post([hot(1, 82_000)]).status() == 201
+      expect admin.get("/failures/1").int_at("version") == 2
       expect admin.get("/failures/1").int_at("temp_mc") == 82_000
       expect admin.get("/failures/1").json_at("serial") == "null"
       expect admin.get("/readings").json_at("items.2.serial") == "null"

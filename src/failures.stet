@@ -44,6 +44,7 @@ pub data Failure is Row {
   closed_at: Moment?,
   note: Text?,
   verdict: Verdict?,
+  version: Int,  // It goes up when the values or `out_of_band` change, or the failure is reopened.
 }
 
 pub Failure is Json { writes_null = true }
@@ -61,7 +62,9 @@ fn release_failure(person: Person, edit tx: Tx, id: Int) -> Failure {
 }
 
 type Note = Text where it.char_count() <= 2_000, "can't be over 2,000 characters"
-data Decision is Json { note: Note? = none, verdict: Verdict? = none }
+
+// `version` is the one that was judged.
+data Decision is Json { note: Note? = none, verdict: Verdict? = none, version: Int? = none }
 
 fn close_failure(person: Person, edit tx: Tx, id: Int, decision: Decision) -> Failure {
   take_step(person, edit tx, id, :closing, decision)
@@ -83,12 +86,21 @@ fn take_step(
 
   claim if succeeds and step == :closing { dispatch.open_successor(_, id) returned _ }
 
+  // The harm: a verdict is given on values that its reviewer hasn't seen.
+  claim if succeeds and decision.version is some(judged) {
+    any db.Tx.find<Failure>(_, _, _) returned some(found) { found.version == judged }
+  }
+
   failures = access.failures_to_review(person)
   failure = error.found(tx.find<Failure>(failures, id))
   before = Review { status: failure.status, reviewer_id: failure.reviewer_id }
   next = before.after(step, access.actor(person)) catch refusal { fail error_for(refusal) }
   if step == :closing and failure.serial is not none {
     _ = error.check_field("verdict", decision.verdict, "is needed for a failure with a serial")
+  }
+
+  if decision.version is some(judged) and judged != failure.version {
+    fail error.conflict("it has changed since that version", code: "changed")
   }
 
   saved = row.required(tx.execute_one<Failure>("""

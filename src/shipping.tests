@@ -211,11 +211,12 @@ test "a failure that was passed by mistake goes back to its queue, and holds its
     expect status(lead) == "clear"
 
     reopened = reopen(lead, 1)
-    expect reopened.status() == 200 and reopened.body == opened.body
+    expect reopened.status() == 200
+    expect reopened.body == opened.body.replace(`"version":1`, `"version":2`)
     expect shown(lead, 1) == "{thermal} 95000 500"
     expect shown(lead, 1, ["status", "reviewer_id", "closed_at", "note", "verdict"])
       == `"open" null null null null`
-    expect r1.get("/queues/{thermal}/failures").json_at("items") == "[{opened.body}]"
+    expect r1.get("/queues/{thermal}/failures").json_at("items") == "[{reopened.body}]"
     sheet = lab.signed_in("admin").get("/queues/{thermal}/backlog.csv").body.lines()
     expect sheet.size == 2 and sheet[1].starts_with("1,A,1,PSU-1,95000,500,")
 

@@ -58,7 +58,12 @@ test "any close that would otherwise succeed is refused exactly if it names anot
     lacks_verdict = serial != "" and verdict is none
     for version in [present - 1, present + 1, 0, -1] {
       refused = close_version(admin, 1, verdict, version)
-      if lacks_verdict { expect refused.status() == 400 } else { expect refused.text_at("code") == "changed" }
+      if lacks_verdict {
+        expect refused.status() == 400
+      } else {
+        expect refused.text_at("code") == "changed"
+      }
+
       if is_claimed {
         expect close_version(bo, 1, verdict, version).text_at("code") == "claimed_by_another"
       }
