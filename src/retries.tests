@@ -1,7 +1,12 @@
 // A rack repeats its posts, and its keys change in between.
 import keys
-import server/scenarios { TestClient }
+import sql
+import tasks
+import server/scenarios { TestClient, as_user, move_clock }
+import server/test_db
 import ./lab { TestRack, healthy, hot, with_key, with_lab }
+import ./main
+import ./database
 
 with scenarios
 with keys.Keys, keys.KeyChecks = lab.database_keys()
@@ -45,4 +50,132 @@ test "a different post under a used header is refused with the same key, and log
       expect readings_of(admin, "S5") == 2
     }
   })
+}
+
+test "a post that's sent with two of a rack's keys at once is logged once" {
+  with_lab((admin, rack) => {
+    senders = [under(rack, "p1"), under(with_key(admin, rack.id, "A"), "p1")]
+    replies = tasks.map_index(4, at => senders[at % 2].post([hot(1, 90_000, serial: "S1")]))
+    expect replies.all(reply => reply.status() == 201 and reply.body == replies[0].body)
+    expect readings_of(admin, "S1") == 1
+  })
+}
+
+test "a repeat is known by its readings, however its JSON is laid out" {
+  with_lab((admin, rack) => {
+    _ = under(rack, "p1").post([`{"slot":1,"product":"FAN","serial":"S1"}`])
+    respelled = ` { "serial": "S1", "slot": 1, "product": "FAN", "cycles": null }`
+    expect under(with_key(admin, rack.id, "A"), "p1").post([respelled]).status() == 201
+    expect readings_of(admin, "S1") == 1
+  })
+}
+
+// The rows that the build before receipts saved for rack 1's key, and for the post below.
+const before_receipts: Sql = """
+  insert into product values ('PSU-1', '\{"temp_mc":\{"min":0,"max":80000}}');
+  insert into rack (name, slots) values ('A', 8);
+  insert into st_key (id, sum, holder, maker, scopes, name, made, kind)
+  values ('1008a910c13f7678',
+    decode('98616238befca3f4b493856d6a702eee5a18115ee6e54f6eadd45e0ea5a839a4', 'hex'),
+    'tenant:device:1', 'admin', '', 'controller', now(), 'device');
+  insert into acted_once (who, key, sum, status, rank, response)
+  values ('key:1008a910c13f7678',
+    chr(10) || chr(10) || '8dd42b5598830a2093806628147623ad6a3188b8a72e8413792a6cb47ec0d4b7',
+    decode('1a26d778b7a73ad94f133d59a74a97f22f850c36a290e29ef490566bfd178bf0', 'hex'), 201, 0,
+    decode('6b65707431a920fc4f4e540719dda10885d29fd0481096f7f2b3c1683fbad571ced1e8e0b49a8a6a03'
+      || 'b2edeeec463f0c2006964a4539c5b5a2cec8f2a36b11246eb43ef912d0752e7c7085b081a08efd83d982'
+      || 'a0766aa53c5f3e81b28c4a7a5d85', 'hex'))
+  """
+
+test "a retry with the same key isn't logged again after an upgrade" {
+  older = database.Migrations.steps[..37]  // up to dropping claimed_stays_and_closed_is_final
+  test_db.run(main.main, older, settings: lab.admin_settings, inserts: [before_receipts], () => {
+    client =
+      as_user("rack A").with_header("authorization", "Bearer [REDACTED]")
+    rack = under(TestRack { id: 1, key_id: "1008a910c13f7678", client }, "p1")
+    again = rack.post([`{"slot":1,"product":"PSU-1","serial":"S1","temp_mc":50000}`])
+    expect again.status() == 201 and again.body == `{"logged":1,"failing":0,"refused":[]}`
+    expect test_db.rows("select id from reading").is_empty()
+  })
+}
+
+// ## Any order of posts
+
+// The first three are rack A's keys, and the last is B's.
+type Sender = Int where 0 <= it <= 3
+type Header = p1 | p2 | absent
+
+// The two posts differ in one value, and only the hot one's reply has a failing reading.
+data Send { sender: Sender, header: Header = :p1, is_hot: Bool = false }
+type Turn = send(Send) | hours_pass
+
+data Seen { send: Send, hour: Int }
+
+fn Send.is_repeat_of(self, other: Send) -> Bool {
+  (@sender == 3) == (other.sender == 3) and @header == other.header and @is_hot == other.is_hot
+}
+
+// Compares each reply and the log with what README.md and NOTES.md say.
+fn play(turns: [Turn]) {
+  with_lab((admin, a) => {
+    senders = [a, with_key(admin, a.id, "A"), with_key(admin, a.id, "A"), lab.add_rack(admin, "B")]
+
+    // What was logged, and the first post that each key had accepted under each header.
+    var logged = List<Seen>(), used = List<Seen>(), hour = 0, readings = 0
+    for turn in turns {
+      :send(send) = turn else {
+        move_clock(5h)
+        hour += 5
+        logged.retain(seen => hour - seen.hour < 24)
+        used.retain(seen => hour - seen.hour < 24)
+        continue
+      }
+
+      use = used.first_where(
+        seen => seen.send.sender == send.sender and seen.send.header == send.header
+      )?.send
+      is_repeat = use == some(send) or logged.any(seen => send.is_repeat_of(seen.send))
+      rack = if send.header == :absent {
+        senders[send.sender]
+      } else {
+        under(senders[send.sender], send.header.name)
+      }
+
+      reply = rack.post([hot(1, if send.is_hot { 90_000 } else { 50_000 })])
+      if use is not none and not is_repeat {
+        expect reply.status() == 409 and reply.text_at("code") == "key_reused"
+      } else {
+        expect reply.status() == 201 and (reply.int_at("failing") == 1) == send.is_hot
+        if not is_repeat { readings += 1 }
+        if send.header != :absent {
+          if not is_repeat { logged.push(Seen { send, hour }) }
+          if use is none { used.push(Seen { send, hour }) }
+        }
+      }
+
+      expect test_db.rows("select id from reading").size == readings
+    }
+  })
+}
+
+test "a rack's post is logged once in 24 hours, whichever keys send it" (turns: [Turn; 24]) {
+  set_time_limit(5m)
+  play(turns)
+}
+
+test "a repeat is answered even with a key that has used its header, until 24 hours have passed" {
+  hours_20: List<Turn> = List.filled(4, :hours_pass)
+  play(
+    [Turn.send(Send { sender: 0 }), :send(Send { sender: 1, is_hot: true })] + hours_20 + [
+      :send(Send { sender: 1 }),
+      :send(Send { sender: 0, is_hot: true }),
+      :send(Send { sender: 2 }),
+      :send(Send { sender: 3 }),
+      :hours_pass,
+      :send(Send { sender: 2, is_hot: true }),
+      :send(Send { sender: 2 }),
+      :send(Send { sender: 1 }),
+      :send(Send { sender: 0 }),
+    ]
+  )
 }
