@@ -24,6 +24,7 @@ None.
 13. A `rework` or `scrap` verdict is never undone.
 14. Editing the rules never costs a rack its readings.
 15. A close that names a `version` never closes a failure that has changed since.
+16. A post that its rack repeats within 24 hours, under the same `Idempotency-Key`, is never logged twice.
 
 ## Other rules
 - The rack says which product is in a slot, in each reading.
@@ -42,6 +43,11 @@ None.
   on the unit.
 - A rack's key works until it's revoked, even if the admin who made it is disabled, demoted or given
   a new password.
+- Two posts are the same if they have the same readings in the same order, however their JSON is laid
+  out. A repeat gets the first reply even if its key has used that header for a different post.
+- The 24 hours run from when a post was logged. But a key that has had its reply goes on getting it
+  for 24 hours from the first time that it did.
+- A post from before the upgrade that added `version` is only known again with the key that sent it.
 - A reading's time is when the server logged it.
 - A new band applies to later readings only. It needs bounds for at least one measure.
 - A failure starts from its first failing reading. Its later failing readings count in the order sent,

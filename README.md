@@ -68,9 +68,16 @@ reviewer works only the queues that they're on, and the others work every queue.
 | | `GET` or `POST /racks/:id/keys`, `DELETE /racks/:id/keys/:key_id` | `label`, and the admin's `password` |
 
 The measures are `temp_mc`, `current_ma`, `voltage_mv` and `cycles`. A list takes a `limit`, and the
-last page's `next` as `after`, though people and keys come all at once. A rack should send an
-`Idempotency-Key` header, so that a post which it retries is logged once. It should also look at the
-reply's `refused`, which lists any readings that were left out because their product has no band:
+last page's `next` as `after`, though people and keys come all at once.
+
+A rack should send an `Idempotency-Key` header, so that a post which it retries is logged once. For 24
+hours, the same post under the same header gets the first reply and changes nothing, whichever of the
+rack's keys it's sent with, even if the first has been revoked. **A repeat after 24 hours counts as a
+new post,** so an old pass could then clear a repaired board. A different post under that header gets
+409 with a key that has used the header, and is logged with any other.
+
+A rack should also look at the reply's `refused`, which lists any readings that were left out because
+their product has no band:
 
     {"logged": 2, "failing": 1, "refused": [{"index": 0, "slot": 1, "product": "NEW-1"}]}
 

@@ -141,6 +141,18 @@ pub fn readings_of(rack: OwnRack) -> sql.Writable<Readings, sql.Everyone> {
   Readings.rows().restrict_to("rack_id = {rack.id}")
 }
 
+// ## Receipts
+
+pub type Receipts {}
+Receipts is tables.Shared { name = "receipt" }
+
+pub fn receipts_of(rack: OwnRack) -> sql.Writable<Receipts, sql.Everyone> {
+  Receipts.rows().restrict_to("rack_id = {rack.id}")
+}
+
+// Every rack's, with no caller. package.stet lets only receipts.stet call this.
+pub fn receipts_to_sweep() -> sql.Writable<Receipts, sql.Everyone> { Receipts.rows() }
+
 // ## Rules
 
 pub type Rules {}

@@ -405,5 +405,17 @@ pub Migrations is db.Schema {
           execute function refuse()
         """,
     ),
+    db.step(
+      "create_receipt",
+      """
+        create table receipt (
+          rack_id bigint not null references rack,
+          post bytea not null,
+          reply text not null,
+          logged_at timestamptz not null default now(),
+          primary key (rack_id, post));
+        create index receipt_by_age on receipt (logged_at)
+        """,
+    ),
   ]
 }

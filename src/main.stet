@@ -21,6 +21,7 @@ import ./products
 import ./queues
 import ./racks
 import ./readings
+import ./receipts
 import ./rules
 import ./search
 
@@ -30,6 +31,7 @@ claim never uses access.readings except [readings.list_readings]
 claim never uses access.readings_of except [readings.log_readings]
 
 // A route that's added later can't go round the claims on these functions.
+claim never uses readings.log_readings except [readings.log_once]
 claim never uses dispatch.failures_for except [readings.log_readings]
 claim never uses dispatch.reopen except [failures.reopen_failure]
 claim never uses access.rules_to_edit except [dispatch.rules_to_change]
@@ -53,6 +55,7 @@ fn add_routes(edit router: http.Router<Text>) {
   products.add_routes(edit router)
   racks.add_routes(edit router)
   readings.add_routes(edit router)
+  router.background(receipts.run_sweeping)
   rules.add_routes(edit router)
   failures.add_routes(edit router)
   router.background(dispatch.run_rerouting)

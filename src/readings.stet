@@ -4,9 +4,9 @@ import format
 import json { Json }
 import sql { Row }
 import server/db { Page, Tx }
-import server/http { Created, SignedIn }
+import server/http { Request, Response, SignedIn }
+import server/idempotency_sql
 import server/owned
-import server/row_ids
 import server/verbs { Verbs }
 import ./access { OwnRack, Person }
 import ./bands { Band, Measure, Measures }
@@ -15,6 +15,7 @@ import ./conditions { Facts }
 import ./dispatch { Board, Breach, Routes }
 import ./names { Name }
 import ./products { Product }
+import ./receipts
 
 pub fn add_routes(edit router: http.Router<Text>) {
   // A rack may not retry, so a post is finished even if the server is busy and the rack has gone.
@@ -25,9 +26,7 @@ pub fn add_routes(edit router: http.Router<Text>) {
     slow: :finish,
   }
 
-  router.with(from_racks, group => {
-    group.change_after("POST /racks/:rack_id/readings", rehearse, log_readings)
-  })
+  router.with(from_racks, group => group.write("POST /racks/:rack_id/readings", post_readings))
 
   router.read("GET /readings", list_readings)
 }
@@ -49,7 +48,6 @@ data Post is Json { readings: Batch }
 data Refused is Json { index: Int, slot: Int, product: Text }
 
 data Receipt is Json { logged: Int, failing: Int, refused: List<Refused> }
-Receipt is row_ids.Searchable { skip refused }  // Its text is the rack's own, and isn't from a row.
 
 data LogEntry is Row {
   rack_id: Int,
@@ -61,11 +59,43 @@ data LogEntry is Row {
   failure_id: Int?,
 }
 
-data Rehearsed { rack_id: Int, readings: List<NewReading>, routes: Routes }
+// The library answers a repeat that's sent with the same key, and refuses any other post under a
+// header that this key has used.
+fn post_readings(caller: SignedIn<Text>, request: Request, rack_id: Int, post: Post) -> Response {
+  claim before log_once(_, _, used) { rehearse(_, _, rack_id, post) returned used }
+
+  rehearsed = rehearse(caller, request, rack_id, post) catch refusal {
+    return idempotency_sql.write(request, caller, _ => fail refusal)  // A used header comes first.
+  }
+
+  idempotency_sql.write(
+    request,
+    caller,
+    tx => created(log_once(caller, edit tx, rehearsed)),
+  ) catch e {
+    // That other post may still be a repeat of one that another of the rack's keys sent.
+    if e.client_code() != "key_reused" { fail e }
+    (rack, identity) = (access.own_rack_for_now(caller, rack_id), rehearsed.identity else fail e)
+    created(db.snapshot(tx => receipts.find(edit tx, rack, identity)) else fail e)
+  }
+}
+
+// A receipt's text is the rack's own and isn't from a row, so it can always be shown again.
+fn created(receipt: Text) -> Response { http.json(201, receipt).any_repeat() }
+
+// What a post has in common with its repeats.
+data Identity is Json { header: Text, post: Post }
+
+fn identity_of(request: Request, post: Post) -> Text? {
+  json.encode(Identity { header: try request.header("idempotency-key"), post })
+}
+
+// `identity` is JSON, and is none if the post has no Idempotency-Key.
+data Rehearsed { rack_id: Int, readings: List<NewReading>, routes: Routes, identity: Text? }
 
 // Routing can take seconds, and a transaction that long would lose to other racks' on every try. So
 // a post is first gone through without one, and only its routes are kept.
-fn rehearse(caller: SignedIn<Text>, _: http.CallKey, rack_id: Int, post: Post) -> Rehearsed {
+fn rehearse(caller: SignedIn<Text>, request: Request, rack_id: Int, post: Post) -> Rehearsed {
   claim if succeeds {
     result.rack_id == rack_id and result.readings == post.readings
   }
@@ -74,12 +104,18 @@ fn rehearse(caller: SignedIn<Text>, _: http.CallKey, rack_id: Int, post: Post) -
   bands_by_product = db.snapshot(tx => load_bands(edit tx, rack, post.readings))
   breaches = breaches_in(rack, judge(rack, bands_by_product, post.readings))
   routes = dispatch.route_ahead(rack.id, breaches, bands_by_product)
-  Rehearsed { rack_id, readings: post.readings, routes }
+  Rehearsed { rack_id, readings: post.readings, routes, identity: identity_of(request, post) }
+}
+
+fn log_once(caller: SignedIn<Text>, edit tx: Tx, post: Rehearsed) -> Text {
+  identity = post.identity else return log_readings(caller, edit tx, post)
+  rack = access.own_rack(edit tx, caller, post.rack_id)
+  receipts.once(edit tx, rack, identity, same => log_readings(caller, edit same, post))
 }
 
 // The readings that have a band are logged together or not at all, along with their failures and
-// their boards.
-fn log_readings(caller: SignedIn<Text>, edit tx: Tx, post: Rehearsed) -> Created<Receipt> {
+// their boards. Returns the receipt, as JSON.
+fn log_readings(caller: SignedIn<Text>, edit tx: Tx, post: Rehearsed) -> Text {
   // Readings are saved, and failures opened or changed, only in the slots of the rack that the key
   // belongs to.
   claim before save(_, owner, entries, _) {
@@ -121,7 +157,7 @@ fn log_readings(caller: SignedIn<Text>, edit tx: Tx, post: Rehearsed) -> Created
   receipt = Receipt { logged: entries.size, failing: breaches.size, refused }
   boards.record(edit tx, rack, boards_in(entries, bands_by_product))
   save(edit tx, rack, entries, failure_ids)
-  Created(receipt)
+  json.encode(receipt)
 }
 
 // `failure_ids` has the failure of each failing board.

@@ -2,7 +2,7 @@
 import keys
 import sql
 import tasks
-import server/scenarios { TestClient, as_user, move_clock }
+import server/scenarios { TestClient, as_user, move_clock, wait }
 import server/test_db
 import ./lab { TestRack, healthy, hot, with_key, with_lab }
 import ./main
@@ -67,6 +67,17 @@ test "a repeat is known by its readings, however its JSON is laid out" {
     respelled = ` { "serial": "S1", "slot": 1, "product": "FAN", "cycles": null }`
     expect under(with_key(admin, rack.id, "A"), "p1").post([respelled]).status() == 201
     expect readings_of(admin, "S1") == 1
+  })
+}
+
+test "a receipt is kept for a day, and then swept away" {
+  with_lab((_, rack) => {
+    _ = under(rack, "p1").post([hot(1, 50_000)])
+    for (hours, kept) in [(23h, 1), (3h, 0)] {
+      move_clock(hours)
+      wait(5s)
+      expect test_db.rows("select rack_id from receipt").size == kept
+    }
   })
 }
 
