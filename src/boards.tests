@@ -38,6 +38,38 @@ test "boards are listed once each, in the order first logged, wherever they move
   })
 }
 
+// S1 is clear, and S2 is held.
+fn with_two_boards(scene: fn(TestClient)) {
+  with_lab((admin, rack) => {
+    _ = rack.post([lab.healthy(1, "S1"), hot(2, 90_000, serial: "S2")])
+    scene(admin)
+  })
+}
+
+test "a blank or misspelled filter is refused, and doesn't list other boards" {
+  with_two_boards(admin => {
+    for (query, field) in [
+      ("serial=&status=clear", "serial"),
+      ("serial", "serial"),
+      ("product=", "product"),
+      ("status=", "status"),
+      ("serial_no=S9&status=clear", "serial_no"),
+      ("Status=clear", "Status"),
+    ] {
+      refused = admin.get("/boards?{query}")
+      expect refused.status() == 400 and refused.text_at("field") == field
+    }
+
+    expect admin.get("/boards?serial=S9&status=clear").json_at("items") == "[]"
+    expect admin.get("/boards").int_at("items.size") == 2
+    first = admin.get("/boards?limit=1")
+    second = admin.get("/boards?limit=1&after={first.text_at("next")}")
+    expect [first, second].map(page => page.text_at("items.0.serial")) == ["S1", "S2"]
+    expect not second.contains(`"next":"`)
+    expect admin.get("/readings?serial=&Status=clear").int_at("items.size") == 2
+  })
+}
+
 test "a board has all of its own failures, oldest first, even those that wait" {
   with_lab((admin, rack) => {
     _ = rack.post([hot(2, 90_000, serial: "S1"), hot(1, 90_000), hot(3, 90_000, "FAN", "S1")])
