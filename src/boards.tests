@@ -70,6 +70,72 @@ test "a blank or misspelled filter is refused, and doesn't list other boards" {
   })
 }
 
+type Filter = product | serial | status
+type Spelling = exact | escaped | capital | plural | bracketed | nameless
+type Given = of_the_clear_board | of_the_held_board | empty | no_sign
+data Parameter { filter: Filter, spelling: Spelling, given: Given }
+
+fn Parameter.name(self) -> Text {
+  match @spelling {
+    :exact | :escaped => @filter.name
+    :capital => @filter.name.upper_ascii()
+    :plural => "{@filter.name}s"
+    :bracketed => "{@filter.name}[]"
+    :nameless => ""
+  }
+}
+
+table value_of(filter: Filter, given: Given) -> Str {
+  _        | :empty or :no_sign  => ""
+  :product | _                   => "PSU-1"
+  :serial  | :of_the_clear_board => "S1"
+  :serial  | :of_the_held_board  => "S2"
+  :status  | :of_the_clear_board => "clear"
+  :status  | :of_the_held_board  => "held"
+}
+
+fn Parameter.text(self) -> Text {
+  name = if @spelling == :escaped {
+    @name().bytes.map(byte => "%{Int(byte).hex(2)}").join("")
+  } else {
+    @name().percent_encode()
+  }
+
+  if @given == :no_sign { name } else { "{name}={value_of(@filter, @given)}" }
+}
+
+// The harm: a board is listed for a question that it doesn't answer.
+test "a list of boards obeys every parameter, or is refused by the name of one that it can't" (
+  queries: [[Parameter; 2]; 30],
+) {
+  with_two_boards(admin => {
+    for pair in queries {
+      for size in 1..=2 {
+        sent = pair[..size].filter(parameter => parameter.text() != "")
+        unusable = sent.filter(parameter => {
+          Filter.from_name(parameter.name()) is none
+            or value_of(parameter.filter, parameter.given) == ""
+            or sent.count(other => other.name() == parameter.name()) > 1
+        })
+
+        query = sent.map(parameter => parameter.text()).join("&")
+        if unusable.is_empty() {
+          boards: List<Text> = ["PSU-1 S1 clear", "PSU-1 S2 held"]
+          expect listed(admin, query) == boards.filter(board => {
+            sent.all(parameter => board.contains(value_of(parameter.filter, parameter.given)))
+          })
+        } else {
+          refused = admin.get("/boards?{query}")
+          expect refused.status() == 400
+          expect unusable.any(
+            parameter => parameter.name() == "" or parameter.name() == refused.text_at("field")
+          )
+        }
+      }
+    }
+  })
+}
+
 test "a board has all of its own failures, oldest first, even those that wait" {
   with_lab((admin, rack) => {
     _ = rack.post([hot(2, 90_000, serial: "S1"), hot(1, 90_000), hot(3, 90_000, "FAN", "S1")])
