@@ -110,7 +110,8 @@ None.
 - One repair covers all of a board's `rework` verdicts so far. It gets 409 unless the status is `rework`.
 - A scrapped board's readings are still logged, and open failures as usual.
 - A product that has a band and no boards has a yield of zeros. One with no band gets 404.
-- An empty filter, as in `?serial=`, filters nothing.
+- An empty filter, as in `/readings?serial=`, filters nothing, except that `GET /boards` refuses one.
+  An empty `after` asks for the first page there too.
 - A busy lab's posts of 1,000 serials aren't refused, even while 100,000 boards are being listed or
   counted.
 - A claim can be released by its reviewer, or by a lead or above. It's also released when its reviewer

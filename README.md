@@ -117,6 +117,9 @@ counts its boards by status, and `first_pass` is the clear ones that never had a
 
     {"boards": 5, "scrapped": 1, "held": 1, "rework": 0, "untested": 1, "clear": 2, "first_pass": 1}
 
+`GET /boards` gets 400, naming the parameter, for an empty `product`, `serial` or `status`, and for any
+parameter but those, `limit` and `after`. So a blank scan or a misspelled filter never lists other boards.
+
 A yield goes through all of a product's boards, and so may a filter by `status`. They take turns so
 that racks can keep posting, and one that isn't done in 30 seconds gets 504.
 

@@ -5,6 +5,7 @@
 import error
 import json { Json }
 import sql { Row }
+import url
 import server/db { Page, Tx }
 import server/http
 import server/owned
@@ -100,8 +101,32 @@ fn show_board(lead: Lead, id: Int) -> Board {
 
 data Wanted is http.Query { product: Text? = none, serial: Text? = none, status: Status? = none }
 
+// The library ignores a parameter that's empty or unknown. Here that would list other boards than
+// the one that was asked about, and a script could ship it on their word.
+fn check_query(request: http.Request) {
+  (_, query) = request.target().cut('?')
+  for parameter in url.parse_query(query else "") {
+    problem = match parameter.name {
+      "limit" | "after" => continue
+      "product" | "serial" | "status" => {
+        if not parameter.value.is_empty() { continue }
+        error.bad_request("can't be empty")
+      }
+      else => error.bad_request("isn't a parameter of this list")
+    }
+
+    fail error.with_field(problem, parameter.name)
+  }
+}
+
 // In the order first logged.
-fn list_boards(lead: Lead, wanted: Wanted, paging: owned.Wanted<500>) -> Page<Board> {
+fn list_boards(
+  lead: Lead,
+  request: http.Request,
+  wanted: Wanted,
+  paging: owned.Wanted<500>,
+) -> Page<Board> {
+  check_query(request)
   var rows = histories(lead)
   if wanted.product is some(product) { rows = rows.where("product = {product}") }
   if wanted.serial is some(serial) { rows = rows.where("serial = {serial}") }
