@@ -3,6 +3,7 @@
 
 Postgres analyzes a table by itself a minute or so after it changes. This has it do so at once.
 """
+import itertools
 import os
 import subprocess
 import time
@@ -50,3 +51,22 @@ with lab.server(port) as admin:
     check_counts({"UNKNOWN": 5000})
     run_sql("analyze")
     check_counts({"UNKNOWN": 5000})
+
+    # Any other spread has to be as quick, whether Postgres has seen it or only the one before.
+    # These are written directly, since the server never deletes a failure.
+    run_sql("truncate reading, failure; update board set has_full_pass = true")
+    for serials, without_serial in itertools.product([1, 2, 5, 400], [0, 20_000]):
+        held = {f"S{at * 250}": 4000 // serials for at in range(serials)}
+        run_sql(f"""
+            delete from failure;
+            insert into failure (rack_id, rack, slot, product, serial, out_of_band, queue_id, undecided_rule_ids)
+            select 1 + at / 1000, 'rack', 1 + at % 1000, 'PSU', 'S' || at % {serials} * 250, '{{temp_mc}}', 1, '{{}}'
+            from generate_series(0, 3999) at;
+            insert into failure
+              (rack_id, rack, slot, product, out_of_band, queue_id, undecided_rule_ids, status, reviewer_id)
+            select 5, 'rack', 1, 'PSU', '{{temp_mc}}', 1, '{{}}', 'closed', (select id from st_member)
+            from generate_series(1, {without_serial})
+        """)
+        check_counts(held)
+        run_sql("analyze failure")
+        check_counts(held)
