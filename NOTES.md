@@ -114,6 +114,7 @@ None.
   An empty `after` asks for the first page there too.
 - A busy lab's posts of 1,000 serials aren't refused, even while 100,000 boards are being listed or
   counted.
+- A yield or a list of boards is about as quick however the failures are spread among the boards.
 - A claim can be released by its reviewer, or by a lead or above. It's also released when its reviewer
   is taken off the queue, is disabled, or gets a role that can't reach it. It's then routed again.
 - A search leaves out closed failures unless it has `include_closed=true`, even `status = 'closed'`.

@@ -417,5 +417,18 @@ pub Migrations is db.Schema {
         create index receipt_by_age on receipt (logged_at)
         """,
     ),
+    // If Postgres saw that most failures had one serial, it would expect as many for every board,
+    // and scan them all for each. The setting applies from the next `analyze`. A table that has had
+    // none is left so, since plans that were made for an empty one would scan it too.
+    db.step(
+      "expect_few_failures_per_serial",
+      """
+        alter table failure alter column serial set (n_distinct = -1);
+        do $$ begin
+          if (select reltuples > 0 from pg_class where oid = 'failure'::regclass)
+          then analyze failure (serial); end if;
+        end $$
+        """,
+    ),
   ]
 }

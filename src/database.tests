@@ -348,3 +348,27 @@ test "after an upgrade, a failure that was closed long ago can be reopened" {
     },
   )
 }
+
+const after_one_serial_failed: Sql = """
+  insert into product values ('PSU-1', '\{}');
+  insert into rack (name, slots) values ('A', 100);
+  insert into failure (rack_id, rack, slot, product, serial, out_of_band, queue_id, undecided_rule_ids)
+  select 1, 'A', slot, 'PSU-1', 'UNKNOWN', array['temp_mc'], 1, array[]::bigint[]
+  from generate_series(1, 100) slot;
+  analyze failure
+  """
+
+test "an upgrade makes Postgres forget that all of the failures had one serial" {
+  older = Migrations.steps[..37]  // up to dropping claimed_stays_and_closed_is_final
+  test_db.run(
+    main.main,
+    older,
+    settings: lab.admin_settings,
+    inserts: [after_one_serial_failed],
+    () => {
+      expect test_db.rows(
+        "select n_distinct::int from pg_stats where tablename = 'failure' and attname = 'serial'"
+      ) == [["-1"]]
+    },
+  )
+}

@@ -49,7 +49,7 @@ with lab.server(port) as admin:
         post(rack, ["UNKNOWN"] * 1000, 90000)
 
     check_counts({"UNKNOWN": 5000})
-    run_sql("analyze")
+    run_sql("analyze board, failure")
     check_counts({"UNKNOWN": 5000})
 
     # Any other spread has to be as quick, whether Postgres has seen it or only the one before.
