@@ -17,12 +17,16 @@ with lab.server(port) as admin:
     admin.call("PUT", f"/products/{product}", lab.BAND)
     path, key = admin.add_rack(PRODUCT, 10000)
 
-    def post(serials):
+    def post(serials, key=key, header=None):
         reading = {"product": PRODUCT} | MEASURES
         readings = [reading | {"slot": 10000 - at, "serial": serial} for at, serial in enumerate(serials)]
-        assert lab.Client(port, key).call("POST", path, {"readings": readings})["failing"] == 1000
+        assert lab.Client(port, key, header).call("POST", path, {"readings": readings})["failing"] == 1000
 
-    post(SERIALS)
+    post(SERIALS, header="largest")
+    new_key = admin.call("POST", "/racks/1/keys", {"label": "new", "password": lab.PASSWORD})["key"]
+    post(SERIALS, new_key, "largest")
+    assert admin.call("GET", "/readings?limit=1")["items"][0]["id"] == 1000
+
     page = admin.call("GET", f"/boards?product={product}&status=held&limit=500")
     assert [board["serial"] for board in page["items"]] == SERIALS[:500]
     assert [row["serial"] for row in admin.backlog(1)] == SERIALS
@@ -44,4 +48,4 @@ with lab.server(port) as admin:
     opened = admin.call("GET", "/failures/2")
     admin.call("POST", "/failures/2/close", {"verdict": "pass", "note": "\N{FIRE}" * 2000})
     retrying.headers["idempotency-key"] = "reopen"
-    assert [retrying.call("POST", "/failures/2/reopen") for _ in range(2)] == [opened] * 2
+    assert [retrying.call("POST", "/failures/2/reopen") for _ in range(2)] == [opened | {"version": 2}] * 2
