@@ -26,6 +26,32 @@ const set_trap: Sql = """
   end $do$
   """
 
+// Takes the lock for 3 s. Returns whether a post came to wait for it, and if so calls `meanwhile`.
+fn hold_a_try(meanwhile: concurrent fn()) -> Bool {
+  tasks.map_index(2, at => {
+    if at == 0 {
+      var unused = 0
+      db.long_snapshot(edit unused, (tx, _) => {
+        _ = tx.one<Int>("select 1 from pg_advisory_xact_lock(7)")
+        wait(3s)
+      })
+
+      return false
+    }
+
+    wait(1s)
+    if test_db.rows("select 1 from pg_locks where objid = 7 and not granted").is_empty() {
+      return false
+    }
+
+    meanwhile()
+
+    // As other racks' posts do. A post only loses for what it has read if its writes are read too.
+    _ = db.serializable(tx => tx.all<Int>("select id from failure"))
+    true
+  })[1]
+}
+
 // Posts S1 at 95 °C. Each try is held as it writes this table, while `change` is made and routed.
 // That's given the number of earlier tries.
 fn post_slowly(rack: lab.TestRack, table_name: Str, change: concurrent fn(Int)) -> Reply {
@@ -38,18 +64,8 @@ fn post_slowly(rack: lab.TestRack, table_name: Str, change: concurrent fn(Int)) 
         return some(rack.post([hot(1, 95_000, serial: "S1")]))
       }
 
-      for round in 0..20 {
-        var unused = 0
-        is_waiting = db.long_snapshot(edit unused, (tx, _) => {
-          _ = tx.one<Int>("select 1 from pg_advisory_xact_lock(7)")
-          wait(1s)
-          is_held = test_db.rows("select 1 from pg_locks where objid = 7 and not granted").size > 0
-          if is_held { change(round) }
-          wait(2s)
-          is_held
-        })
-
-        if not is_waiting { break }
+      for earlier_tries in 0..20 {
+        if not hold_a_try(() => change(earlier_tries)) { break }
       }
 
       none
