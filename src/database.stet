@@ -430,5 +430,7 @@ pub Migrations is db.Schema {
         end $$
         """,
     ),
+    // Checking this key read the rules in a post's transaction, which then conflicted with edits.
+    db.step("drop_failure_rule_key", "alter table failure drop constraint failure_rule_id_fkey"),
   ]
 }
