@@ -169,11 +169,15 @@ that its answer is then saved or sent.
 - A rule that can't decide never takes a failure, and exactly those rules are named.
 - Until a claim is released, only its reviewer can close the failure, and nobody else can claim it.
   That it takes a lead or above to release someone else's claim is only tested.
+- A close that names a `version` only succeeds if the failure was loaded with that version. That it
+  does succeed then, and gets `changed` otherwise, is only tested.
 - A closed failure can't be claimed, released or closed again unless it's reopened.
 - Only a failure that was closed as `pass`, or with no verdict, can be reopened, and it then goes on to
   be routed. Whether its slot lets it be reopened, or makes it wait, is only tested.
 - Changing a rule or releasing a claim asks for re-routing. Rules, failures and boards can only be
   written by way of the functions listed in src/main.stet, unless src/access.stet adds a new way.
+- The transaction that logs a post never loads the rules. That a change to them doesn't get a post
+  refused is only tested.
 
 **Checked by the database on every write:**
 - A reading or a failure is in one of its rack's slots, and its rack, slot, product and serial never
@@ -184,6 +188,7 @@ that its answer is then saved or sent.
 - Only a closed failure has a verdict, and one with a serial can't be closed without.
 - A claimed failure keeps its reviewer, its queue, its `rule_id` and its `undecided_rule_ids` until
   it's released.
+- A failure's `version` goes up exactly when its values or `out_of_band` change, or it's reopened.
 - A closed failure only changes by being reopened with the same values, and one with a `rework` or
   `scrap` verdict doesn't change at all.
 
@@ -207,10 +212,16 @@ failure, or a waiting failure behind it, just as that's being closed.
   release, a close or a repair, a claim with re-routing, another claim or the loss of its queue, two
   repairs, and a reopen with a post, a close, a change to the rules or another reopen.
 - That the largest posts, closes and releases aren't refused while other racks keep posting, and that
-  no post, claim, close or reopen is refused for the load while four whole racks get worse. In a larger
-  lab, posts can get 503 while the rules are being edited (REVIEWS.md), so a rack should retry.
+  no post, claim, close or reopen is refused for the load while four whole racks get worse.
+- That a change to the rules doesn't make a post run again, that no post is refused while 20 racks fail
+  at once through rapid edits, and that re-routing reaches a rack that keeps posting. slow/ has labs of
+  30 and 80 racks.
+- That a rack's repeat is logged once, whichever key sends it. Generated posts, keys, headers and hours
+  are compared with a plain model.
 - That posts of 1,000 serials aren't refused while 100,000 boards are listed and counted, or while
   20,000 boards wait for one slot.
+- That the yield and the filter by status stay quick when thousands of failures share a few serials, and
+  that a list of boards obeys or refuses each parameter.
 - Which roles may call each route, that a reviewer can't tell what was decided in a queue that they
   aren't on, and that a rack's key lasts until it's revoked.
 - Searching, and the sheet.

@@ -2,7 +2,10 @@
 """A large lab gets hotter at a steady pace, while a lead edits the rule that routes all of it.
 
 Nothing may be refused, and each failure has to end up with its worst value, in the right queue.
-It takes the number of racks, the seconds between a rack's posts and the number of edits.
+It takes the number of racks, the seconds between a rack's posts and the number of edits. After
+`stet build`, run it with none of those, and as:
+
+    DATA=$(mktemp -d) PORT=8090 PROGRAM=tmp/main kit/bin/with-database slow/editing_rules.py 80 15 1
 """
 import os
 import sys
