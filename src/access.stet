@@ -223,7 +223,7 @@ pub fn actor(person: Person) -> review.Actor {
   review.Actor { id: person.id, may_release_others: works_every_queue(role_ranked(person.role)) }
 }
 
-// Every queue's, with no caller. package.stet lets only dispatch.stet call this.
+// Every queue's, with no caller. package.stet lets only src/dispatch/ call this.
 pub fn failures_for_dispatch() -> sql.Writable<Failures, sql.Everyone> { Failures.rows() }
 
 // ## Boards

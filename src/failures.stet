@@ -9,14 +9,14 @@ import server/row_ids { Id }
 import server/verbs { Verbs }
 import ./access { Failures, Lead, Person }
 import ./bands { Measure }
-import ./dispatch
+import ./dispatch/intake
 import ./review { Refusal, Review, Status, Step, Verdict }
 
 pub fn add_routes(edit router: http.Router<Text>) {
   router.read("GET /failures/:id", show_failure)
   router.change("POST /failures/:id/claim", claim_failure)
   router.change("POST /failures/:id/release", release_failure)
-  router.with(dispatch.may_route, group => {
+  router.with(intake.may_route, group => {
     group.change("POST /failures/:id/close", close_failure)
     group.change("POST /failures/:id/reopen", reopen_failure)
   })
@@ -81,10 +81,10 @@ fn take_step(
   claim before Review.after(_, asked, actor) { asked == step and actor.id == person.id }
   claim if succeeds { Review.after returned _ }
   claim if succeeds and step == :releasing {
-    any dispatch.reroute_later(_, ids) returned _ { ids.has(id) }
+    any intake.reroute_later(_, ids) returned _ { ids.has(id) }
   }
 
-  claim if succeeds and step == :closing { dispatch.open_successor(_, id) returned _ }
+  claim if succeeds and step == :closing { intake.open_successor(_, id) returned _ }
 
   // The harm: a verdict is given on values that its reviewer hasn't seen.
   claim if succeeds and decision.version is some(judged) {
@@ -111,9 +111,9 @@ fn take_step(
     """))
 
   match next.status {
-    :open => dispatch.reroute_later(edit tx, [id])
+    :open => intake.reroute_later(edit tx, [id])
     :claimed => {}
-    :closed => dispatch.open_successor(edit tx, id)
+    :closed => intake.open_successor(edit tx, id)
   }
 
   saved
@@ -122,18 +122,18 @@ fn take_step(
 // The only way for a closed failure to change.
 fn reopen_failure(lead: Lead, edit tx: Tx, id: Int) -> Failure {
   // It's judged by the status and the verdict that were loaded in this transaction.
-  claim before dispatch.reopen(_, reopened) {
+  claim before intake.reopen(_, reopened) {
     reopened == id and any db.Tx.find<Failure>(_, _, _) returned some(found) {
       review.check_reopening(found.status, found.verdict) returned _
     }
   }
 
-  claim if succeeds { dispatch.reopen returned _ }
+  claim if succeeds { intake.reopen returned _ }
 
   failures = access.every_failure(lead)
   failure = error.found(tx.find<Failure>(failures, id))
   review.check_reopening(failure.status, failure.verdict) catch refusal { fail error_for(refusal) }
-  dispatch.reopen(edit tx, id)
+  intake.reopen(edit tx, id)
   row.required(tx.find<Failure>(failures, id))
 }
 

@@ -14,7 +14,8 @@ import ./access { Role }
 import ./backlog
 import ./boards
 import ./database
-import ./dispatch
+import ./dispatch/intake
+import ./dispatch/rulebooks
 import ./failures
 import ./people
 import ./products
@@ -32,21 +33,21 @@ claim never uses access.readings_of except [readings.log_readings]
 
 // A route that's added later can't go round the claims on these functions.
 claim never uses readings.log_readings except [readings.log_once]
-claim never uses dispatch.failures_for except [readings.log_readings]
-claim never uses dispatch.reopen except [failures.reopen_failure]
-claim never uses access.rules_to_edit except [dispatch.rules_to_change]
+claim never uses intake.failures_for except [readings.log_readings]
+claim never uses intake.reopen except [failures.reopen_failure]
+claim never uses access.rules_to_edit except [rulebooks.rules_to_change]
 claim never uses access.failures_to_review except [access.failures, failures.take_step]
 claim never uses access.boards_for except [readings.log_readings]
 claim never uses access.boards_to_repair except [boards.repair_board]
 
 claim never uses access.failures_for_dispatch except [
-  dispatch.route_ahead,
-  dispatch.failures_for,
-  dispatch.open_successor,
-  dispatch.reopen,
-  dispatch.reroute_later,
-  dispatch.release_all,
-  dispatch.reroute,
+  intake.route_ahead,
+  intake.failures_for,
+  intake.open_successor,
+  intake.reopen,
+  intake.reroute_later,
+  intake.release_all,
+  intake.reroute,
 ]
 
 fn add_routes(edit router: http.Router<Text>) {
@@ -58,7 +59,7 @@ fn add_routes(edit router: http.Router<Text>) {
   router.background(receipts.run_sweeping)
   rules.add_routes(edit router)
   failures.add_routes(edit router)
-  router.background(dispatch.run_rerouting)
+  router.background(intake.run_rerouting)
   search.add_routes(edit router)
   backlog.add_routes(edit router)
   boards.add_routes(edit router)

@@ -12,7 +12,8 @@ import ./access { OwnRack, Person }
 import ./bands { Band, Measure, Measures }
 import ./boards { BoardKey }
 import ./conditions { Facts }
-import ./dispatch { Board, Breach, Routes }
+import ./dispatch/intake { Routes }
+import ./dispatch/worsening { Board, Breach }
 import ./names { Name }
 import ./products { Product }
 import ./receipts
@@ -20,7 +21,7 @@ import ./receipts
 pub fn add_routes(edit router: http.Router<Text>) {
   // A rack may not retry, so a post is finished even if the server is busy and the rack has gone.
   from_racks = http.Options {
-    ..dispatch.may_route,
+    ..intake.may_route,
     caller_kinds: ["device"],
     max_body: 4 << 20,  // JSON can take 12 bytes for each character of a product or a serial.
     slow: :finish,
@@ -103,7 +104,7 @@ fn rehearse(caller: SignedIn<Text>, request: Request, rack_id: Int, post: Post) 
   rack = access.own_rack_for_now(caller, rack_id)
   bands_by_product = db.snapshot(tx => load_bands(edit tx, rack, post.readings))
   breaches = breaches_in(rack, judge(rack, bands_by_product, post.readings))
-  routes = dispatch.route_ahead(rack.id, breaches, bands_by_product)
+  routes = intake.route_ahead(rack.id, breaches, bands_by_product)
   Rehearsed { rack_id, readings: post.readings, routes, identity: identity_of(request, post) }
 }
 
@@ -123,7 +124,7 @@ fn log_readings(caller: SignedIn<Text>, edit tx: Tx, post: Rehearsed) -> Text {
       and every entry in entries { entry.rack_id == owner.id and 1 <= entry.slot <= owner.slots }
   }
 
-  claim before dispatch.failures_for(_, id, breaches, _, _, _) {
+  claim before intake.failures_for(_, id, breaches, _, _, _) {
     any access.own_rack(_, sender, _) returned owner {
       sender.id == caller.id and id == owner.id and every breach in breaches {
         breach.facts.rack_id == owner.id and 1 <= breach.facts.slot <= owner.slots
@@ -134,10 +135,10 @@ fn log_readings(caller: SignedIn<Text>, edit tx: Tx, post: Rehearsed) -> Text {
   // A post that's accepted is saved as it was judged, and its failing readings are passed on.
   claim before judge(_, _, readings) { readings == post.readings }
   claim before breaches_in(_, entries) { judge returned entries }
-  claim before dispatch.failures_for(_, _, breaches, _, _, _) { breaches_in returned breaches }
-  claim before dispatch.failures_for(_, _, _, used, _, _) { judge(_, used, _) returned _ }
+  claim before intake.failures_for(_, _, breaches, _, _, _) { breaches_in returned breaches }
+  claim before intake.failures_for(_, _, _, used, _, _) { judge(_, used, _) returned _ }
   claim before save(_, _, entries, _) { judge returned entries }
-  claim if succeeds { dispatch.failures_for returned _ and save returned _ }
+  claim if succeeds { intake.failures_for returned _ and save returned _ }
 
   // Its boards are recorded too, by the same bands.
   claim before boards_in(entries, used) { judge(_, used, _) returned entries }
@@ -152,7 +153,7 @@ fn log_readings(caller: SignedIn<Text>, edit tx: Tx, post: Rehearsed) -> Text {
   bands_by_product = load_bands(edit tx, rack, post.readings)
   entries = judge(rack, bands_by_product, post.readings)
   breaches = breaches_in(rack, entries)
-  failure_ids = dispatch.failures_for(edit tx, rack.id, breaches, bands_by_product, post.routes)
+  failure_ids = intake.failures_for(edit tx, rack.id, breaches, bands_by_product, post.routes)
   refused = left_out(bands_by_product, post.readings)
   receipt = Receipt { logged: entries.size, failing: breaches.size, refused }
   boards.record(edit tx, rack, boards_in(entries, bands_by_product))

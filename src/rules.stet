@@ -10,7 +10,7 @@ import server/row_ids { Id }
 import server/verbs { Verbs }
 import ./access { Lead, Person, Rules }
 import ./conditions
-import ./dispatch
+import ./dispatch/rulebooks
 import ./names { Name }
 import ./queues { Queue }
 
@@ -55,7 +55,7 @@ fn check_rule(lead: Lead, edit tx: Tx, new: NewRule) {
 
 fn add_rule(lead: Lead, edit tx: Tx, new: NewRule) -> Created<SavedRule> {
   check_rule(lead, edit tx, new)
-  rules = dispatch.rules_to_change(lead, edit tx)
+  rules = rulebooks.rules_to_change(lead, edit tx)
   if row.required(tx.one<Int>("select count(*) from {rules} where not deleted")) >= max_rules {
     fail error.conflict("there can't be more than {max_rules} rules", code: "too_many_rules")
   }
@@ -69,7 +69,7 @@ fn add_rule(lead: Lead, edit tx: Tx, new: NewRule) -> Created<SavedRule> {
 // The rule keeps its id, and so its age.
 fn edit_rule(lead: Lead, edit tx: Tx, id: Int, new: NewRule) -> SavedRule {
   check_rule(lead, edit tx, new)
-  rules = dispatch.rules_to_change(lead, edit tx)
+  rules = rulebooks.rules_to_change(lead, edit tx)
   error.found(tx.execute_one<SavedRule>("""
     update {rules}
     set name = {new.name}, condition = {new.condition}, priority = {new.priority},
@@ -79,6 +79,6 @@ fn edit_rule(lead: Lead, edit tx: Tx, id: Int, new: NewRule) -> SavedRule {
 }
 
 fn delete_rule(lead: Lead, edit tx: Tx, id: Int) {
-  rules = dispatch.rules_to_change(lead, edit tx)
+  rules = rulebooks.rules_to_change(lead, edit tx)
   tx.must_change("update {rules} set deleted = true where id = {id} and not deleted")
 }

@@ -2,8 +2,9 @@ import keys
 import tasks
 import server/scenarios { becomes_true, consistently, kill, set_peer, start, wait }
 import server/test_db
-import ./bands
-import ./lab { hot, queues_of, rule_json, with_lab }
+import ../bands
+import ./rulebooks { StoredRule }
+import ../lab { hot, queues_of, rule_json, with_lab }
 
 with scenarios
 with keys.Keys, keys.KeyChecks = lab.database_keys()

@@ -1,0 +1,206 @@
+// Works out which failures a post opens, and the worst values that each then shows. Nothing here
+// reads or saves a row, so all of it is proved.
+import sql { Row }
+import ../bands { Band, Measure, Measures }
+import ../conditions { Facts }
+import ../review { Status }
+import ./rulebooks { Routed }
+
+// A reading that's out of band, or the worst values of several from one board.
+pub data Breach is Row { facts: Facts, out_of_band: List<Measure> }
+
+// A board in one of a rack's slots. Those of a product that have no serial can't be told apart.
+pub data Board { slot: Int, product: Text, serial: Text? }
+
+internal fn Breach.board(self) -> Board {
+  claim result.slot == @facts.slot
+    and result.product == @facts.product
+    and result.serial == @facts.serial
+
+  Board { slot: @facts.slot, product: @facts.product, serial: @facts.serial }
+}
+
+// A slot is in one queue at a time, and a verdict on one board isn't about the next. So if a slot
+// already has a failure, another board's waits until that's closed.
+internal data Opener is Row { breach: Breach, is_waiting: Bool }
+
+internal data Unclosed is Row { id: Int, status: Status, shown: Breach, routed: Routed }
+
+// What a post does to its rack's failures. Each has the values that it ends up with.
+internal data Changes { opened: List<Opener>, worsened: List<Unclosed> }
+
+internal fn changes_for(
+  breaches: [Breach],
+  existing: Map<Board, Unclosed>,
+  bands_by_product: Map<Text, Band>,
+) -> Changes {
+  // Each failure that's written has its own board's values after the post.
+  claim every opener in result.opened {
+    shows_worst(opener.breach, opener.breach.board(), breaches, existing, bands_by_product)
+  }
+
+  claim every failure in result.worsened {
+    any board, before in existing {
+      failure.id == before.id
+        and failure.status == before.status
+        and failure.routed == before.routed
+        and shows_worst(failure.shown, board, breaches, existing, bands_by_product)
+    }
+  }
+
+  // The harm: a board fails or gets worse, and no failure shows it.
+  claim every breach in breaches {
+    board = breach.board()
+    match existing.get(board) {
+      none => any opener in result.opened { is_same_board(opener.breach, breach) }
+      some(before) => shows_worst(before.shown, board, breaches, existing, bands_by_product)
+        or any failure in result.worsened {
+          failure.id == before.id
+            and shows_worst(failure.shown, board, breaches, existing, bands_by_product)
+        }
+    }
+  }
+
+  worst = worst_by_board(breaches, existing, bands_by_product)
+  opened = openers(breaches, existing).map(opener => {
+    Opener { ..opener, breach: worst.get(opener.breach.board()) else panic("it has a breach") }
+  })
+
+  var worsened = List<Unclosed>()
+  for board, failure in existing {
+    invariant every done, before in existing {
+      if not _rest.has(done) and worst.get(done) is some(after) and after != before.shown {
+        any written in worsened { written.id == before.id and written.shown == after }
+      }
+    }
+
+    if worst.get(board) is some(shown) and shown != failure.shown {
+      worsened.push(Unclosed { ..failure, shown })
+    }
+  }
+
+  Changes { opened, worsened }
+}
+
+// A board's values after these breaches, in order. With no failure it starts with none.
+spec fn values_after(
+  board: Board,
+  breaches: [Breach],
+  existing: Map<Board, Unclosed>,
+  bands_by_product: Map<Text, Band>,
+) -> Measures {
+  last = breaches.last() else return existing.get(board)?.shown.facts.measures else Measures {}
+  before = values_after(board, breaches[..breaches.size - 1], existing, bands_by_product)
+  band = bands_by_product.get(board.product) else return before
+  if last.board() == board { band.worst_of(before, last.facts.measures) } else { before }
+}
+
+spec fn shows_worst(
+  shown: Breach,
+  board: Board,
+  breaches: [Breach],
+  existing: Map<Board, Unclosed>,
+  bands_by_product: Map<Text, Band>,
+) -> Bool {
+  shown.facts.measures == values_after(board, breaches, existing, bands_by_product)
+    and every measure: Measure {
+      shown.out_of_band.has(measure)
+        == ((existing.get(board) is some(before) and before.shown.out_of_band.has(measure))
+          or any breach in breaches { breach.board() == board and breach.out_of_band.has(measure) })
+    }
+}
+
+// What each board's failure shows once these breaches have been counted, in order.
+fn worst_by_board(
+  breaches: [Breach],
+  existing: Map<Board, Unclosed>,
+  bands_by_product: Map<Text, Band>,
+) -> Map<Board, Breach> {
+  claim every breach in breaches { result.has(breach.board()) }
+  claim every board, shown in result {
+    shows_worst(shown, board, breaches, existing, bands_by_product)
+      and (existing.has(board) or shown.board() == board)
+  }
+
+  var worst = Map<Board, Breach>()
+  for at, breach in breaches {
+    invariant every earlier in breaches[..at] { worst.has(earlier.board()) }
+    invariant every board: Board {
+      match worst.get(board) {
+        some(shown) => shows_worst(shown, board, breaches[..at], existing, bands_by_product)
+          and (existing.has(board) or shown.board() == board)
+        none => values_after(board, breaches[..at], existing, bands_by_product)
+          == (existing.get(board)?.shown.facts.measures else Measures {})
+      }
+    }
+
+    board = breach.board()
+    band = bands_by_product.get(board.product) else panic("a reading can't fail without a band")
+    shown = worst.get(board) else existing.get(board)?.shown else breach
+    worst[board] = shown.after(breach, band)
+  }
+
+  worst
+}
+
+fn Breach.after(self, later: Breach, band: Band) -> Breach {
+  Breach {
+    facts: Facts { ..@facts, measures: band.worst_of(@facts.measures, later.facts.measures) },
+    out_of_band: bands.in_either(@out_of_band, later.out_of_band),
+  }
+}
+
+spec fn is_same_board(a: Breach, b: Breach) -> Bool {
+  a.facts.slot == b.facts.slot
+    and a.facts.product == b.facts.product
+    and a.facts.serial == b.facts.serial
+}
+
+spec fn has_failure(slot: Int, existing: Map<Board, Unclosed>, opened: [Opener]) -> Bool {
+  (any board in existing.keys() { board.slot == slot })
+    or any opener in opened { opener.breach.facts.slot == slot }
+}
+
+// The breaches that open a failure. `existing` has the boards that already have one.
+internal fn openers(breaches: [Breach], existing: Map<Board, Unclosed>) -> List<Opener> {
+  // The harms: a failing board reaches nobody, or is reviewed twice over.
+  claim every breach in breaches {
+    existing.has(breach.board()) or any opener in result { is_same_board(opener.breach, breach) }
+  }
+
+  claim every opener in result { not existing.has(opener.breach.board()) }
+  claim every i in 0..result.size {
+    every j in 0..i { not is_same_board(result[i].breach, result[j].breach) }
+  }
+
+  // Each is the first of its board.
+  claim every opener in result {
+    any at in 0..breaches.size {
+      breaches[at] == opener.breach
+        and every earlier in breaches[..at] { not is_same_board(earlier, opener.breach) }
+    }
+  }
+
+  // It waits exactly if its slot has an earlier failure.
+  claim every at, opener in result {
+    opener.is_waiting == has_failure(opener.breach.facts.slot, existing, result[..at])
+  }
+
+  var covered = Set.of(existing.keys()), found = List<Opener>()
+  var taken_slots = Set.of(existing.keys().map(board => board.slot))
+  for breach in breaches {
+    invariant every board: Board {
+      covered.has(board)
+        == (existing.has(board) or any opener in found { opener.breach.board() == board })
+    }
+
+    invariant every slot: Int { taken_slots.has(slot) == has_failure(slot, existing, found) }
+
+    if covered.has(breach.board()) { continue }
+    found.push(Opener { breach, is_waiting: taken_slots.has(breach.facts.slot) })
+    covered.add(breach.board())
+    taken_slots.add(breach.facts.slot)
+  }
+
+  found
+}
