@@ -10,6 +10,8 @@ import server/verbs { Verbs }
 import ./access { Failures, Lead, Person }
 import ./bands { Measure }
 import ./dispatch/intake
+import ./dispatch/rerouting
+import ./dispatch/waiting_line
 import ./review { Refusal, Review, Status, Step, Verdict }
 
 pub fn add_routes(edit router: http.Router<Text>) {
@@ -81,10 +83,10 @@ fn take_step(
   claim before Review.after(_, asked, actor) { asked == step and actor.id == person.id }
   claim if succeeds { Review.after returned _ }
   claim if succeeds and step == :releasing {
-    any intake.reroute_later(_, ids) returned _ { ids.has(id) }
+    any rerouting.reroute_later(_, ids) returned _ { ids.has(id) }
   }
 
-  claim if succeeds and step == :closing { intake.open_successor(_, id) returned _ }
+  claim if succeeds and step == :closing { waiting_line.open_successor(_, id) returned _ }
 
   // The harm: a verdict is given on values that its reviewer hasn't seen.
   claim if succeeds and decision.version is some(judged) {
@@ -111,9 +113,9 @@ fn take_step(
     """))
 
   match next.status {
-    :open => intake.reroute_later(edit tx, [id])
+    :open => rerouting.reroute_later(edit tx, [id])
     :claimed => {}
-    :closed => intake.open_successor(edit tx, id)
+    :closed => waiting_line.open_successor(edit tx, id)
   }
 
   saved
@@ -122,18 +124,18 @@ fn take_step(
 // The only way for a closed failure to change.
 fn reopen_failure(lead: Lead, edit tx: Tx, id: Int) -> Failure {
   // It's judged by the status and the verdict that were loaded in this transaction.
-  claim before intake.reopen(_, reopened) {
+  claim before waiting_line.reopen(_, reopened) {
     reopened == id and any db.Tx.find<Failure>(_, _, _) returned some(found) {
       review.check_reopening(found.status, found.verdict) returned _
     }
   }
 
-  claim if succeeds { intake.reopen returned _ }
+  claim if succeeds { waiting_line.reopen returned _ }
 
   failures = access.every_failure(lead)
   failure = error.found(tx.find<Failure>(failures, id))
   review.check_reopening(failure.status, failure.verdict) catch refusal { fail error_for(refusal) }
-  intake.reopen(edit tx, id)
+  waiting_line.reopen(edit tx, id)
   row.required(tx.find<Failure>(failures, id))
 }
 

@@ -15,7 +15,9 @@ import ./backlog
 import ./boards
 import ./database
 import ./dispatch/intake
+import ./dispatch/rerouting
 import ./dispatch/rulebooks
+import ./dispatch/waiting_line
 import ./failures
 import ./people
 import ./products
@@ -34,7 +36,7 @@ claim never uses access.readings_of except [readings.log_readings]
 // A route that's added later can't go round the claims on these functions.
 claim never uses readings.log_readings except [readings.log_once]
 claim never uses intake.failures_for except [readings.log_readings]
-claim never uses intake.reopen except [failures.reopen_failure]
+claim never uses waiting_line.reopen except [failures.reopen_failure]
 claim never uses access.rules_to_edit except [rulebooks.rules_to_change]
 claim never uses access.failures_to_review except [access.failures, failures.take_step]
 claim never uses access.boards_for except [readings.log_readings]
@@ -43,11 +45,11 @@ claim never uses access.boards_to_repair except [boards.repair_board]
 claim never uses access.failures_for_dispatch except [
   intake.route_ahead,
   intake.failures_for,
-  intake.open_successor,
-  intake.reopen,
-  intake.reroute_later,
-  intake.release_all,
-  intake.reroute,
+  waiting_line.open_successor,
+  waiting_line.reopen,
+  rerouting.reroute_later,
+  rerouting.release_all,
+  rerouting.reroute,
 ]
 
 fn add_routes(edit router: http.Router<Text>) {
@@ -59,7 +61,7 @@ fn add_routes(edit router: http.Router<Text>) {
   router.background(receipts.run_sweeping)
   rules.add_routes(edit router)
   failures.add_routes(edit router)
-  router.background(intake.run_rerouting)
+  router.background(rerouting.run_rerouting)
   search.add_routes(edit router)
   backlog.add_routes(edit router)
   boards.add_routes(edit router)

@@ -7,7 +7,7 @@ import server/members
 import server/members_sql
 import server/verbs { Verbs }
 import ./access { Admin, Lead, Person, Role, accounts }
-import ./dispatch/intake
+import ./dispatch/rerouting
 
 pub fn add_routes(edit router: http.Router<Text>) {
   router.with(members.slow, group => {
@@ -99,5 +99,8 @@ fn set_access(admin: Admin, edit tx: Tx, id: Str, wanted: Access) {
   }
 
   members.set_role(edit tx, id, Int(wanted.role), permission, accounts)
-  intake.release_all(edit tx, access.claims_out_of_reach(admin, id, wanted.role, wanted.disabled))
+  rerouting.release_all(
+    edit tx,
+    access.claims_out_of_reach(admin, id, wanted.role, wanted.disabled),
+  )
 }

@@ -8,7 +8,7 @@ import server/owned
 import server/row_ids { Id }
 import server/verbs { Verbs }
 import ./access { Lead, Person, Queues }
-import ./dispatch/intake
+import ./dispatch/rerouting
 import ./names { Name }
 
 pub fn add_routes(edit router: http.Router<Text>) {
@@ -56,5 +56,5 @@ fn remove_reviewer(lead: Lead, edit tx: Tx, id: Int, person_id: Str) {
   tx.must_change(
     "delete from {access.reviewers_to_edit(lead)} where queue_id = {id} and person_id = {person_id}"
   )
-  intake.release_all(edit tx, access.claims_in(lead, person_id, id))
+  rerouting.release_all(edit tx, access.claims_in(lead, person_id, id))
 }

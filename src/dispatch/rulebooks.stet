@@ -7,7 +7,7 @@ import server/row
 import ../access { Lead, Rules }
 import ../conditions { Facts }
 import ../routing { Routing, Rule }
-import ./intake { request_rerouting }
+import ./rerouting { request_rerouting }
 
 // This is behind every version of the rules, so the job routes any open failure that has it.
 internal const not_routed = 0
