@@ -1,12 +1,8 @@
 // The statements that load unclosed failures, and that save new values and routes for them.
-import sql { Row }
+import sql
 import server/db { Tx }
 import ../access
-import ../review { Status }
-import ./rulebooks { Routed }
 import ./worsening { Board, Breach, Unclosed }
-
-internal data Rewritten is Row { id: Int, shown: Breach, routed: Routed }
 
 // Those of these breaches' boards, and the one that each of their slots has in a queue. Any number
 // of other serials may be waiting for those slots, so they're left out.
@@ -21,26 +17,42 @@ internal fn unclosed_in(edit tx: Tx, rack_id: Int, breaches: [Breach]) -> Map<Bo
   Map.of(found, failure => (failure.shown.board(), failure))
 }
 
+// ## Rewriting
+//
+// Every row is already there. An insert is the quick way to write many, and with an update for
+// each, a whole rack's post took long enough to be refused.
+
 const take_values: Sql = """
-  (id) do update set temp_mc = excluded.temp_mc, current_ma = excluded.current_ma,
-    voltage_mv = excluded.voltage_mv, cycles = excluded.cycles, out_of_band = excluded.out_of_band
+  temp_mc = excluded.temp_mc, current_ma = excluded.current_ma, voltage_mv = excluded.voltage_mv,
+    cycles = excluded.cycles, out_of_band = excluded.out_of_band
   """
 
-internal const take_route: Sql = """
+const take_route: Sql = """
   queue_id = excluded.queue_id, rule_id = excluded.rule_id,
     undecided_rule_ids = excluded.undecided_rule_ids, rules_version = excluded.rules_version
   """
 
-// Every row is already there. An insert is the quick way to write many, and with an update for
-// each, a whole rack's post took long enough to be refused.
+// A claimed failure only takes its new values, and an open one its new route too.
 internal fn save_worsened(edit tx: Tx, worsened: [Unclosed]) {
   failures = access.failures_for_dispatch()
-  _ = tx.insert_all(failures, rows_of(worsened, :claimed), on_conflict: "{take_values}")
-  _ = tx.insert_all(failures, rows_of(worsened, :open), on_conflict: "{take_values}, {take_route}")
+  claimed = worsened.filter(failure => failure.status == :claimed)
+  open = worsened.filter(failure => failure.status == :open)
+  _ = tx.insert_all(failures, claimed, on_conflict: "(id) do update set {take_values}")
+  _ = tx.insert_all(failures, open, on_conflict: "(id) do update set {take_values}, {take_route}")
 }
 
-fn rows_of(failures: [Unclosed], status: Status) -> List<Rewritten> {
-  failures.filter(failure => failure.status == status).map(failure => {
-    Rewritten { id: failure.id, shown: failure.shown, routed: failure.routed }
-  })
+internal fn save_route(edit tx: Tx, failure: Unclosed) {
+  failures = access.failures_for_dispatch()
+  _ = tx.insert_all(failures, [failure], on_conflict: "(id) do update set {take_route}")
+}
+
+// Leaves out any failure that has been claimed, closed, routed or made worse since it was read.
+internal fn save_routes_of_unchanged(edit tx: Tx, rerouted: [Unclosed]) {
+  _ = tx.insert_all(access.failures_for_dispatch(), rerouted, on_conflict: """
+    (id) do update set {take_route}
+    where failure.status = 'open' and failure.rules_version < excluded.rules_version
+      and (failure.temp_mc, failure.current_ma, failure.voltage_mv, failure.cycles)
+        is not distinct from
+        (excluded.temp_mc, excluded.current_ma, excluded.voltage_mv, excluded.cycles)
+    """)
 }

@@ -10,8 +10,9 @@ import server/db { Tx }
 import server/jobs
 import server/jobs_sql
 import ../access { Failures }
-import ./failure_rows { Rewritten, take_route }
+import ./failure_rows
 import ./rulebooks { Rulebook, current_version, load_rulebook, not_routed, route_all }
+import ./worsening { Unclosed }
 
 // Each rack has a lock, which its posts share and the job takes for itself. So the job waits for a
 // post that's under way, where it would otherwise change the post's failures and make it run again.
@@ -77,7 +78,7 @@ fn reroute() {
   fail jobs.again_in(0s)
 }
 
-data Turn { rack_id: Int, stale: List<Rewritten>, rulebook: Rulebook }
+data Turn { rack_id: Int, stale: List<Unclosed>, rulebook: Rulebook }
 
 // The turn of whichever other rack has the open failure that's furthest behind the rules.
 fn next_turn(edit tx: Tx, done_rack_ids: [Int]) -> Turn? {
@@ -87,29 +88,22 @@ fn next_turn(edit tx: Tx, done_rack_ids: [Int]) -> Turn? {
     select rack_id from {behind} where rack_id <> all({done_rack_ids})
     order by rules_version, id limit 1
     """)
-  stale = tx.all<Rewritten>("""
+  stale = tx.all<Unclosed>("""
     select * from {behind} where rack_id = {rack_id}
     order by rules_version, id limit {failures_per_turn}
     """)
   Turn { rack_id, stale, rulebook: load_rulebook(edit tx) }
 }
 
-// Leaves out any failure that has been claimed, closed, routed or made worse since it was read.
 fn take_turn(turn: Turn) {
   routes = route_all(turn.rulebook, turn.stale.map(failure => failure.shown.facts))
   rerouted = turn.stale.map(failure => {
-    Rewritten { ..failure, routed: routes.get(failure.shown.facts) else panic("each was routed") }
+    Unclosed { ..failure, routed: routes.get(failure.shown.facts) else panic("each was routed") }
   })
 
   // If this were serializable, it would conflict with what any rack's post had read.
   db.read_committed(tx => {
     _ = tx.one<Int>("select 1 from pg_advisory_xact_lock({rack_locks}, {turn.rack_id}::int)")
-    _ = tx.insert_all(access.failures_for_dispatch(), rerouted, on_conflict: """
-      (id) do update set {take_route}
-      where failure.status = 'open' and failure.rules_version < excluded.rules_version
-        and (failure.temp_mc, failure.current_ma, failure.voltage_mv, failure.cycles)
-          is not distinct from
-          (excluded.temp_mc, excluded.current_ma, excluded.voltage_mv, excluded.cycles)
-      """)
+    failure_rows.save_routes_of_unchanged(edit tx, rerouted)
   })
 }

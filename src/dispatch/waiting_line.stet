@@ -1,21 +1,19 @@
 // A slot has one failure in a queue at a time, and its others wait in line, oldest first. A new
 // failure gets its place from `worsening.openers`, and this moves the line on, or adds one back.
 import error
-import sql { Row }
 import server/db { Tx }
 import server/row
 import ../access
-import ../conditions { Facts }
 import ../routing
-import ./failure_rows { unclosed_in }
+import ./failure_rows { save_route, unclosed_in }
 import ./rerouting { request_rerouting }
-import ./rulebooks { load_rulebook }
-import ./worsening { Breach, openers }
+import ./rulebooks { Routed, load_rulebook }
+import ./worsening { Breach, Unclosed, openers }
 
 // Call this once a failure has been closed. The oldest that was waiting for its slot joins a queue.
 pub fn open_successor(edit tx: Tx, closed_id: Int) {
   failures = access.failures_for_dispatch()
-  next = tx.one<OpenFailure>("""
+  next = tx.one<Unclosed>("""
     select * from {failures}
     where status <> 'closed' and (rack_id, slot)
       = (select closed.rack_id, closed.slot from {failures} closed where closed.id = {closed_id})
@@ -24,15 +22,13 @@ pub fn open_successor(edit tx: Tx, closed_id: Int) {
     else return
 
   tx.must_change("update {failures} set is_waiting = false where id = {next.id}")
-  route_again(edit tx, next)
+  route_again(edit tx, next.id, next.shown)
 }
 
 // Takes back a failure's close. It gets the place in its slot that a new failure would, and is
 // routed again, since the rules may have changed, and so may its values while it was claimed.
 pub fn reopen(edit tx: Tx, id: Int) {
-  claim if succeeds {
-    any route_again(_, routed) returned _ { routed.id == id }
-  }
+  claim if succeeds { route_again(_, id, _) returned _ }
 
   failures = access.failures_for_dispatch()
   shown = row.required(tx.one<Breach>("select * from {failures} where id = {id}"))
@@ -54,19 +50,17 @@ pub fn reopen(edit tx: Tx, id: Int) {
     tx.must_change("update {failures} set is_waiting = false where id = {id}")
   }
 
-  route_again(edit tx, OpenFailure { id, facts: shown.facts })
+  route_again(edit tx, id, shown)
 }
 
-data OpenFailure is Row { id: Int, facts: Facts }
-
-fn route_again(edit tx: Tx, failure: OpenFailure) {
+// Routes an open failure by the present rules, at once.
+fn route_again(edit tx: Tx, id: Int, shown: Breach) {
   rulebook = load_rulebook(edit tx)
-  routed = routing.route(rulebook.rules(), failure.facts)
-  tx.must_change("""
-    update {access.failures_for_dispatch()}
-    set queue_id = {routed.queue_id}, rule_id = {routed.rule_id},
-      undecided_rule_ids = {routed.undecided_rule_ids}::bigint[], rules_version = {rulebook.version}
-    where id = {failure.id}
-    """)
+  routed = Routed {
+    routing: routing.route(rulebook.rules(), shown.facts),
+    rules_version: rulebook.version,
+  }
+
+  save_route(edit tx, Unclosed { id, status: :open, reviewer_id: none, shown, routed })
   request_rerouting(edit tx)
 }

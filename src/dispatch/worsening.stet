@@ -24,7 +24,14 @@ internal fn Breach.board(self) -> Board {
 // already has a failure, another board's waits until that's closed.
 internal data Opener is Row { breach: Breach, is_waiting: Bool }
 
-internal data Unclosed is Row { id: Int, status: Status, shown: Breach, routed: Routed }
+// A failure that's open, waiting or claimed.
+internal data Unclosed is Row {
+  id: Int,
+  status: Status,
+  reviewer_id: Text?,  // The database refuses a claimed row without it, even one that's a rewrite.
+  shown: Breach,
+  routed: Routed,
+}
 
 // What a post does to its rack's failures. Each has the values that it ends up with.
 internal data Changes { opened: List<Opener>, worsened: List<Unclosed> }
