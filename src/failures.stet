@@ -9,8 +9,8 @@ import server/row_ids { Id }
 import server/verbs { Verbs }
 import ./access { Failures, Lead, Person }
 import ./bands { Measure }
-import ./dispatch/intake
 import ./dispatch/rerouting
+import ./dispatch/rulebooks
 import ./dispatch/waiting_line
 import ./review { Refusal, Review, Status, Step, Verdict }
 
@@ -18,7 +18,7 @@ pub fn add_routes(edit router: http.Router<Text>) {
   router.read("GET /failures/:id", show_failure)
   router.change("POST /failures/:id/claim", claim_failure)
   router.change("POST /failures/:id/release", release_failure)
-  router.with(intake.may_route, group => {
+  router.with(rulebooks.may_route, group => {
     group.change("POST /failures/:id/close", close_failure)
     group.change("POST /failures/:id/reopen", reopen_failure)
   })

@@ -13,6 +13,7 @@ import ./bands { Band, Measure, Measures }
 import ./boards { BoardKey }
 import ./conditions { Facts }
 import ./dispatch/intake { Routes }
+import ./dispatch/rulebooks
 import ./dispatch/worsening { Board, Breach }
 import ./names { Name }
 import ./products { Product }
@@ -21,7 +22,7 @@ import ./receipts
 pub fn add_routes(edit router: http.Router<Text>) {
   // A rack may not retry, so a post is finished even if the server is busy and the rack has gone.
   from_racks = http.Options {
-    ..intake.may_route,
+    ..rulebooks.may_route,
     caller_kinds: ["device"],
     max_body: 4 << 20,  // JSON can take 12 bytes for each character of a product or a serial.
     slow: :finish,

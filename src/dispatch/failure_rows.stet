@@ -1,8 +1,9 @@
-// The statements that load unclosed failures, and that save new values and routes for them.
-import sql
+// The statements that load unclosed failures, add new ones, and save their values and routes.
+import sql { Row }
 import server/db { Tx }
 import ../access
-import ./worsening { Board, Breach, Unclosed }
+import ./rulebooks { Routed }
+import ./worsening { Board, Breach, Opener, Unclosed }
 
 // Those of these breaches' boards, and the one that each of their slots has in a queue. Any number
 // of other serials may be waiting for those slots, so they're left out.
@@ -15,6 +16,14 @@ internal fn unclosed_in(edit tx: Tx, rack_id: Int, breaches: [Breach]) -> Map<Bo
       and (not is_waiting or serial is null or serial in (select unnest({serials}::text[])))
     """)
   Map.of(found, failure => (failure.shown.board(), failure))
+}
+
+internal data NewFailure is Row { opener: Opener, routed: Routed }
+
+// Only a row that this transaction can't see can be in the way. With `do nothing` that's a
+// conflict, so the post is run again, and without it the post may be refused as a duplicate.
+internal fn save_new(edit tx: Tx, opened: [NewFailure]) {
+  _ = tx.insert_all(access.failures_for_dispatch(), opened, on_conflict: "do nothing")
 }
 
 // ## Rewriting

@@ -2,26 +2,14 @@
 //
 // A post that lost a conflict on every try would lose its readings. So its transaction doesn't read
 // the rules, and the re-routing job keeps out of its way.
-import sql { Row }
 import server/db { Tx }
-import server/http
-import ../access
 import ../bands { Band }
 import ../conditions { Facts }
 import ../routing
-import ./failure_rows { save_worsened, unclosed_in }
-import ./rerouting { rack_locks, request_rerouting }
-import ./rulebooks { Routed, Rulebook, load_rulebook, not_routed, route_all }
+import ./failure_rows { NewFailure, save_new, save_worsened, unclosed_in }
+import ./rerouting { hold_off_job, request_rerouting }
+import ./rulebooks { ParsedRules, Routed, Rulebook, load_rulebook, not_routed, route_all }
 import ./worsening { Board, Breach, Opener, Unclosed, changes_for }
-
-// Hundreds of long rules take milliseconds for each failure, and a transaction only lets its core's
-// other requests run while it waits for the database. So it routes a few at a time.
-const batch_size = 25
-
-// For a route that may open failures. With a time limit, `cpu` applies between waits.
-pub const may_route = http.Options { time_limit: 2m, cpu: 5s }
-
-data NewFailure is Row { opener: Opener, routed: Routed }
 
 // Where the failures that a post is about to open or make worse should go, and by which rules.
 pub type Routes { rulebook: Rulebook = Rulebook {}, by_facts: Map<Facts, Routed> = Map() }
@@ -39,11 +27,13 @@ pub fn route_ahead(rack_id: Int, breaches: [Breach], bands_by_product: Map<Text,
   Routes { by_facts: route_all(rulebook, wanted), rulebook }
 }
 
+// If a failure has been closed or changed since `route_ahead`, that didn't route these facts.
+fn Routes.get_or_route(self, facts: Facts, rules: ParsedRules) -> Routed {
+  @by_facts.get(facts) else rules.route(facts)
+}
+
 // Makes sure that each of these boards in one rack has a failure that isn't closed, and that it
 // shows the worst of the board's breaches. Returns their ids.
-//
-// If another post has changed these failures since `route_ahead`, they have to be routed here. That
-// could take seconds, so any that are left after `routing_time` go to the job.
 pub fn failures_for(
   edit tx: Tx,
   rack_id: Int,
@@ -57,42 +47,50 @@ pub fn failures_for(
   claim if succeeds and breaches.size > 0 { changes_for returned _ }
 
   if breaches.is_empty() { return Map() }
-  _ = tx.one<Int>("select 1 from pg_advisory_xact_lock_shared({rack_locks}, {rack_id}::int)")
+  hold_off_job(edit tx, rack_id)
   existing = unclosed_in(edit tx, rack_id, breaches)
   changes = changes_for(breaches, existing, bands_by_product)
   if changes.opened.is_empty() and changes.worsened.is_empty() { return ids_of(existing) }
 
-  (rules, rules_version) = (ahead.rulebook.rules(), ahead.rulebook.version)
-  for batch in changes.opened.chunks(batch_size) {
-    opened = batch.map(opener => {
-      // A board is missing if it still had a failure a moment ago.
-      routed = ahead.by_facts.get(opener.breach.facts)
-        else Routed { routing: routing.route(rules, opener.breach.facts), rules_version }
-      NewFailure { opener, routed }
-    })
+  rules = ahead.rulebook.parsed()
+  open_failures(edit tx, changes.opened, ahead, rules)
+  save_worsened(edit tx, with_new_routes(changes.worsened, ahead, rules, routing_time))
+  request_rerouting(edit tx)
+  if changes.opened.is_empty() { return ids_of(existing) }
+  ids_of(unclosed_in(edit tx, rack_id, breaches))
+}
 
-    // Only a row that this transaction can't see can be in the way. With `do nothing` that's a
-    // conflict, so the post is run again, and without it the post may be refused as a duplicate.
-    _ = tx.insert_all(access.failures_for_dispatch(), opened, on_conflict: "do nothing")
+// Hundreds of long rules take milliseconds for each failure, and a transaction only lets its core's
+// other requests run while it waits for the database. So it routes a few at a time.
+const batch_size = 25
+
+fn open_failures(edit tx: Tx, openers: [Opener], ahead: Routes, rules: ParsedRules) {
+  for batch in openers.chunks(batch_size) {
+    save_new(edit tx, batch.map(opener => {
+      NewFailure { opener, routed: ahead.get_or_route(opener.breach.facts, rules) }
+    }))
   }
+}
 
+// A claimed failure keeps its route. Routing the open ones here could take seconds, so after
+// `routing_time`, any that weren't routed ahead are left to the job.
+fn with_new_routes(
+  take worsened: List<Unclosed>,
+  ahead: Routes,
+  rules: ParsedRules,
+  routing_time: Duration,
+) -> List<Unclosed> {
   deadline = Clock.monotonic() + routing_time
-  var worsened = changes.worsened
   for edit failure in worsened {
     if failure.status != :open { continue }
-    if ahead.by_facts.get(failure.shown.facts) is some(routed) {
-      failure.routed = routed
-    } else if Clock.monotonic() < deadline {
-      failure.routed = Routed { routing: routing.route(rules, failure.shown.facts), rules_version }
+    if Clock.monotonic() < deadline or ahead.by_facts.has(failure.shown.facts) {
+      failure.routed = ahead.get_or_route(failure.shown.facts, rules)
     } else {
       failure.routed.rules_version = not_routed
     }
   }
 
-  save_worsened(edit tx, worsened)
-  request_rerouting(edit tx)
-  if changes.opened.is_empty() { return ids_of(existing) }
-  ids_of(unclosed_in(edit tx, rack_id, breaches))
+  worsened
 }
 
 fn ids_of(failures: Map<Board, Unclosed>) -> Map<Board, Int> {

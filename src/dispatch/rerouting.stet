@@ -14,9 +14,7 @@ import ./failure_rows
 import ./rulebooks { Rulebook, current_version, load_rulebook, not_routed, route_all }
 import ./worsening { Unclosed }
 
-// Each rack has a lock, which its posts share and the job takes for itself. So the job waits for a
-// post that's under way, where it would otherwise change the post's failures and make it run again.
-internal const rack_locks: Sql = "'rack'::regclass::oid::int"
+// ## Asking for the job
 
 type Rerouting {}
 Rerouting is jobs_sql.Queue<Text> { name = "rerouting" }
@@ -46,6 +44,8 @@ pub fn release_all(edit tx: Tx, claims: sql.Rows<Failures>) {
     """)
   reroute_later(edit tx, released)
 }
+
+// ## The job
 
 // A job is never given up, or failures would be left in the wrong queues.
 pub fn run_rerouting() {
@@ -103,7 +103,23 @@ fn take_turn(turn: Turn) {
 
   // If this were serializable, it would conflict with what any rack's post had read.
   db.read_committed(tx => {
-    _ = tx.one<Int>("select 1 from pg_advisory_xact_lock({rack_locks}, {turn.rack_id}::int)")
+    wait_for_posts(edit tx, turn.rack_id)
     failure_rows.save_routes_of_unchanged(edit tx, rerouted)
   })
+}
+
+// ## Keeping out of a post's way
+//
+// Each rack has a lock, which its posts share and the job takes for itself. So the job waits for a
+// post that's under way, where it would otherwise change the post's failures and make it run again.
+
+const rack_locks: Sql = "'rack'::regclass::oid::int"
+
+// Keeps the job from this rack's failures until the transaction ends.
+internal fn hold_off_job(edit tx: Tx, rack_id: Int) {
+  _ = tx.one<Int>("select 1 from pg_advisory_xact_lock_shared({rack_locks}, {rack_id}::int)")
+}
+
+fn wait_for_posts(edit tx: Tx, rack_id: Int) {
+  _ = tx.one<Int>("select 1 from pg_advisory_xact_lock({rack_locks}, {rack_id}::int)")
 }

@@ -4,10 +4,9 @@ import error
 import server/db { Tx }
 import server/row
 import ../access
-import ../routing
 import ./failure_rows { save_route, unclosed_in }
 import ./rerouting { request_rerouting }
-import ./rulebooks { Routed, load_rulebook }
+import ./rulebooks { load_rulebook }
 import ./worsening { Breach, Unclosed, openers }
 
 // Call this once a failure has been closed. The oldest that was waiting for its slot joins a queue.
@@ -55,12 +54,7 @@ pub fn reopen(edit tx: Tx, id: Int) {
 
 // Routes an open failure by the present rules, at once.
 fn route_again(edit tx: Tx, id: Int, shown: Breach) {
-  rulebook = load_rulebook(edit tx)
-  routed = Routed {
-    routing: routing.route(rulebook.rules(), shown.facts),
-    rules_version: rulebook.version,
-  }
-
+  routed = load_rulebook(edit tx).parsed().route(shown.facts)
   save_route(edit tx, Unclosed { id, status: :open, reviewer_id: none, shown, routed })
   request_rerouting(edit tx)
 }
