@@ -20,6 +20,7 @@ import ./dispatch/rulebooks
 import ./dispatch/waiting_line
 import ./failures
 import ./people
+import ./posts
 import ./products
 import ./queues
 import ./racks
@@ -31,15 +32,15 @@ import ./search
 // The log of readings grows without limit, and racks add to it all the time. Any other change that
 // went through it would take longer and longer, and in the end would lose to a post on every try.
 claim never uses access.readings except [readings.list_readings]
-claim never uses access.readings_of except [readings.log_readings]
+claim never uses access.readings_of except [posts.log_readings]
 
 // A route that's added later can't go round the claims on these functions.
-claim never uses readings.log_readings except [readings.log_once]
-claim never uses intake.failures_for except [readings.log_readings]
+claim never uses posts.log_readings except [posts.log_once]
+claim never uses intake.failures_for except [posts.log_readings]
 claim never uses waiting_line.reopen except [failures.reopen_failure]
 claim never uses access.rules_to_edit except [rulebooks.rules_to_change]
 claim never uses access.failures_to_review except [access.failures, failures.take_step]
-claim never uses access.boards_for except [readings.log_readings]
+claim never uses access.boards_for except [posts.log_readings]
 claim never uses access.boards_to_repair except [boards.repair_board]
 
 claim never uses access.failures_for_dispatch except [
@@ -57,8 +58,9 @@ fn add_routes(edit router: http.Router<Text>) {
   queues.add_routes(edit router)
   products.add_routes(edit router)
   racks.add_routes(edit router)
-  readings.add_routes(edit router)
+  posts.add_routes(edit router)
   router.background(receipts.run_sweeping)
+  readings.add_routes(edit router)
   rules.add_routes(edit router)
   failures.add_routes(edit router)
   router.background(rerouting.run_rerouting)
