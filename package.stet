@@ -9,6 +9,6 @@ limits src/main.stet
   only src/access may use server/tables
   only src/dispatch/ may use src/access.failures_for_dispatch
   only src/dispatch/rulebooks may use src/access.rules_for_dispatch, src/access.rulebook_for_dispatch
-  only src/receipts may use src/access.receipts_to_sweep
+  only src/repeats may use src/access.receipts_to_sweep
   only src/access may use members.allowed_by_app
   nobody may use db.unchecked

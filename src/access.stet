@@ -150,7 +150,7 @@ pub fn receipts_of(rack: OwnRack) -> sql.Writable<Receipts, sql.Everyone> {
   Receipts.rows().restrict_to("rack_id = {rack.id}")
 }
 
-// Every rack's, with no caller. package.stet lets only receipts.stet call this.
+// Every rack's, with no caller. package.stet lets only repeats.stet call this.
 pub fn receipts_to_sweep() -> sql.Writable<Receipts, sql.Everyone> { Receipts.rows() }
 
 // ## Rules

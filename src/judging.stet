@@ -23,6 +23,12 @@ pub data NewReading {
 
 pub NewReading is Json
 
+pub type Batch = List<NewReading> where it.size <= 1_000, "can't have more than 1,000 readings"
+
+// A repeat is known by this JSON, so a change to how it's written has to allow for saved receipts.
+pub data Post { readings: Batch }
+pub Post is Json
+
 // A reading that was left out, since its product has no band. `index` is its place in the post.
 pub data Refused { index: Int, slot: Int, product: Text }
 pub Refused is Json

@@ -25,7 +25,7 @@ import ./products
 import ./queues
 import ./racks
 import ./readings
-import ./receipts
+import ./repeats
 import ./rules
 import ./search
 
@@ -35,7 +35,7 @@ claim never uses access.readings except [readings.list_readings]
 claim never uses access.readings_of except [posts.log_readings]
 
 // A route that's added later can't go round the claims on these functions.
-claim never uses posts.log_readings except [posts.log_once]
+claim never uses posts.log_readings except [posts.post_readings]
 claim never uses intake.failures_for except [posts.log_readings]
 claim never uses waiting_line.reopen except [failures.reopen_failure]
 claim never uses access.rules_to_edit except [rulebooks.rules_to_change]
@@ -59,7 +59,7 @@ fn add_routes(edit router: http.Router<Text>) {
   products.add_routes(edit router)
   racks.add_routes(edit router)
   posts.add_routes(edit router)
-  router.background(receipts.run_sweeping)
+  router.background(repeats.run_sweeping)
   readings.add_routes(edit router)
   rules.add_routes(edit router)
   failures.add_routes(edit router)

@@ -2,7 +2,6 @@
 import json { Json }
 import server/db { Tx }
 import server/http { Request, Response, SignedIn }
-import server/idempotency_sql
 import server/verbs { Verbs }
 import ./access { OwnRack }
 import ./bands { Band }
@@ -11,10 +10,10 @@ import ./dispatch/intake { Routes }
 import ./dispatch/rulebooks
 import ./dispatch/worsening { Board }
 import ./judging {
-  LogEntry, NewReading, Refused, boards_in, breaches_in, is_failing, judge, left_out,
+  LogEntry, NewReading, Post, Refused, boards_in, breaches_in, is_failing, judge, left_out,
 }
 import ./products { Product }
-import ./receipts
+import ./repeats
 
 pub fn add_routes(edit router: http.Router<Text>) {
   // A rack may not retry, so a post is finished even if the server is busy and the rack has gone.
@@ -28,48 +27,21 @@ pub fn add_routes(edit router: http.Router<Text>) {
   router.with(from_racks, group => group.write("POST /racks/:rack_id/readings", post_readings))
 }
 
-type Batch = List<NewReading> where it.size <= 1_000, "can't have more than 1,000 readings"
-data Post is Json { readings: Batch }
-
-data Receipt is Json { logged: Int, failing: Int, refused: List<Refused> }
-
-// The library answers a repeat that's sent with the same key, and refuses any other post under a
-// header that this key has used.
 fn post_readings(caller: SignedIn<Text>, request: Request, rack_id: Int, post: Post) -> Response {
-  claim before log_once(_, _, used) { rehearse(_, _, rack_id, post) returned used }
+  claim before log_readings(_, _, used) { rehearse(_, rack_id, post) returned used }
 
-  rehearsed = rehearse(caller, request, rack_id, post) catch refusal {
-    return idempotency_sql.write(request, caller, _ => fail refusal)  // A used header comes first.
+  rehearsed = rehearse(caller, rack_id, post) catch refusal {
+    return repeats.refuse(caller, request, refusal)
   }
 
-  idempotency_sql.write(
-    request,
-    caller,
-    tx => created(log_once(caller, edit tx, rehearsed)),
-  ) catch e {
-    // That other post may still be a repeat of one that another of the rack's keys sent.
-    if e.client_code() != "key_reused" { fail e }
-    (rack, identity) = (access.own_rack_for_now(caller, rack_id), rehearsed.identity else fail e)
-    created(db.snapshot(tx => receipts.find(edit tx, rack, identity)) else fail e)
-  }
+  repeats.answer(caller, request, rack_id, post, tx => log_readings(caller, edit tx, rehearsed))
 }
 
-// A receipt's text is the rack's own and isn't from a row, so it can always be shown again.
-fn created(receipt: Text) -> Response { http.json(201, receipt).any_repeat() }
-
-// What a post has in common with its repeats.
-data Identity is Json { header: Text, post: Post }
-
-fn identity_of(request: Request, post: Post) -> Text? {
-  json.encode(Identity { header: try request.header("idempotency-key"), post })
-}
-
-// `identity` is JSON, and is none if the post has no Idempotency-Key.
-data Rehearsed { rack_id: Int, readings: List<NewReading>, routes: Routes, identity: Text? }
+data Rehearsed { rack_id: Int, readings: List<NewReading>, routes: Routes }
 
 // Routing can take seconds, and a transaction that long would lose to other racks' on every try. So
 // a post is first gone through without one, and only its routes are kept.
-fn rehearse(caller: SignedIn<Text>, request: Request, rack_id: Int, post: Post) -> Rehearsed {
+fn rehearse(caller: SignedIn<Text>, rack_id: Int, post: Post) -> Rehearsed {
   claim if succeeds {
     result.rack_id == rack_id and result.readings == post.readings
   }
@@ -78,22 +50,18 @@ fn rehearse(caller: SignedIn<Text>, request: Request, rack_id: Int, post: Post) 
   bands_by_product = db.snapshot(tx => load_bands(edit tx, rack, post.readings))
   breaches = breaches_in(rack, judge(rack, bands_by_product, post.readings))
   routes = intake.route_ahead(rack.id, breaches, bands_by_product)
-  Rehearsed { rack_id, readings: post.readings, routes, identity: identity_of(request, post) }
+  Rehearsed { rack_id, readings: post.readings, routes }
 }
 
-fn log_once(caller: SignedIn<Text>, edit tx: Tx, post: Rehearsed) -> Text {
-  identity = post.identity else return log_readings(caller, edit tx, post)
-  rack = access.own_rack(edit tx, caller, post.rack_id)
-  receipts.once(edit tx, rack, identity, same => log_readings(caller, edit same, post))
-}
+data Reply is Json { logged: Int, failing: Int, refused: List<Refused> }
 
 // The readings that have a band are logged together or not at all, along with their failures and
-// their boards. Returns the receipt, as JSON.
-fn log_readings(caller: SignedIn<Text>, edit tx: Tx, post: Rehearsed) -> Text {
+// their boards. Returns the reply, as JSON.
+fn log_readings(caller: SignedIn<Text>, edit tx: Tx, rehearsed: Rehearsed) -> Text {
   // Readings are saved, and failures opened or changed, only in the slots of the rack that the key
   // belongs to.
   claim before save(_, owner, entries, _) {
-    access.own_rack(_, caller, post.rack_id) returned owner
+    access.own_rack(_, caller, rehearsed.rack_id) returned owner
       and every entry in entries { entry.rack_id == owner.id and 1 <= entry.slot <= owner.slots }
   }
 
@@ -106,7 +74,7 @@ fn log_readings(caller: SignedIn<Text>, edit tx: Tx, post: Rehearsed) -> Text {
   }
 
   // A post that's accepted is saved as it was judged, and its failing readings are passed on.
-  claim before judge(_, _, readings) { readings == post.readings }
+  claim before judge(_, _, readings) { readings == rehearsed.readings }
   claim before breaches_in(_, entries) { judge returned entries }
   claim before intake.failures_for(_, _, breaches, _, _, _) { breaches_in returned breaches }
   claim before intake.failures_for(_, _, _, used, _, _) { judge(_, used, _) returned _ }
@@ -122,16 +90,16 @@ fn log_readings(caller: SignedIn<Text>, edit tx: Tx, post: Rehearsed) -> Text {
   claim never uses access.rules_for_dispatch
   claim never uses access.rulebook_for_dispatch
 
-  rack = access.own_rack(edit tx, caller, post.rack_id)
-  bands_by_product = load_bands(edit tx, rack, post.readings)
-  entries = judge(rack, bands_by_product, post.readings)
+  rack = access.own_rack(edit tx, caller, rehearsed.rack_id)
+  bands_by_product = load_bands(edit tx, rack, rehearsed.readings)
+  entries = judge(rack, bands_by_product, rehearsed.readings)
   breaches = breaches_in(rack, entries)
-  failure_ids = intake.failures_for(edit tx, rack.id, breaches, bands_by_product, post.routes)
-  refused = left_out(bands_by_product, post.readings)
-  receipt = Receipt { logged: entries.size, failing: breaches.size, refused }
+  failure_ids = intake.failures_for(edit tx, rack.id, breaches, bands_by_product, rehearsed.routes)
+  refused = left_out(bands_by_product, rehearsed.readings)
+  reply = Reply { logged: entries.size, failing: breaches.size, refused }
   boards.record(edit tx, rack, boards_in(entries, bands_by_product))
   save(edit tx, rack, entries, failure_ids)
-  json.encode(receipt)
+  json.encode(reply)
 }
 
 // `failure_ids` has the failure of each failing board.

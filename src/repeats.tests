@@ -190,3 +190,21 @@ test "a repeat is answered even with a key that has used its header, until 24 ho
     ]
   )
 }
+
+// A change to how a post is written as JSON would have every rack's last day of posts logged again.
+const saved_receipt: Sql = """
+  insert into product values ('PSU-1', '\{"temp_mc":\{"min":0,"max":80000}}');
+  insert into rack (name, slots) values ('A', 8);
+  insert into receipt (rack_id, post, reply) values (1,
+    sha256('\{"header":"p1","post":\{"readings":[\{"slot":1,"product":"PSU-1","serial":"S1","temp_mc":0}]}}'),
+    '\{"logged":1,"failing":0,"refused":[]}')
+  """
+
+test "a receipt that an earlier build saved answers a repeat with any key" {
+  steps = database.Migrations.steps
+  test_db.run(main.main, steps, settings: lab.admin_settings, inserts: [saved_receipt], () => {
+    again = under(with_key(lab.signed_in("admin"), 1, "A"), "p1").post([hot(1, 0, serial: "S1")])
+    expect again.status() == 201 and again.body == `{"logged":1,"failing":0,"refused":[]}`
+    expect test_db.rows("select id from reading").is_empty()
+  })
+}
