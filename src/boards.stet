@@ -12,7 +12,7 @@ import server/owned
 import server/row_ids { Id }
 import server/verbs { Verbs }
 import ./access { Boards, Lead, OwnRack }
-import ./standing { Group, Standing, Status, Yield }
+import ./standing { Group, Standing, Status, Yield, status_in_sql }
 
 pub fn add_routes(edit router: http.Router<Text>) {
   router.read("GET /boards", list_boards)
@@ -23,16 +23,18 @@ pub fn add_routes(edit router: http.Router<Text>) {
 
 // ## What posts record
 
-// The product and the serial.
-pub type BoardKey = (Text, Text)
+// What tells one board from another, wherever it is.
+pub data Board { product: Text, serial: Text }
 
 // Adds the boards that are new, in this order, and records those that have had a full pass.
 //
 // It reads nothing, since racks that each read and wrote 1,000 boards would all conflict. The rows
-// are numbered as they came and then written by key, so that two posts can't deadlock.
-pub fn record(edit tx: Tx, rack: OwnRack, has_full_pass: Map<BoardKey, Bool>) {
+// are numbered as they came and then written by product and serial, so that two posts can't
+// deadlock.
+pub fn record(edit tx: Tx, rack: OwnRack, has_full_pass: Map<Board, Bool>) {
   if has_full_pass.is_empty() { return }
-  (products, serials) = (has_full_pass.map((key, _) => key.0), has_full_pass.map((key, _) => key.1))
+  products = has_full_pass.map((board, _) => board.product)
+  serials = has_full_pass.map((board, _) => board.serial)
   tx.execute("""
     insert into {access.boards_for(rack)} (id, product, serial, has_full_pass)
     select numbered.id, numbered.product, numbered.serial, numbered.passed from (
@@ -71,13 +73,7 @@ fn histories(lead: Lead) -> sql.Rows<History> {
     """
 }
 
-// `Standing.status`, for the database to filter by.
-const status_in_sql: Sql = """
-  case when scraps > 0 then 'scrapped' when unclosed > 0 then 'held'
-    when reworks > reworks_repaired then 'rework' when has_full_pass then 'clear' else 'untested' end
-  """
-
-data Board is Json {
+data BoardReply is Json {
   id: Id<Boards>,
   product: Text,
   serial: Text,
@@ -85,8 +81,8 @@ data Board is Json {
   failure_ids: List<Int>,
 }
 
-fn History.shown(self) -> Board {
-  Board {
+fn History.reply(self) -> BoardReply {
+  BoardReply {
     id: @id,
     product: @product,
     serial: @serial,
@@ -95,8 +91,8 @@ fn History.shown(self) -> Board {
   }
 }
 
-fn show_board(lead: Lead, id: Int) -> Board {
-  error.found(db.find<History>(histories(lead), id)).shown()
+fn show_board(lead: Lead, id: Int) -> BoardReply {
+  error.found(db.find<History>(histories(lead), id)).reply()
 }
 
 data Wanted is http.Query { product: Text? = none, serial: Text? = none, status: Status? = none }
@@ -125,24 +121,26 @@ fn list_boards(
   request: http.Request,
   wanted: Wanted,
   paging: owned.Wanted<500>,
-) -> Page<Board> {
+) -> Page<BoardReply> {
   check_query(request)
   var rows = histories(lead)
   if wanted.product is some(product) { rows = rows.where("product = {product}") }
   if wanted.serial is some(serial) { rows = rows.where("serial = {serial}") }
   found = match wanted.status {
     none => db.page<History>(rows, "id", paging.page())
-    some(status) => {
-      matching = rows.where("{status_in_sql} = {status}")
-      var unused = 0
-      db.long_snapshot(edit unused, (tx, _) => tx.page<History>(matching, "id", paging.page()))
-    }
+    some(status) => page_by_long_read(rows.where("{status_in_sql} = {status}"), paging.page())
   }
 
-  Page { items: found.items.map(history => history.shown()), next: found.next }
+  Page { items: found.items.map(history => history.reply()), next: found.next }
 }
 
-fn repair_board(lead: Lead, edit tx: Tx, id: Int) -> Board {
+fn page_by_long_read(rows: sql.Rows<History>, wanted: db.PageRequest) -> Page<History> {
+  // A long snapshot has to be given an output, such as a stream, but a page is simply returned.
+  var no_output = ()
+  db.long_snapshot(edit no_output, (tx, _) => tx.page<History>(rows, "id", wanted))
+}
+
+fn repair_board(lead: Lead, edit tx: Tx, id: Int) -> BoardReply {
   claim if succeeds { Standing.after_repair returned some(_) }
 
   history = error.found(tx.find<History>(histories(lead), id))
@@ -153,7 +151,7 @@ fn repair_board(lead: Lead, edit tx: Tx, id: Int) -> Board {
     set reworks_repaired = {repaired.reworks_repaired}, has_full_pass = {repaired.has_full_pass}
     where id = {id}
     """)
-  History { ..history, standing: repaired }.shown()
+  History { ..history, standing: repaired }.reply()
 }
 
 data OfProduct is http.Query { product: Text }

@@ -6,7 +6,7 @@ import json { Json }
 import sql { Row }
 import ./access { OwnRack }
 import ./bands { Band, Measure, Measures }
-import ./boards { BoardKey }
+import ./boards { Board }
 import ./conditions { Facts }
 import ./dispatch/worsening { Breach }
 import ./names { Name }
@@ -180,8 +180,8 @@ pub fn breaches_in(rack: OwnRack, entries: [LogEntry]) -> List<Breach> {
   })
 }
 
-spec fn is_of(entry: LogEntry, key: BoardKey) -> Bool {
-  entry.product == key.0 and entry.serial is some(serial) and serial == key.1
+spec fn is_of(entry: LogEntry, board: Board) -> Bool {
+  entry.product == board.product and entry.serial is some(serial) and serial == board.serial
 }
 
 spec fn is_full_pass(entry: LogEntry, bands_by_product: Map<Text, Band>) -> Bool {
@@ -189,21 +189,24 @@ spec fn is_full_pass(entry: LogEntry, bands_by_product: Map<Text, Band>) -> Bool
 }
 
 // Each board that these readings are of, in the order first logged, and whether it had a full pass.
-pub fn boards_in(entries: [LogEntry], bands_by_product: Map<Text, Band>) -> Map<BoardKey, Bool> {
-  claim every key: BoardKey {
-    result.has(key) == any entry in entries { is_of(entry, key) }
+pub fn boards_in(entries: [LogEntry], bands_by_product: Map<Text, Band>) -> Map<Board, Bool> {
+  claim every board: Board {
+    result.has(board) == any entry in entries { is_of(entry, board) }
   }
 
   // The harms: a board ships on another's pass, or its own is forgotten.
-  claim every key, passed in result {
-    passed == any entry in entries { is_of(entry, key) and is_full_pass(entry, bands_by_product) }
+  claim every board, passed in result {
+    passed == any entry in entries {
+      is_of(entry, board) and is_full_pass(entry, bands_by_product)
+    }
   }
 
-  var has_full_pass = Map<BoardKey, Bool>()
+  var has_full_pass = Map<Board, Bool>()
   for entry in entries {
-    key: BoardKey = (entry.product, entry.serial else continue)
+    board = Board { product: entry.product, serial: entry.serial else continue }
     band = bands_by_product.get(entry.product) else panic("a reading isn't logged without a band")
-    has_full_pass[key] = (has_full_pass.get(key) else false) or band.is_full_pass(entry.measures)
+    has_full_pass[board] =
+      (has_full_pass.get(board) else false) or band.is_full_pass(entry.measures)
   }
 
   has_full_pass

@@ -8,7 +8,7 @@ import ./bands { Band }
 import ./boards
 import ./dispatch/intake { Routes }
 import ./dispatch/rulebooks
-import ./dispatch/worsening { Board }
+import ./dispatch/worsening { Occupant }
 import ./judging {
   LogEntry, NewReading, Post, Refused, boards_in, breaches_in, is_failing, judge, left_out,
 }
@@ -102,12 +102,12 @@ fn log_readings(caller: SignedIn<Text>, edit tx: Tx, rehearsed: Rehearsed) -> Te
   json.encode(reply)
 }
 
-// `failure_ids` has the failure of each failing board.
-fn save(edit tx: Tx, rack: OwnRack, take entries: List<LogEntry>, failure_ids: Map<Board, Int>) {
+// `failure_ids` has the failure of each failing occupant.
+fn save(edit tx: Tx, rack: OwnRack, take entries: List<LogEntry>, failure_ids: Map<Occupant, Int>) {
   for edit entry in entries {
     if is_failing(entry) {
-      board = Board { slot: entry.slot, product: entry.product, serial: entry.serial }
-      entry.failure_id = failure_ids.get(board)
+      occupant = Occupant { slot: entry.slot, product: entry.product, serial: entry.serial }
+      entry.failure_id = failure_ids.get(occupant)
     }
   }
 

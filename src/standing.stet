@@ -16,6 +16,7 @@ pub data Standing is Row {
   has_full_pass: Bool,     // since its last repair
 }
 
+// `status_in_sql` has to give the same answer, so change the two together.
 pub fn Standing.status(self) -> Status {
   claim (result == :scrapped) == (@scraps > 0)
   claim (result == :held) == (@scraps == 0 and @unclosed > 0)
@@ -28,6 +29,13 @@ pub fn Standing.status(self) -> Status {
   if @reworks > @reworks_repaired { return :rework }
   if @has_full_pass { :clear } else { :untested }
 }
+
+// `Standing.status` again, for the database to filter by. No proof reads SQL, so a test compares
+// the two for each mix of verdicts, unclosed failures and passes.
+pub const status_in_sql: Sql = """
+  case when scraps > 0 then 'scrapped' when unclosed > 0 then 'held'
+    when reworks > reworks_repaired then 'rework' when has_full_pass then 'clear' else 'untested' end
+  """
 
 // Returns none if the board isn't waiting for a repair.
 pub fn Standing.after_repair(self) -> Standing? {

@@ -3,11 +3,11 @@ import sql { Row }
 import server/db { Tx }
 import ../access
 import ./rulebooks { Routed }
-import ./worsening { Board, Breach, Opener, Unclosed }
+import ./worsening { Breach, Occupant, Opener, Unclosed }
 
-// Those of these breaches' boards, and the one that each of their slots has in a queue. Any number
-// of other serials may be waiting for those slots, so they're left out.
-internal fn unclosed_in(edit tx: Tx, rack_id: Int, breaches: [Breach]) -> Map<Board, Unclosed> {
+// Those of these breaches' occupants, and the one that each of their slots has in a queue. Any
+// number of other serials may be waiting for those slots, so they're left out.
+internal fn unclosed_in(edit tx: Tx, rack_id: Int, breaches: [Breach]) -> Map<Occupant, Unclosed> {
   slots = breaches.map(breach => breach.facts.slot)
   serials = breaches.filter_map(breach => breach.facts.serial)
   found = tx.all<Unclosed>("""
@@ -15,7 +15,7 @@ internal fn unclosed_in(edit tx: Tx, rack_id: Int, breaches: [Breach]) -> Map<Bo
     where rack_id = {rack_id} and slot = any({slots}) and status <> 'closed'
       and (not is_waiting or serial is null or serial in (select unnest({serials}::text[])))
     """)
-  Map.of(found, failure => (failure.shown.board(), failure))
+  Map.of(found, failure => (failure.shown.occupant(), failure))
 }
 
 internal data NewFailure is Row { opener: Opener, routed: Routed }

@@ -9,7 +9,7 @@ import ../routing
 import ./failure_rows { NewFailure, save_new, save_worsened, unclosed_in }
 import ./rerouting { hold_off_job, request_rerouting }
 import ./rulebooks { ParsedRules, Routed, Rulebook, load_rulebook, not_routed, route_all }
-import ./worsening { Board, Breach, Opener, Unclosed, changes_for }
+import ./worsening { Breach, Occupant, Opener, Unclosed, changes_for }
 
 // Where the failures that a post is about to open or make worse should go, and by which rules.
 pub type Routes { rulebook: Rulebook = Rulebook {}, by_facts: Map<Facts, Routed> = Map() }
@@ -32,8 +32,8 @@ fn Routes.get_or_route(self, facts: Facts, rules: ParsedRules) -> Routed {
   @by_facts.get(facts) else rules.route(facts)
 }
 
-// Makes sure that each of these boards in one rack has a failure that isn't closed, and that it
-// shows the worst of the board's breaches. Returns their ids.
+// Makes sure that each occupant with a breach in this rack has a failure that isn't closed, and
+// that it shows the worst of those breaches. Returns their ids.
 pub fn failures_for(
   edit tx: Tx,
   rack_id: Int,
@@ -41,7 +41,7 @@ pub fn failures_for(
   bands_by_product: Map<Text, Band>,
   ahead: Routes,
   routing_time: Duration = 100ms,
-) -> Map<Board, Int> {
+) -> Map<Occupant, Int> {
   claim before routing.route(_, facts) { not ahead.by_facts.has(facts) }
   claim before changes_for(counted, _, _) { counted == breaches }
   claim if succeeds and breaches.size > 0 { changes_for returned _ }
@@ -93,6 +93,6 @@ fn with_new_routes(
   worsened
 }
 
-fn ids_of(failures: Map<Board, Unclosed>) -> Map<Board, Int> {
-  Map.of_pairs(failures.map((board, failure) => (board, failure.id)))
+fn ids_of(failures: Map<Occupant, Unclosed>) -> Map<Occupant, Int> {
+  Map.of_pairs(failures.map((occupant, failure) => (occupant, failure.id)))
 }
