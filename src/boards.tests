@@ -242,7 +242,7 @@ test "when two leads record a repair at once, one gets 409" {
 
 test "a post that's repeated after a repair isn't a new pass" {
   with_lab((admin, rack) => {
-    retrying = lab.TestRack { ..rack, client: rack.client.with_header("idempotency-key", "k") }
+    retrying = rack.under("k")
     _ = retrying.post([lab.healthy(1, "S1"), hot(1, 90_000, serial: "S1")])
     _ = close_as(admin, 1, "rework")
     _ = admin.post("/boards/1/repair", "")

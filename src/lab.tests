@@ -18,6 +18,8 @@ pub fn with_server(scene: fn()) {
   test_db.run(main.main, database.Migrations.steps, settings: admin_settings, scene)
 }
 
+// ## People
+
 pub fn password_of(name: Str) -> Text { "the password of {name}" }
 
 pub fn try_login(name: Str, password: Str) -> Reply {
@@ -35,6 +37,14 @@ pub fn add_person(admin: TestClient, name: Str, role: Role) -> Colleague {
   id = admin.post("/people", body.finish()).text_at("id")
   Colleague { id, client: signed_in(name) }
 }
+
+pub fn add_reviewer(admin: TestClient, name: Str, queue_id: Int) -> Colleague {
+  reviewer = add_person(admin, name, :reviewer)
+  expect admin.put("/queues/{queue_id}/reviewers/{reviewer.id}", "").status() == 204
+  reviewer
+}
+
+// ## Racks
 
 pub const new_key: Str = `{"label":"controller","password":"the password of admin"}`
 
@@ -57,6 +67,26 @@ pub fn with_key(admin: TestClient, id: Int, name: Str) -> TestRack {
 pub fn TestRack.post(self, readings: [Text]) -> Reply {
   @client.post("/racks/{@id}/readings", "\{\"readings\":[{readings.join(",")}]}")
 }
+
+// The same rack and key, sending this Idempotency-Key with each post.
+pub fn TestRack.under(self, header: Str) -> TestRack {
+  TestRack { ..self, client: @client.with_header("idempotency-key", header) }
+}
+
+data Heat is json.Json { slot: Int, product: Text, serial: Text?, temp_mc: Int }
+
+// A reading of the temperature alone.
+pub fn hot(slot: Int, temp_mc: Int, product: Str = "PSU-1", serial: Str? = none) -> Text {
+  json.encode(Heat { slot, product, serial, temp_mc })
+}
+
+// A full pass of a PSU-1.
+pub fn healthy(slot: Int, serial: Str) -> Text {
+  reading = json.object().put("slot", slot).put("product", "PSU-1").put("serial", serial)
+  reading.put("temp_mc", 50_000).put("voltage_mv", 12_000).finish()
+}
+
+// ## Products, queues and rules
 
 // Adds PSU-1 and FAN, which pass from 0 to 80 °C and from 11 to 13 V.
 pub fn add_products(lead: TestClient) {
@@ -81,6 +111,51 @@ pub fn add_rule(lead: TestClient, condition: Str, priority: Int, queue_id: Int) 
   lead.post("/rules", rule_json(condition, priority, queue_id)).int_at("id")
 }
 
+// ## Failures
+
+pub fn close_as(client: TestClient, failure_id: Int, verdict: Str?, version: Int? = none) -> Reply {
+  var body = json.object().put("verdict", verdict)
+  if version is some(judged) { body = body.put("version", judged) }
+  client.post("/failures/{failure_id}/close", body.finish())
+}
+
+pub fn reopen(client: TestClient, failure_id: Int) -> Reply {
+  client.post("/failures/{failure_id}/reopen", "")
+}
+
+// These fields of a failure's record, each as JSON, with spaces between them.
+pub fn shown(
+  lead: TestClient,
+  failure_id: Int,
+  fields: [Str] = ["queue_id", "temp_mc", "current_ma"],
+) -> Text {
+  failure = lead.get("/failures/{failure_id}")
+  fields.map(field => failure.json_at(field)).join(" ")
+}
+
+pub fn queues_of(lead: TestClient, failure_ids: [Int]) -> List<Int> {
+  failure_ids.map(id => lead.get("/failures/{id}").int_at("queue_id"))
+}
+
+// ## Boards
+
+fn board_path(lead: TestClient, serial: Str) -> Text {
+  "/boards/{lead.get("/boards?product=PSU-1&serial={serial}").int_at("items.0.id")}"
+}
+
+// The record of the PSU-1 with this serial.
+pub fn board(lead: TestClient, serial: Str = "S1") -> Reply { lead.get(board_path(lead, serial)) }
+
+pub fn board_status(lead: TestClient, serial: Str = "S1") -> Text {
+  board(lead, serial).text_at("status")
+}
+
+pub fn repair(lead: TestClient, serial: Str = "S1") -> Reply {
+  lead.post("{board_path(lead, serial)}/repair", "")
+}
+
+// ## Labs that are set up
+
 // Runs a scene with the admin, the two products and the rack "A".
 pub fn with_lab(scene: fn(TestClient, TestRack)) {
   with_server(() => {
@@ -90,38 +165,50 @@ pub fn with_lab(scene: fn(TestClient, TestRack)) {
   })
 }
 
-data Heat is json.Json { slot: Int, product: Text, serial: Text?, temp_mc: Int }
+// The ids of the queues and the rule in `with_supplies`.
+pub const default_queue = 1
+pub const thermal = 2
+pub const hot_rule = 1
 
-// A reading of the temperature alone.
-pub fn hot(slot: Int, temp_mc: Int, product: Str = "PSU-1", serial: Str? = none) -> Text {
-  json.encode(Heat { slot, product, serial, temp_mc })
+// Runs a scene with a lead, PSU-1, a rule that sends it to thermal above 85 °C, and the rack "A"
+// with 64 slots.
+pub fn with_supplies(scene: fn(TestClient, TestRack)) {
+  with_server(() => {
+    admin = signed_in("admin")
+    set_supply_band(admin, 0, 80_000)
+    _ = add_rule(
+      admin,
+      "product starts_with 'PSU' and temp_mc > 85000",
+      10,
+      add_queue(admin, "thermal"),
+    )
+    scene(add_person(admin, "lee", :lead).client, add_rack(admin, "A", slots: 64))
+  })
 }
 
-// A full pass of a PSU-1.
-pub fn healthy(slot: Int, serial: Str) -> Text {
-  reading = json.object().put("slot", slot).put("product", "PSU-1").put("serial", serial)
-  reading.put("temp_mc", 50_000).put("voltage_mv", 12_000).finish()
+// PSU-1 then passes between these temperatures, up to 2 A and from 11 to 13 V.
+pub fn set_supply_band(lead: TestClient, min_temp: Int, max_temp: Int) {
+  band = json
+    .object()
+    .object("temp_mc", json.object().put("min", min_temp).put("max", max_temp))
+    .object("current_ma", json.object().put("min", 0).put("max", 2_000))
+    .object("voltage_mv", json.object().put("min", 11_000).put("max", 13_000))
+  expect lead.put("/products/PSU-1", band.finish()).status() == 204
 }
 
-pub fn close_as(client: TestClient, failure_id: Int, verdict: Str) -> Reply {
-  client.post("/failures/{failure_id}/close", json.object().put("verdict", verdict).finish())
+// A reading for `with_supplies`. With none of its fields changed, it's a full pass of S1.
+pub data Sent {
+  slot: Int = 1,
+  product: Text = "PSU-1",
+  serial: Text? = "S1",
+  temp_mc: Int? = 50_000,
+  current_ma: Int? = 500,
+  voltage_mv: Int? = 12_000,
+  cycles: Int? = none,
 }
 
-pub fn close_version(client: TestClient, failure_id: Int, verdict: Str?, version: Int?) -> Reply {
-  body = json.object().put("verdict", verdict).put("version", version)
-  client.post("/failures/{failure_id}/close", body.finish())
-}
+pub Sent is json.Json
 
-pub fn reopen(client: TestClient, failure_id: Int) -> Reply {
-  client.post("/failures/{failure_id}/reopen", "")
-}
-
-pub fn queues_of(lead: TestClient, failure_ids: [Int]) -> List<Int> {
-  failure_ids.map(id => lead.get("/failures/{id}").int_at("queue_id"))
-}
-
-pub fn add_reviewer(admin: TestClient, name: Str, queue_id: Int) -> Colleague {
-  reviewer = add_person(admin, name, :reviewer)
-  expect admin.put("/queues/{queue_id}/reviewers/{reviewer.id}", "").status() == 204
-  reviewer
+pub fn send(rack: TestRack, reading: Sent) {
+  expect rack.post([json.encode(reading)]).status() == 201
 }

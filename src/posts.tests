@@ -39,7 +39,7 @@ test "a product with no band costs only its own readings, and a repeat gets the 
   with_lab((admin, rack) => {
     thermal = lab.add_queue(admin, "thermal")
     _ = lab.add_rule(admin, "product starts_with 'PSU' and temp_mc > 85000", 10, thermal)
-    retrying = lab.TestRack { ..rack, client: rack.client.with_header("idempotency-key", "k") }
+    retrying = rack.under("k")
     for _ in 0..2 {
       posted = retrying.post([hot(1, 50_000, "NEW-1"), hot(2, 120_000), hot(3, 50_000)])
       expect posted.status() == 201

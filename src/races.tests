@@ -202,9 +202,9 @@ test "a close that names a version doesn't pass a reading that overlaps it" {
     _ = rack.post([lab.healthy(1, "S1"), hot(1, 81_000, serial: "S1")])
     (judged, worse) = (admin.get("/failures/1").int_at("version"), hot(1, 95_000, serial: "S1"))
     closed = if is_post_held {
-      overlap(() => rack.post([worse]), () => lab.close_version(admin, 1, "pass", judged)).1
+      overlap(() => rack.post([worse]), () => lab.close_as(admin, 1, "pass", judged)).1
     } else {
-      overlap(() => lab.close_version(admin, 1, "pass", judged), () => rack.post([worse])).0
+      overlap(() => lab.close_as(admin, 1, "pass", judged), () => rack.post([worse])).0
     }
 
     expect closed.status() == if is_post_held { 200 } else { 409 }

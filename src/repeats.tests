@@ -11,39 +11,35 @@ import ./database
 with scenarios
 with keys.Keys, keys.KeyChecks = lab.database_keys()
 
-fn under(rack: TestRack, header: Str) -> TestRack {
-  TestRack { ..rack, client: rack.client.with_header("idempotency-key", header) }
-}
-
 fn readings_of(admin: TestClient, serial: Str) -> Int {
   admin.get("/readings?serial={serial}").int_at("items.size")
 }
 
 test "a post that's repeated with the rack's new key doesn't clear a repaired board" {
   with_lab((admin, a) => {
-    first = under(a, "p1").post([healthy(1, "S3")])
+    first = a.under("p1").post([healthy(1, "S3")])
     _ = a.post([hot(1, 95_000, serial: "S3")])
     _ = lab.close_as(admin, 1, "rework")
     _ = admin.post("/boards/1/repair", "")
     rekeyed = with_key(admin, a.id, "A")
     expect admin.delete("/racks/{a.id}/keys/{a.key_id}").status() == 204
 
-    again = under(rekeyed, "p1").post([healthy(1, "S3")])
+    again = rekeyed.under("p1").post([healthy(1, "S3")])
     expect again.status() == 201 and again.body == first.body
     expect admin.get("/boards/1").text_at("status") == "untested" and readings_of(admin, "S3") == 2
-    expect under(a, "p1").post([healthy(1, "S3")]).status() == 401
-    expect under(lab.add_rack(admin, "B"), "p1").post([healthy(1, "S4")]).status() == 201
+    expect a.under("p1").post([healthy(1, "S3")]).status() == 401
+    expect lab.add_rack(admin, "B").under("p1").post([healthy(1, "S4")]).status() == 201
     expect readings_of(admin, "S4") == 1
   })
 }
 
 test "a different post under a used header is refused with the same key, and logged with another" {
   with_lab((admin, c) => {
-    expect under(c, "p2").post([hot(1, 50_000, serial: "S5")]).status() == 201
-    expect under(c, "p2").post([hot(1, 60_000, serial: "S5")]).text_at("code") == "key_reused"
-    expect under(c, "p2").post([hot(99, 60_000, serial: "S5")]).text_at("code") == "key_reused"
+    expect c.under("p2").post([hot(1, 50_000, serial: "S5")]).status() == 201
+    expect c.under("p2").post([hot(1, 60_000, serial: "S5")]).text_at("code") == "key_reused"
+    expect c.under("p2").post([hot(99, 60_000, serial: "S5")]).text_at("code") == "key_reused"
 
-    rekeyed = under(with_key(admin, c.id, "A"), "p2")
+    rekeyed = with_key(admin, c.id, "A").under("p2")
     for _ in 0..2 {
       posted = rekeyed.post([hot(1, 60_000, serial: "S5")])
       expect posted.status() == 201 and posted.body == `{"logged":1,"failing":0,"refused":[]}`
@@ -54,7 +50,7 @@ test "a different post under a used header is refused with the same key, and log
 
 test "a post that's sent with two of a rack's keys at once is logged once" {
   with_lab((admin, rack) => {
-    senders = [under(rack, "p1"), under(with_key(admin, rack.id, "A"), "p1")]
+    senders = [rack.under("p1"), with_key(admin, rack.id, "A").under("p1")]
     replies = tasks.map_index(4, at => senders[at % 2].post([hot(1, 90_000, serial: "S1")]))
     expect replies.all(reply => reply.status() == 201 and reply.body == replies[0].body)
     expect readings_of(admin, "S1") == 1
@@ -63,16 +59,16 @@ test "a post that's sent with two of a rack's keys at once is logged once" {
 
 test "a repeat is known by its readings, however its JSON is laid out" {
   with_lab((admin, rack) => {
-    _ = under(rack, "p1").post([`{"slot":1,"product":"FAN","serial":"S1"}`])
+    _ = rack.under("p1").post([`{"slot":1,"product":"FAN","serial":"S1"}`])
     respelled = ` { "serial": "S1", "slot": 1, "product": "FAN", "cycles": null }`
-    expect under(with_key(admin, rack.id, "A"), "p1").post([respelled]).status() == 201
+    expect with_key(admin, rack.id, "A").under("p1").post([respelled]).status() == 201
     expect readings_of(admin, "S1") == 1
   })
 }
 
 test "a receipt is kept for a day, and then swept away" {
   with_lab((_, rack) => {
-    _ = under(rack, "p1").post([hot(1, 50_000)])
+    _ = rack.under("p1").post([hot(1, 50_000)])
     for (hours, kept) in [(23h, 1), (3h, 0)] {
       move_clock(hours)
       wait(5s)
@@ -103,7 +99,7 @@ test "a retry with the same key isn't logged again after an upgrade" {
   test_db.run(main.main, older, settings: lab.admin_settings, inserts: [before_receipts], () => {
     client =
       as_user("rack A").with_header("authorization", "Bearer [REDACTED]")
-    rack = under(TestRack { id: 1, key_id: "1008a910c13f7678", client }, "p1")
+    rack = TestRack { id: 1, key_id: "1008a910c13f7678", client }.under("p1")
     again = rack.post([`{"slot":1,"product":"PSU-1","serial":"S1","temp_mc":50000}`])
     expect again.status() == 201 and again.body == `{"logged":1,"failing":0,"refused":[]}`
     expect test_db.rows("select id from reading").is_empty()
@@ -149,7 +145,7 @@ fn play(turns: [Turn]) {
       rack = if send.header == :absent {
         senders[send.sender]
       } else {
-        under(senders[send.sender], send.header.name)
+        senders[send.sender].under(send.header.name)
       }
 
       reply = rack.post([hot(1, if send.is_hot { 90_000 } else { 50_000 })])
@@ -203,7 +199,7 @@ const saved_receipt: Sql = """
 test "a receipt that an earlier build saved answers a repeat with any key" {
   steps = database.Migrations.steps
   test_db.run(main.main, steps, settings: lab.admin_settings, inserts: [saved_receipt], () => {
-    again = under(with_key(lab.signed_in("admin"), 1, "A"), "p1").post([hot(1, 0, serial: "S1")])
+    again = with_key(lab.signed_in("admin"), 1, "A").under("p1").post([hot(1, 0, serial: "S1")])
     expect again.status() == 201 and again.body == `{"logged":1,"failing":0,"refused":[]}`
     expect test_db.rows("select id from reading").is_empty()
   })

@@ -1,52 +1,15 @@
 // A board is followed by its serial, from the rack's post to whether it may ship.
 import json
 import keys
-import server/scenarios { Reply, TestClient }
+import server/scenarios { TestClient }
 import server/test_db
-import ./lab { TestRack, close_as, reopen }
+import ./lab {
+  Sent, board, board_status, close_as, default_queue, reopen, repair, send, shown, thermal,
+  with_supplies,
+}
 
 with scenarios
 with keys.Keys, keys.KeyChecks = lab.database_keys()
-
-// The ids of the queues.
-const default_queue = 1
-const thermal = 2
-
-fn with_supplies(scene: fn(TestClient, TestRack)) {
-  lab.with_server(() => {
-    admin = lab.signed_in("admin")
-    band = `{"temp_mc":{"min":0,"max":80000},"current_ma":{"min":0,"max":2000}}`
-    expect admin.put("/products/PSU-1", band).status() == 204
-    _ = lab.add_rule(admin, "temp_mc > 85000", 10, lab.add_queue(admin, "thermal"))
-    scene(lab.add_person(admin, "lee", :lead).client, lab.add_rack(admin, "A", slots: 64))
-  })
-}
-
-data Sent is json.Json {
-  slot: Int = 1,
-  product: Text = "PSU-1",
-  serial: Text? = "S1",
-  temp_mc: Int? = 50_000,
-  current_ma: Int? = 500,
-}
-
-fn send(rack: TestRack, reading: Sent) { expect rack.post([json.encode(reading)]).status() == 201 }
-
-// These fields of a failure's record, each as JSON, with spaces between them.
-fn shown(lead: TestClient, id: Int, fields: [Str] = ["queue_id", "temp_mc", "current_ma"]) -> Text {
-  failure = lead.get("/failures/{id}")
-  fields.map(field => failure.json_at(field)).join(" ")
-}
-
-fn board_path(lead: TestClient, serial: Str) -> Text {
-  "/boards/{lead.get("/boards?product=PSU-1&serial={serial}").int_at("items.0.id")}"
-}
-
-fn board(lead: TestClient, serial: Str = "S1") -> Reply { lead.get(board_path(lead, serial)) }
-
-fn status(lead: TestClient, serial: Str = "S1") -> Text { board(lead, serial).text_at("status") }
-
-fn repair(lead: TestClient) -> Reply { lead.post("{board_path(lead, "S1")}/repair", "") }
 
 test "a supply and its replacement each get their own failure and verdict" {
   with_supplies((lead, rack) => {
@@ -56,34 +19,34 @@ test "a supply and its replacement each get their own failure and verdict" {
     expect shown(lead, 1) == "{thermal} 95000 500"
     expect board(lead, "S2").json_at("failure_ids") == "[2]"
     expect lead.get("/failures/2").status() == 404
-    expect status(lead) == "held" and status(lead, "S2") == "held"
+    expect board_status(lead) == "held" and board_status(lead, "S2") == "held"
 
     expect lead.post("/failures/1/close", "\{}").status() == 400
     expect lead.get("/failures/1").text_at("status") == "open"
-    expect close_as(lead, 1, "scrap").status() == 200 and status(lead) == "scrapped"
+    expect close_as(lead, 1, "scrap").status() == 200 and board_status(lead) == "scrapped"
     expect shown(lead, 2) == "{default_queue} 81000 9000"
 
-    expect close_as(lead, 2, "pass").status() == 200 and status(lead, "S2") == "untested"
+    expect close_as(lead, 2, "pass").status() == 200 and board_status(lead, "S2") == "untested"
     send(rack, Sent { serial: "S2" })
-    expect status(lead, "S2") == "clear"
+    expect board_status(lead, "S2") == "clear"
   })
 }
 
 test "a reworked board is only clear once it's been repaired and has had a full pass" {
   with_supplies((lead, rack) => {
     send(rack, Sent {})
-    expect status(lead) == "clear"
+    expect board_status(lead) == "clear"
     send(rack, Sent { temp_mc: 95_000 })
-    expect status(lead) == "held"
-    expect close_as(lead, 1, "rework").status() == 200 and status(lead) == "rework"
+    expect board_status(lead) == "held"
+    expect close_as(lead, 1, "rework").status() == 200 and board_status(lead) == "rework"
     send(rack, Sent {})
-    expect status(lead) == "rework"
+    expect board_status(lead) == "rework"
 
     expect repair(lead).text_at("status") == "untested" and repair(lead).status() == 409
     send(rack, Sent { current_ma: none })
-    expect status(lead) == "untested"
+    expect board_status(lead) == "untested"
     send(rack, Sent {})
-    expect status(lead) == "clear"
+    expect board_status(lead) == "clear"
   })
 }
 
@@ -98,8 +61,8 @@ test "a board that fails in two racks is held until both failures are closed" {
     expect lead.get("/readings?serial=S1").int_at("items.size") == 3
 
     expect close_as(lead, 1, "rework").status() == 200
-    expect status(lead) == "held" and repair(lead).status() == 409
-    expect close_as(lead, 2, "pass").status() == 200 and status(lead) == "rework"
+    expect board_status(lead) == "held" and repair(lead).status() == 409
+    expect close_as(lead, 2, "pass").status() == 200 and board_status(lead) == "rework"
   })
 }
 
@@ -108,11 +71,11 @@ test "a scrapped board stays scrapped, though its readings still open failures" 
     send(rack, Sent { temp_mc: 95_000 })
     expect close_as(lead, 1, "scrap").status() == 200
     send(rack, Sent {})
-    expect status(lead) == "scrapped"
+    expect board_status(lead) == "scrapped"
     send(rack, Sent { temp_mc: 96_000 })
-    expect shown(lead, 2) == "{thermal} 96000 500" and status(lead) == "scrapped"
+    expect shown(lead, 2) == "{thermal} 96000 500" and board_status(lead) == "scrapped"
     expect close_as(lead, 2, "pass").status() == 200
-    expect status(lead) == "scrapped" and repair(lead).status() == 409
+    expect board_status(lead) == "scrapped" and repair(lead).status() == 409
   })
 }
 
@@ -156,7 +119,7 @@ test "one post's boards are counted and listed by their own products" {
       Sent { slot: 2, serial: "S2", temp_mc: 95_000 },
       Sent { slot: 3, serial: "S3", temp_mc: 95_000 },
       Sent { slot: 4, serial: "S4", temp_mc: 95_000 },
-      Sent { slot: 5, serial: "S5", temp_mc: none, current_ma: none },
+      Sent { slot: 5, serial: "S5", temp_mc: none, current_ma: none, voltage_mv: none },
       Sent { slot: 6, product: "FAN-1", temp_mc: 61_000 },
       Sent { slot: 7, product: "NEW-1", serial: "S9" },
     ]
@@ -208,7 +171,7 @@ test "a failure that was passed by mistake goes back to its queue, and holds its
     opened = lead.get("/failures/1")
     expect r1.post("/failures/1/claim", "").status() == 200
     expect r1.post("/failures/1/close", `{"verdict":"pass","note":"looks fine"}`).status() == 200
-    expect status(lead) == "clear"
+    expect board_status(lead) == "clear"
 
     reopened = reopen(lead, 1)
     expect reopened.status() == 200
@@ -220,7 +183,7 @@ test "a failure that was passed by mistake goes back to its queue, and holds its
     sheet = lab.signed_in("admin").get("/queues/{thermal}/backlog.csv").body.lines()
     expect sheet.size == 2 and sheet[1].starts_with("1,A,1,PSU-1,95000,500,")
 
-    expect status(lead) == "held" and board(lead).json_at("failure_ids") == "[1]"
+    expect board_status(lead) == "held" and board(lead).json_at("failure_ids") == "[1]"
     expect lead.get("/yield?product=PSU-1").body
       == `{"boards":1,"scrapped":0,"held":1,"rework":0,"untested":0,"clear":0,"first_pass":0}`
   })
@@ -238,8 +201,8 @@ test "a reopened failure has no verdict, and anyone can give it another" {
 
     expect r2.post("/failures/1/claim", "").status() == 200
     expect r2.post("/failures/1/close", "\{}").status() == 400
-    expect close_as(r2, 1, "scrap").status() == 200 and status(lead) == "scrapped"
-    expect reopen(lead, 1).status() == 409 and status(lead) == "scrapped"
+    expect close_as(r2, 1, "scrap").status() == 200 and board_status(lead) == "scrapped"
+    expect reopen(lead, 1).status() == 409 and board_status(lead) == "scrapped"
   })
 }
 
@@ -283,7 +246,7 @@ test "only a lead can reopen, and not a failure that's open, claimed or sent for
     expect_not_reopened(lead, 1, "not_closed")
     expect close_as(r1.client, 1, "rework").status() == 200
     expect_not_reopened(lead, 1, "final_verdict")
-    expect status(lead) == "rework"
+    expect board_status(lead) == "rework"
 
     send(rack, Sent { slot: 2, serial: "S2", temp_mc: 95_000 })
     expect close_as(r1.client, 2, "pass").status() == 200
@@ -301,12 +264,12 @@ test "reopening keeps a board's repair and its full pass, but a new rework needs
     send(b, Sent { slot: 5, temp_mc: 90_000 })
     expect close_as(lead, 2, "rework").status() == 200 and repair(lead).status() == 200
     send(a, Sent {})
-    expect status(lead) == "clear"
+    expect board_status(lead) == "clear"
 
-    expect reopen(lead, 1).status() == 200 and status(lead) == "held"
-    expect close_as(lead, 1, "pass").status() == 200 and status(lead) == "clear"
+    expect reopen(lead, 1).status() == 200 and board_status(lead) == "held"
+    expect close_as(lead, 1, "pass").status() == 200 and board_status(lead) == "clear"
     expect reopen(lead, 1).status() == 200
-    expect close_as(lead, 1, "rework").status() == 200 and status(lead) == "rework"
+    expect close_as(lead, 1, "rework").status() == 200 and board_status(lead) == "rework"
     expect repair(lead).text_at("status") == "untested"
   })
 }
@@ -339,7 +302,7 @@ test "a reopened failure holds its board at once, but waits while another board'
     if is_claimed { expect lead.post("/failures/2/claim", "").status() == 200 }
     ahead = lead.get("/queues/{default_queue}/failures").body
 
-    expect reopen(lead, 1).text_at("status") == "open" and status(lead) == "held"
+    expect reopen(lead, 1).text_at("status") == "open" and board_status(lead) == "held"
     expect lead.get("/queues/{default_queue}/failures").body == ahead
     expect lead.get("/failures/1").status() == 404
     expect_not_reopened(lead, 1, "not_closed")
@@ -348,8 +311,8 @@ test "a reopened failure holds its board at once, but waits while another board'
     send(rack, Sent { temp_mc: 95_000 })
     expect close_as(lead, 2, "pass").status() == 200
     expect shown(lead, 1) == "{thermal} 95000 500" and lead.get("/failures/3").status() == 404
-    expect status(lead) == "held"
-    expect close_as(lead, 1, "pass").status() == 200 and status(lead) == "clear"
+    expect board_status(lead) == "held"
+    expect close_as(lead, 1, "pass").status() == 200 and board_status(lead) == "clear"
     expect lead.get("/failures/3").status() == 200
   })
 }

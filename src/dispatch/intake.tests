@@ -58,7 +58,7 @@ test "posts that arrive together open one failure for a slot" {
 test "a retry logs nothing twice, even if a reply is lost" {
   set_time_limit(5m)
   with_lab((admin, rack) => {
-    retrying = lab.TestRack { ..rack, client: rack.client.with_header("idempotency-key", "k") }
+    retrying = rack.under("k")
     _ = simulate(only: [:lost_reply], () => retrying.post([hot(1, 90_000)]))
     expect retrying.post([hot(1, 90_000)]).body == `{"logged":1,"failing":1,"refused":[]}`
     expect admin.get("/readings").int_at("items.size") == 1
