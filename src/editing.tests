@@ -10,7 +10,7 @@ import ./lab { hot, rule_json, with_lab }
 with scenarios
 with keys.Keys, keys.KeyChecks = lab.database_keys()
 
-// A row at 95 °C waits for the test's lock, if it's written to a table that's listed as slow.
+// A row at 95 °C waits for `lab.hold_writes`, if it's written to a table that's listed as slow.
 // The job's writes aren't serializable, so they don't wait.
 const set_trap: Sql = """
   do $do$ begin
@@ -26,23 +26,16 @@ const set_trap: Sql = """
   end $do$
   """
 
-// Takes the lock for 3 s. Returns whether a post came to wait for it, and if so calls `meanwhile`.
+// Holds writes for 3 s. Returns whether a post came to wait, and if so calls `meanwhile`.
 fn hold_a_try(meanwhile: concurrent fn()) -> Bool {
   tasks.map_index(2, at => {
     if at == 0 {
-      var unused = 0
-      db.long_snapshot(edit unused, (tx, _) => {
-        _ = tx.one<Int>("select 1 from pg_advisory_xact_lock(7)")
-        wait(3s)
-      })
-
+      lab.hold_writes(3s)
       return false
     }
 
     wait(1s)
-    if test_db.rows("select 1 from pg_locks where objid = 7 and not granted").is_empty() {
-      return false
-    }
+    if not lab.is_a_write_held() { return false }
 
     meanwhile()
 

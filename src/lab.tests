@@ -2,6 +2,7 @@
 // and clock.
 import json
 import keys { FakeKeys }
+import tasks
 import server/db { Schema }
 import server/scenarios { Reply, TestClient, anonymous, as_user }
 import server/test_db
@@ -152,6 +153,23 @@ pub fn board_status(lead: TestClient, serial: Str = "S1") -> Text {
 
 pub fn repair(lead: TestClient, serial: Str = "S1") -> Reply {
   lead.post("{board_path(lead, serial)}/repair", "")
+}
+
+// ## Holding a write
+//
+// A test can add a trigger that takes advisory lock 7, to stop a write of the server's halfway.
+
+// Keeps any such write waiting for this long.
+pub fn hold_writes(time: Duration) {
+  var no_output = ()  // A long snapshot has to be given one.
+  db.long_snapshot(edit no_output, (tx, _) => {
+    _ = tx.one<Int>("select 1 from pg_advisory_xact_lock(7)")
+    _ = tasks.sleep(time)
+  })
+}
+
+pub fn is_a_write_held() -> Bool {
+  not test_db.rows("select 1 from pg_locks where objid = 7 and not granted").is_empty()
 }
 
 // ## Labs that are set up

@@ -11,7 +11,7 @@ import ./lab { hot, queues_of, rule_json, with_lab }
 with scenarios
 with keys.Keys, keys.KeyChecks = lab.database_keys()
 
-// The first statement that writes a failure, a reading or a board waits for the test's lock.
+// The first statement that writes a failure, a reading or a board waits for `lab.hold_writes`.
 const set_trap: Sql = """
   do $do$ begin
     create sequence writes;
@@ -25,37 +25,47 @@ const set_trap: Sql = """
   end $do$
   """
 
-// Holds the first write that `held` causes, until `meanwhile` and any re-routing have had time to
-// finish. Returns their replies, once things have settled.
-fn overlap(held: concurrent fn() -> Reply, meanwhile: concurrent fn() -> Reply) -> (Reply, Reply) {
+// Begins one request, and holds the first write that it causes until the other, and any re-routing,
+// have had time to finish. Returns the first's reply and the second's, once things have settled.
+fn overlap(
+  first: concurrent fn() -> Reply,
+  second: concurrent fn() -> Reply,
+  is_first_held: Bool = true,
+) -> (Reply, Reply) {
   with db.Pool = db.new_pool(), db.Db = test_db.of_scene() {
     _ = db.execute("{set_trap}")
     replies = tasks.map_index(3, at => match at {
       0 => {
         wait(1s)
-        some(held())
+        some(if is_first_held { first() } else { second() })
       }
       1 => {
         wait(2s)
-        expect test_db.rows("select 1 from pg_locks where objid = 7 and not granted").size > 0
-        some(meanwhile())
+        expect lab.is_a_write_held()
+        some(if is_first_held { second() } else { first() })
       }
       else => {
-        var unused = 0
-        db.long_snapshot(edit unused, (tx, _) => {
-          _ = tx.one<Int>("select 1 from pg_advisory_xact_lock(7)")
-          _ = tasks.sleep(4s)
-        })
-
+        lab.hold_writes(4s)
         none
       }
     })
 
     wait(5s)
-    [some(first), some(second), _] = replies else panic("both requests are answered")
-    (first, second)
+    [some(held), some(meanwhile), _] = replies else panic("both requests are answered")
+    if is_first_held { (held, meanwhile) } else { (meanwhile, held) }
   }
 }
+
+// The serial and the temperature of each unclosed failure, oldest first.
+fn unclosed() -> List<Text> {
+  test_db.rows("""
+    select concat_ws(' ', serial, temp_mc, case when is_waiting then 'waits' end)
+    from failure where status <> 'closed' order by id
+    """)
+    .map(row => row[0] else panic("concat_ws is never null"))
+}
+
+// ## Opening and claiming
 
 test "a failure that's opened by the old rules, after re-routing has finished, still follows" {
   with_lab((admin, rack) => {
@@ -86,19 +96,12 @@ test "another product that fails as its slot's failure is closed gets one of its
   is_post_held = each(true, false)
   with_lab((admin, rack) => {
     _ = rack.post([hot(1, 90_000)])
-    replies = if is_post_held {
-      overlap(
-        () => rack.post([hot(1, 91_000, "FAN")]),
-        () => admin.post("/failures/1/close", "\{}"),
-      )
-    } else {
-      overlap(
-        () => admin.post("/failures/1/close", "\{}"),
-        () => rack.post([hot(1, 91_000, "FAN")]),
-      )
-    }
-
-    expect [replies.0.status(), replies.1.status()].sorted() == [200, 201]
+    (post, closed) = overlap(
+      () => rack.post([hot(1, 91_000, "FAN")]),
+      () => admin.post("/failures/1/close", "\{}"),
+      is_post_held,
+    )
+    expect post.status() == 201 and closed.status() == 200
     failure_id = admin.get("/readings").int_at("items.0.failure_id")
     failure = admin.get("/failures/{failure_id}")
     expect failure.text_at("product") == "FAN" and failure.text_at("status") == "open"
@@ -145,30 +148,26 @@ test "someone who loses a queue as they claim in it isn't left holding the failu
   })
 }
 
-// Failure 1 is in the default queue at 81 °C, and at 95 °C it belongs in the second queue. It gets
-// that hot as someone takes this step. Returns the step's reply.
-fn warm_during(admin: TestClient, rack: lab.TestRack, step: Str, is_post_held: Bool) -> Reply {
+// ## Getting worse
+
+// Opens a failure at 81 °C, in the default queue. At 95 °C it belongs in the second queue.
+fn fail_mildly(admin: TestClient, rack: lab.TestRack, is_claimed: Bool = false) {
   _ = lab.add_rule(admin, "temp_mc > 85000", 0, lab.add_queue(admin, "thermal"))
   _ = rack.post([hot(1, 81_000)])
-  if step == "release" { _ = admin.post("/failures/1/claim", "") }
+  if is_claimed { _ = admin.post("/failures/1/claim", "") }
   wait(5s)
-
-  path = "/failures/1/{step}"
-  (posted, stepped) = if is_post_held {
-    overlap(() => rack.post([hot(1, 95_000)]), () => admin.post(path, "\{}"))
-  } else {
-    (first, second) = overlap(() => admin.post(path, "\{}"), () => rack.post([hot(1, 95_000)]))
-    (second, first)
-  }
-
-  expect posted.status() == 201 and stepped.status() == 200
-  stepped
 }
 
 test "a failure that gets worse as it's claimed stays where it was claimed" {
   is_post_held = each(true, false)
   with_lab((admin, rack) => {
-    claimed = warm_during(admin, rack, "claim", is_post_held)
+    fail_mildly(admin, rack)
+    (post, claimed) = overlap(
+      () => rack.post([hot(1, 95_000)]),
+      () => admin.post("/failures/1/claim", "\{}"),
+      is_post_held,
+    )
+    expect post.status() == 201 and claimed.status() == 200
     failure = admin.get("/failures/1")
     expect claimed.int_at("queue_id") == if is_post_held { 1 } else { 2 }
     expect failure.int_at("queue_id") == claimed.int_at("queue_id")
@@ -179,7 +178,13 @@ test "a failure that gets worse as it's claimed stays where it was claimed" {
 test "a failure that gets worse as it's released goes where its new values belong" {
   is_post_held = each(true, false)
   with_lab((admin, rack) => {
-    _ = warm_during(admin, rack, "release", is_post_held)
+    fail_mildly(admin, rack, is_claimed: true)
+    (post, released) = overlap(
+      () => rack.post([hot(1, 95_000)]),
+      () => admin.post("/failures/1/release", "\{}"),
+      is_post_held,
+    )
+    expect post.status() == 201 and released.status() == 200
     expect queues_of(admin, [1]) == [2]
   })
 }
@@ -187,7 +192,13 @@ test "a failure that gets worse as it's released goes where its new values belon
 test "a worse reading that comes as its failure is closed is shown by that one or the next" {
   is_post_held = each(true, false)
   with_lab((admin, rack) => {
-    closed = warm_during(admin, rack, "close", is_post_held)
+    fail_mildly(admin, rack)
+    (post, closed) = overlap(
+      () => rack.post([hot(1, 95_000)]),
+      () => admin.post("/failures/1/close", "\{}"),
+      is_post_held,
+    )
+    expect post.status() == 201 and closed.status() == 200
     expect admin.get("/failures/1").body == closed.body
     expect closed.int_at("temp_mc") == if is_post_held { 81_000 } else { 95_000 }
 
@@ -201,14 +212,10 @@ test "a close that names a version doesn't pass a reading that overlaps it" {
   with_lab((admin, rack) => {
     _ = rack.post([lab.healthy(1, "S1"), hot(1, 81_000, serial: "S1")])
     (judged, worse) = (admin.get("/failures/1").int_at("version"), hot(1, 95_000, serial: "S1"))
-    closed = if is_post_held {
-      overlap(() => rack.post([worse]), () => lab.close_as(admin, 1, "pass", judged)).1
-    } else {
-      overlap(() => lab.close_as(admin, 1, "pass", judged), () => rack.post([worse])).0
-    }
-
+    (_, closed) =
+      overlap(() => rack.post([worse]), () => lab.close_as(admin, 1, "pass", judged), is_post_held)
     expect closed.status() == if is_post_held { 200 } else { 409 }
-    expect unclosed() == ["S1 95000"] and admin.get("/boards/1").text_at("status") == "held"
+    expect unclosed() == ["S1 95000"] and lab.board_status(admin) == "held"
   })
 }
 
@@ -240,38 +247,43 @@ test "a failure that gets worse while the job is about to move it isn't routed b
   })
 }
 
-// Board 1 has had a full pass, and is waiting for a repair. That's recorded as this reading is
-// posted.
-fn repair_during(admin: TestClient, rack: lab.TestRack, reading: Text, is_post_held: Bool) {
+// ## Boards
+
+// Leaves S1 with a full pass, and waiting for a repair.
+fn send_for_rework(admin: TestClient, rack: lab.TestRack) {
   _ = rack.post([lab.healthy(1, "S1"), hot(1, 90_000, serial: "S1")])
   _ = lab.close_as(admin, 1, "rework")
-  replies = if is_post_held {
-    overlap(() => rack.post([reading]), () => admin.post("/boards/1/repair", ""))
-  } else {
-    overlap(() => admin.post("/boards/1/repair", ""), () => rack.post([reading]))
-  }
-
-  expect [replies.0.status(), replies.1.status()].sorted() == [200, 201]
 }
 
 test "a pass that overlaps a repair only counts if it's logged after it" {
   is_post_held = each(true, false)
   with_lab((admin, rack) => {
-    repair_during(admin, rack, lab.healthy(1, "S1"), is_post_held)
-    expect admin.get("/boards/1").text_at("status")
-      == if is_post_held { "clear" } else { "untested" }
+    send_for_rework(admin, rack)
+    (post, repaired) = overlap(
+      () => rack.post([lab.healthy(1, "S1")]),
+      () => admin.post("/boards/1/repair", ""),
+      is_post_held,
+    )
+    expect post.status() == 201 and repaired.status() == 200
+    expect lab.board_status(admin) == if is_post_held { "clear" } else { "untested" }
   })
 }
 
 test "a repair doesn't cover a failure that opens as it's recorded" {
   is_post_held = each(true, false)
   with_lab((admin, rack) => {
-    repair_during(admin, rack, hot(2, 90_000, serial: "S1"), is_post_held)
+    send_for_rework(admin, rack)
+    (post, repaired) = overlap(
+      () => rack.post([hot(2, 90_000, serial: "S1")]),
+      () => admin.post("/boards/1/repair", ""),
+      is_post_held,
+    )
+    expect post.status() == 201 and repaired.status() == 200
     board = admin.get("/boards/1")
     expect board.text_at("status") == "held"
     expect lab.close_as(admin, board.int_at("failure_ids.1"), "rework").status() == 200
     _ = rack.post([lab.healthy(1, "S1")])
-    expect admin.get("/boards/1").text_at("status") == "rework"
+    expect lab.board_status(admin) == "rework"
   })
 }
 
@@ -279,12 +291,12 @@ test "two racks that log a new board at once make one board, which keeps its pas
   is_pass_held = each(true, false)
   with_lab((admin, a) => {
     b = lab.add_rack(admin, "B")
-    readings = [lab.healthy(1, "S1"), hot(1, 0, serial: "S1")]
-    (held, meanwhile) = overlap(
-      () => a.post([readings[if is_pass_held { 0 } else { 1 }]]),
-      () => b.post([readings[if is_pass_held { 1 } else { 0 }]]),
+    (passed, partial) = overlap(
+      () => a.post([lab.healthy(1, "S1")]),
+      () => b.post([hot(1, 0, serial: "S1")]),
+      is_pass_held,
     )
-    expect held.status() == 201 and meanwhile.status() == 201
+    expect passed.status() == 201 and partial.status() == 201
     boards = admin.get("/boards")
     expect boards.int_at("items.size") == 1 and boards.text_at("items.0.status") == "clear"
   })
@@ -295,16 +307,13 @@ test "a board that fails again as its failure is closed is held, unless that fai
   with_lab((admin, rack) => {
     _ = rack.post([lab.healthy(1, "S1"), hot(1, 81_000, serial: "S1")])
     again = hot(1, 95_000, serial: "S1")
-    if is_post_held {
-      _ = overlap(() => rack.post([again]), () => lab.close_as(admin, 1, "pass"))
-    } else {
-      _ = overlap(() => lab.close_as(admin, 1, "pass"), () => rack.post([again]))
-    }
-
-    expect (admin.get("/failures/1").int_at("temp_mc"), admin.get("/boards/1").text_at("status"))
+    _ = overlap(() => rack.post([again]), () => lab.close_as(admin, 1, "pass"), is_post_held)
+    expect (admin.get("/failures/1").int_at("temp_mc"), lab.board_status(admin))
       == if is_post_held { (81_000, "held") } else { (95_000, "clear") }
   })
 }
+
+// ## Reopening
 
 // Closes S1's failure as `pass`, which leaves it clear and slot 1 free.
 fn pass_first(admin: TestClient, rack: lab.TestRack) {
@@ -312,32 +321,15 @@ fn pass_first(admin: TestClient, rack: lab.TestRack) {
   expect lab.close_as(admin, 1, "pass").status() == 200
 }
 
-// Returns the reply to reopening failure 1, and then the other's.
-fn reopen_during(
-  admin: TestClient,
-  is_reopen_held: Bool,
-  other: concurrent fn() -> Reply,
-) -> (Reply, Reply) {
-  if is_reopen_held { return overlap(() => lab.reopen(admin, 1), other) }
-  (held, meanwhile) = overlap(other, () => lab.reopen(admin, 1))
-  (meanwhile, held)
-}
-
-// The serial and the temperature of each, oldest first.
-fn unclosed() -> List<Text> {
-  test_db.rows("""
-    select concat_ws(' ', serial, temp_mc, case when is_waiting then 'waits' end)
-    from failure where status <> 'closed' order by id
-    """)
-    .map(row => row[0] else panic("concat_ws is never null"))
-}
-
 test "a board that fails again as its failure is reopened has one failure, which shows it" {
   is_reopen_held = each(true, false)
   with_lab((admin, rack) => {
     pass_first(admin, rack)
-    (reopened, post) =
-      reopen_during(admin, is_reopen_held, () => rack.post([hot(1, 95_000, serial: "S1")]))
+    (reopened, post) = overlap(
+      () => lab.reopen(admin, 1),
+      () => rack.post([hot(1, 95_000, serial: "S1")]),
+      is_reopen_held,
+    )
     expect reopened.status() == if is_reopen_held { 409 } else { 200 }
     if is_reopen_held { expect reopened.text_at("code") == "has_unclosed_failure" }
     expect post.status() == 201 and unclosed() == ["S1 95000"]
@@ -348,8 +340,11 @@ test "when another board fails in a slot as its failure is reopened, the later o
   is_reopen_held = each(true, false)
   with_lab((admin, rack) => {
     pass_first(admin, rack)
-    (reopened, post) =
-      reopen_during(admin, is_reopen_held, () => rack.post([hot(1, 95_000, serial: "S2")]))
+    (reopened, post) = overlap(
+      () => lab.reopen(admin, 1),
+      () => rack.post([hot(1, 95_000, serial: "S2")]),
+      is_reopen_held,
+    )
     expect reopened.status() == 200 and post.status() == 201
     expect unclosed()
       == if is_reopen_held {
@@ -365,7 +360,8 @@ test "a failure that's reopened as the one ahead of it is closed isn't left wait
   with_lab((admin, rack) => {
     pass_first(admin, rack)
     _ = rack.post([hot(1, 95_000, serial: "S2")])
-    (reopened, closed) = reopen_during(admin, is_reopen_held, () => lab.close_as(admin, 2, "pass"))
+    (reopened, closed) =
+      overlap(() => lab.reopen(admin, 1), () => lab.close_as(admin, 2, "pass"), is_reopen_held)
     expect reopened.status() == 200 and closed.status() == 200 and unclosed() == ["S1 81000"]
   })
 }
@@ -392,7 +388,7 @@ test "a reopen doesn't undo a verdict that's given after it has looked" {
       },
     )
     expect held.text_at("code") == "final_verdict" and scrapped.status() == 200
-    expect admin.get("/boards/1").text_at("status") == "scrapped"
+    expect lab.board_status(admin) == "scrapped"
   })
 }
 
