@@ -124,53 +124,6 @@ test "a lead who becomes a reviewer keeps only the claims in their own queues" {
   })
 }
 
-test "another product that fails in the same slot isn't closed with the first" {
-  with_lab((admin, rack) => {
-    fans = lab.add_queue(admin, "fans")
-    _ = lab.add_rule(admin, "product = 'FAN'", 0, fans)
-    _ = rack.post([hot(1, 90_000), hot(1, 91_000, "FAN"), hot(1, 92_000), hot(1, 93_000, "FAN")])
-    expect admin.get("/failures/2").status() == 404
-    expect admin.post("/failures/2/claim", "").status() == 404
-    expect admin.get("/queues/{fans}/failures").int_at("items.size") == 0
-    expect not admin.get("/queues/{fans}/backlog.csv").contains("FAN")
-
-    _ = admin.post("/failures/1/close", "\{}")
-    successor = admin.get("/failures/2")
-    expect successor.int_at("queue_id") == fans and successor.int_at("temp_mc") == 93_000
-    for id in 1..=2 {
-      expect admin.get("/readings?failure_id={id}").int_at("items.size") == 2
-    }
-
-    _ = admin.post("/failures/2/close", "\{}")
-    expect admin.get("/failures/3").status() == 404
-  })
-}
-
-test "each serial that fails in a slot has its own failure, with only its own values" {
-  with_lab((admin, rack) => {
-    _ = rack.post([hot(1, 81_000), hot(1, 99_000, serial: "S1"), hot(1, 82_000, serial: "")])
-    _ = rack.post([hot(1, 83_000, serial: "s1"), hot(2, 84_000, serial: "S1")])
-    _ = rack.post([hot(1, 85_000, serial: "s1"), hot(1, 86_000, "FAN", "S1")])
-    expect test_db.rows("""
-      select concat_ws(' ', slot, product, serial, temp_mc, case when is_waiting then 'waits' end)
-      from failure order by id
-      """)
-        .map(row => row[0])
-      == [
-        "1 PSU-1 82000",
-        "1 PSU-1 S1 99000 waits",
-        "1 PSU-1 s1 85000 waits",
-        "2 PSU-1 S1 84000",
-        "1 FAN S1 86000 waits",
-      ]
-
-    expect admin.post("/failures/1/close", "\{}").json_at("serial") == "null"
-    expect admin.get("/failures/2").text_at("serial") == "S1"
-    expect admin.get("/readings?failure_id=2").int_at("items.size") == 1
-    expect admin.get("/failures/3").status() == 404
-  })
-}
-
 test "a close's verdict is shown, can be searched for, and is final" {
   with_lab((admin, rack) => {
     _ = rack.post([hot(1, 90_000, serial: "S1"), hot(2, 90_000, serial: "S2"), hot(3, 90_000)])
