@@ -1,7 +1,7 @@
 import keys
 import tasks
 import server/scenarios { TestClient }
-import ./lab { close_as, hot, with_lab }
+import ./lab { Sent, close_as, hot, send, thermal, with_lab, with_supplies }
 
 with scenarios
 with keys.Keys, keys.KeyChecks = lab.database_keys()
@@ -240,17 +240,6 @@ test "when two leads record a repair at once, one gets 409" {
   })
 }
 
-test "a post that's repeated after a repair isn't a new pass" {
-  with_lab((admin, rack) => {
-    retrying = rack.under("k")
-    _ = retrying.post([lab.healthy(1, "S1"), hot(1, 90_000, serial: "S1")])
-    _ = close_as(admin, 1, "rework")
-    _ = admin.post("/boards/1/repair", "")
-    expect retrying.post([lab.healthy(1, "S1"), hot(1, 90_000, serial: "S1")]).status() == 201
-    expect listed(admin) == ["PSU-1 S1 untested"]
-  })
-}
-
 test "a yield counts one product's boards, and needs a product that has a band" {
   with_lab((admin, rack) => {
     _ = rack.post([lab.healthy(1, "S1"), lab.healthy(2, "S2"), lab.healthy(3, "S3"), hot(4, 0)])
@@ -262,5 +251,51 @@ test "a yield counts one product's boards, and needs a product that has a band" 
       == `{"boards":0,"scrapped":0,"held":0,"rework":0,"untested":0,"clear":0,"first_pass":0}`
     expect admin.get("/yield?product=NEW-1").status() == 404
     expect admin.get("/yield").status() == 400
+  })
+}
+
+test "one post's boards are counted and listed by their own products" {
+  with_supplies((lead, rack) => {
+    expect lead.put("/products/FAN-1", `{"temp_mc":{"min":0,"max":60000}}`).status() == 204
+    sent = [
+      Sent {},
+      Sent { slot: 2, serial: "S2", temp_mc: 95_000 },
+      Sent { slot: 3, serial: "S3", temp_mc: 95_000 },
+      Sent { slot: 4, serial: "S4", temp_mc: 95_000 },
+      Sent { slot: 5, serial: "S5", temp_mc: none, current_ma: none, voltage_mv: none },
+      Sent { slot: 6, product: "FAN-1", temp_mc: 61_000 },
+      Sent { slot: 7, product: "NEW-1", serial: "S9" },
+    ]
+    expect rack.post(sent.map(reading => json.encode(reading))).status() == 201
+    expect close_as(lead, 1, "pass").status() == 200
+    send(rack, Sent { slot: 2, serial: "S2" })
+    expect close_as(lead, 2, "scrap").status() == 200
+
+    expect lead.get("/yield?product=PSU-1").body
+      == `{"boards":5,"scrapped":1,"held":1,"rework":0,"untested":1,"clear":2,"first_pass":1}`
+    supply = `{"id":1,"product":"PSU-1","serial":"S1","status":"clear","failure_ids":[]}`
+    fan = `{"id":6,"product":"FAN-1","serial":"S1","status":"held","failure_ids":[4]}`
+    expect lead.get("/boards?serial=S1").json_at("items") == "[{supply},{fan}]"
+    expect lead.get("/boards?product=PSU-1&status=held").json_at("items")
+      == "[{lab.board(lead, "S4").body}]"
+    expect lead.get("/boards?serial=S9").int_at("items.size") == 0
+  })
+}
+
+test "a reviewer gives verdicts but can't see boards, and bad input is refused" {
+  with_supplies((lead, rack) => {
+    ann = lab.add_reviewer(lab.signed_in("admin"), "ann", thermal).client
+    send(rack, Sent { temp_mc: 95_000 })
+    for path in ["/boards/1", "/boards", "/yield?product=PSU-1"] {
+      expect ann.get(path).status() == 403
+    }
+
+    expect ann.post("/boards/1/repair", "").status() == 403
+    expect close_as(ann, 1, "maybe").status() == 400 and close_as(ann, 1, "rework").status() == 200
+
+    expect lead.get("/boards?status=good").status() == 400
+    expect lead.get("/yield?product=NEW-1").status() == 404
+    expect rack.post([json.encode(Sent { serial: "x".repeat(101) })]).status() == 400
+    expect lead.get("/readings").int_at("items.size") == 1
   })
 }

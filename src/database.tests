@@ -207,6 +207,21 @@ test "a claimed failure keeps its reviewer and its routing until it's released" 
   })
 }
 
+test "the database refuses to move a claimed failure, or to change a closed one" {
+  with_lab((admin, rack) => {
+    _ = lab.add_queue(admin, "other")
+    _ = rack.post([hot(1, 90_000), hot(2, 90_000), hot(3, 90_000)])
+    _ = admin.post("/failures/2/claim", "")
+    _ = admin.post("/failures/3/close", "\{}")
+    expect outcome("update failure set queue_id = 2 where id = 1") == "saved"
+    expect outcome("update failure set queue_id = 2 where id = 2")
+      == broke("only_an_open_failure_is_routed")
+    expect outcome("update failure set note = 'x' where id = 3")
+      == broke("closed_failure_is_only_reopened")
+    expect outcome("update failure set slot = 2 where id = 1").contains("one_failure_per_slot")
+  })
+}
+
 test "a failure with a serial has a verdict exactly when it's closed, and keeps it" {
   with_lab((admin, rack) => {
     bo = lab.add_person(admin, "bo", :lead)

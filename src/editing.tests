@@ -3,7 +3,7 @@ import keys
 import sql
 import tasks
 import server/db
-import server/scenarios { Reply, TestClient, becomes_true, wait }
+import server/scenarios { Reply, becomes_true, wait }
 import server/test_db
 import ./lab { hot, rule_json, with_lab }
 

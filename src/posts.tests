@@ -35,25 +35,6 @@ test "a malformed post logs nothing" {
   })
 }
 
-test "a product with no band costs only its own readings, and a repeat gets the same reply" {
-  with_lab((admin, rack) => {
-    thermal = lab.add_queue(admin, "thermal")
-    _ = lab.add_rule(admin, "product starts_with 'PSU' and temp_mc > 85000", 10, thermal)
-    retrying = rack.under("k")
-    for _ in 0..2 {
-      posted = retrying.post([hot(1, 50_000, "NEW-1"), hot(2, 120_000), hot(3, 50_000)])
-      expect posted.status() == 201
-      expect posted.body
-        == `{"logged":2,"failing":1,"refused":[{"index":0,"slot":1,"product":"NEW-1"}]}`
-      expect admin.get("/readings").int_at("items.size") == 2
-      expect admin.get("/queues/{thermal}/failures").int_at("items.0.slot") == 2
-
-      // The repeat is the same even though the band has now been set.
-      expect admin.put("/products/NEW-1", `{"temp_mc":{"min":0,"max":1}}`).status() == 204
-    }
-  })
-}
-
 test "a post is refused whole if no reading has a band, or if a slot isn't the rack's" {
   with_lab((admin, _) => {
     rack = lab.add_rack(admin, "B", slots: 64)

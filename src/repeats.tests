@@ -1,4 +1,3 @@
-// A rack repeats its posts, and its keys change in between.
 import keys
 import sql
 import tasks
@@ -103,6 +102,47 @@ test "a retry with the same key isn't logged again after an upgrade" {
     again = rack.post([`{"slot":1,"product":"PSU-1","serial":"S1","temp_mc":50000}`])
     expect again.status() == 201 and again.body == `{"logged":1,"failing":0,"refused":[]}`
     expect test_db.rows("select id from reading").is_empty()
+  })
+}
+
+test "a product with no band costs only its own readings, and a repeat gets the same reply" {
+  with_lab((admin, rack) => {
+    thermal = lab.add_queue(admin, "thermal")
+    _ = lab.add_rule(admin, "product starts_with 'PSU' and temp_mc > 85000", 10, thermal)
+    retrying = rack.under("k")
+    for _ in 0..2 {
+      posted = retrying.post([hot(1, 50_000, "NEW-1"), hot(2, 120_000), hot(3, 50_000)])
+      expect posted.status() == 201
+      expect posted.body
+        == `{"logged":2,"failing":1,"refused":[{"index":0,"slot":1,"product":"NEW-1"}]}`
+      expect admin.get("/readings").int_at("items.size") == 2
+      expect admin.get("/queues/{thermal}/failures").int_at("items.0.slot") == 2
+
+      // The repeat is the same even though the band has now been set.
+      expect admin.put("/products/NEW-1", `{"temp_mc":{"min":0,"max":1}}`).status() == 204
+    }
+  })
+}
+
+test "a retry logs nothing twice, even if a reply is lost" {
+  set_time_limit(5m)
+  with_lab((admin, rack) => {
+    retrying = rack.under("k")
+    _ = simulate(only: [:lost_reply], () => retrying.post([hot(1, 90_000)]))
+    expect retrying.post([hot(1, 90_000)]).body == `{"logged":1,"failing":1,"refused":[]}`
+    expect admin.get("/readings").int_at("items.size") == 1
+    expect test_db.rows("select id from failure").size == 1
+  })
+}
+
+test "a post that's repeated after a repair isn't a new pass" {
+  with_lab((admin, rack) => {
+    retrying = rack.under("k")
+    _ = retrying.post([healthy(1, "S1"), hot(1, 90_000, serial: "S1")])
+    _ = lab.close_as(admin, 1, "rework")
+    _ = admin.post("/boards/1/repair", "")
+    expect retrying.post([healthy(1, "S1"), hot(1, 90_000, serial: "S1")]).status() == 201
+    expect admin.get("/boards").int_at("items.size") == 1 and lab.board_status(admin) == "untested"
   })
 }
 

@@ -1,7 +1,7 @@
 import keys
 import server/scenarios { TestClient }
 import server/two_worlds
-import ./lab { hot, with_lab }
+import ./lab { Sent, close_as, hot, send, shown, thermal, with_lab, with_supplies }
 
 with scenarios
 with keys.Keys, keys.KeyChecks = lab.database_keys()
@@ -110,5 +110,23 @@ test "a reviewer can't tell what was decided in a queue that they aren't on" {
       "/queues/1/failures?include_closed=true&search={search}",
       "/queues/{other}/failures?include_closed=true&search={search}",
     ])
+  })
+}
+
+test "a rule, the sheet and a search all see the serial" {
+  with_supplies((lead, rack) => {
+    lots = lab.add_queue(lead, "lots")
+    lot_rule = lab.add_rule(lead, "serial starts_with 'L7'", 20, lots)
+    send(rack, Sent { serial: "L7-01", temp_mc: 95_000 })
+    sheet = lab.signed_in("admin").get("/queues/{lots}/backlog.csv").body.lines()
+    expect sheet.size == 2 and sheet[0].ends_with(",serial") and sheet[1].ends_with(",L7-01")
+
+    send(rack, Sent { slot: 2, serial: none, temp_mc: 95_000 })
+    expect shown(lead, 2, ["queue_id", "undecided_rule_ids"]) == "{thermal} [{lot_rule}]"
+
+    expect close_as(lead, 1, "scrap").status() == 200
+    search = "serial = 'L7-01' and verdict = 'scrap'".percent_encode()
+    found = lead.get("/queues/{lots}/failures?include_closed=true&search={search}")
+    expect found.int_at("items.0.id") == 1
   })
 }

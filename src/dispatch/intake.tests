@@ -55,28 +55,6 @@ test "posts that arrive together open one failure for a slot" {
   })
 }
 
-test "a retry logs nothing twice, even if a reply is lost" {
-  set_time_limit(5m)
-  with_lab((admin, rack) => {
-    retrying = rack.under("k")
-    _ = simulate(only: [:lost_reply], () => retrying.post([hot(1, 90_000)]))
-    expect retrying.post([hot(1, 90_000)]).body == `{"logged":1,"failing":1,"refused":[]}`
-    expect admin.get("/readings").int_at("items.size") == 1
-    expect test_db.rows("select id from failure").size == 1
-  })
-}
-
-test "a reviewer only sees a failure that's in one of their queues" {
-  with_lab((admin, rack) => {
-    ann = lab.add_person(admin, "ann", :reviewer)
-    _ = rack.post([hot(1, 90_000)])
-    _ = admin.put("/queues/{lab.add_queue(admin, "other")}/reviewers/{ann.id}", "")
-    expect ann.client.get("/failures/1").status() == 404
-    _ = admin.put("/queues/1/reviewers/{ann.id}", "")
-    expect ann.client.get("/failures/1").status() == 200
-  })
-}
-
 // Takes a post's two steps apart, for slots 1 and 2. Its readings only have a low voltage.
 fn save_after(meanwhile: fn(), routing_time: Duration = 1s) {
   measures = bands.Measures { voltage_mv: 2_000 }
