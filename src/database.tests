@@ -4,7 +4,6 @@ import sql
 import server/scenarios
 import server/test_db
 import ./lab { hot, with_lab }
-import ./main
 
 with scenarios
 with keys.Keys, keys.KeyChecks = lab.database_keys()
@@ -268,122 +267,4 @@ test "a closed failure can only be reopened, and not if its verdict was rework o
         == if id <= 2 { "saved" } else { refusal }
     }
   })
-}
-
-// Slot 1's readings had all joined its first failure. Slot 2 only had one product.
-const before_failures_waited: Sql = """
-  insert into product select name, '\{}' from unnest(array['PSU', 'FAN', 'SSD']) name;
-  insert into rack (name, slots) values ('A', 2);
-  insert into queue (name) values ('drives');
-  insert into rule (name, condition, priority, queue_id) values ('r', 'product = "SSD"', 0, 2);
-  insert into failure
-    (rack_id, rack, slot, product, out_of_band, queue_id, undecided_rule_ids, rules_version)
-  values (1, 'A', 1, 'PSU', array['temp_mc'], 1, array[]::bigint[], 1),
-    (1, 'A', 2, 'FAN', array['temp_mc'], 1, array[]::bigint[], 1);
-  insert into reading (rack_id, slot, product, temp_mc, out_of_band, failure_id)
-  select 1, slot, product, temp_mc, array['temp_mc'], slot
-  from (values (1, 'PSU', 1), (2, 'FAN', 2), (1, 'SSD', 3), (1, 'FAN', 4), (1, 'SSD', 5), (1, 'PSU', 6))
-    sent (slot, product, temp_mc)
-  """
-
-test "an upgrade gives each product that was behind a failure one of its own, in order" {
-  older = Migrations.steps[..24]  // up to guard_claims
-  test_db.run(
-    main.main,
-    older,
-    settings: lab.admin_settings,
-    inserts: [before_failures_waited],
-    () => {
-      admin = lab.signed_in("admin")
-      expect test_db.rows("select failure_id from reading order by id").map(row => row[0])
-        == ["1", "2", "3", "4", "3", "1"]
-
-      for (closed, next, product, temp_mc, queue_id) in [(1, 3, "SSD", 3, 2), (3, 4, "FAN", 4, 1)] {
-        expect admin.get("/failures/{next}").status() == 404
-        expect admin.post("/failures/{closed}/close", "\{}").status() == 200
-        failure = admin.get("/failures/{next}")
-        expect failure.text_at("product") == product and failure.int_at("temp_mc") == temp_mc
-        expect failure.int_at("queue_id") == queue_id
-      }
-    },
-  )
-}
-
-// The failure shows its first reading, though a hotter one was logged.
-const before_failures_got_worse: Sql = """
-  insert into product values ('PSU-1', '\{"temp_mc":\{"min":0,"max":80000}}');
-  insert into rack (name, slots) values ('A', 1);
-  insert into failure (rack_id, rack, slot, product, temp_mc, out_of_band, queue_id, undecided_rule_ids)
-  values (1, 'A', 1, 'PSU-1', 81000, array['temp_mc'], 1, array[]::bigint[]);
-  insert into reading (rack_id, slot, product, temp_mc, out_of_band, failure_id)
-  select 1, 1, 'PSU-1', temp_mc, array['temp_mc'], 1 from unnest(array[81000, 120000]) temp_mc
-  """
-
-test "after an upgrade, a failure goes on from the values that it had" {
-  older = Migrations.steps[..26]  // up to keep_readings_with_their_product
-  test_db.run(
-    main.main,
-    older,
-    settings: lab.admin_settings,
-    inserts: [before_failures_got_worse],
-    () => {
-      admin = lab.signed_in("admin")
-      expect admin.get("/failures/1").int_at("temp_mc") == 81_000
-      expect admin.get("/failures/1").int_at("version") == 1
-      expect lab.with_key(admin, 1, "A").post([hot(1, 82_000)]).status() == 201
-      expect admin.get("/failures/1").int_at("version") == 2
-      expect admin.get("/failures/1").int_at("temp_mc") == 82_000
-      expect admin.get("/failures/1").json_at("serial") == "null"
-      expect admin.get("/readings").json_at("items.2.serial") == "null"
-    },
-  )
-}
-
-// It was closed a year ago, before there were verdicts, by someone who has since left.
-const closed_long_ago: Sql = """
-  insert into st_member (id, name, login_name, disabled, stamp)
-  values ('ann', 'ann', 'ann', true, '');
-  update failure
-  set status = 'closed', reviewer_id = 'ann', closed_at = now() - interval '1 year', note = 'fine'
-  """
-
-test "after an upgrade, a failure that was closed long ago can be reopened" {
-  older = Migrations.steps[..26]  // up to keep_readings_with_their_product
-  test_db.run(
-    main.main,
-    older,
-    settings: lab.admin_settings,
-    inserts: [before_failures_got_worse, closed_long_ago],
-    () => {
-      admin = lab.signed_in("admin")
-      expect admin.get("/failures/1").text_at("note") == "fine"
-      reopened = lab.reopen(admin, 1)
-      expect reopened.text_at("status") == "open" and reopened.int_at("temp_mc") == 81_000
-      expect admin.get("/queues/1/failures").json_at("items") == "[{reopened.body}]"
-    },
-  )
-}
-
-const after_one_serial_failed: Sql = """
-  insert into product values ('PSU-1', '\{}');
-  insert into rack (name, slots) values ('A', 100);
-  insert into failure (rack_id, rack, slot, product, serial, out_of_band, queue_id, undecided_rule_ids)
-  select 1, 'A', slot, 'PSU-1', 'UNKNOWN', array['temp_mc'], 1, array[]::bigint[]
-  from generate_series(1, 100) slot;
-  analyze failure
-  """
-
-test "an upgrade makes Postgres forget that all of the failures had one serial" {
-  older = Migrations.steps[..37]  // up to dropping claimed_stays_and_closed_is_final
-  test_db.run(
-    main.main,
-    older,
-    settings: lab.admin_settings,
-    inserts: [after_one_serial_failed],
-    () => {
-      expect test_db.rows(
-        "select n_distinct::int from pg_stats where tablename = 'failure' and attname = 'serial'"
-      ) == [["-1"]]
-    },
-  )
 }

@@ -5,7 +5,7 @@ import cores
 import settings
 import system
 import server/config
-import server/db { Db, Tx }
+import server/db { Db }
 import server/http
 import server/members
 import server/session

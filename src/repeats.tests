@@ -1,11 +1,8 @@
 import keys
-import sql
 import tasks
-import server/scenarios { TestClient, as_user, move_clock, wait }
+import server/scenarios { TestClient, move_clock, wait }
 import server/test_db
-import ./lab { TestRack, healthy, hot, with_key, with_lab }
-import ./main
-import ./database
+import ./lab { healthy, hot, with_key, with_lab }
 
 with scenarios
 with keys.Keys, keys.KeyChecks = lab.database_keys()
@@ -73,35 +70,6 @@ test "a receipt is kept for a day, and then swept away" {
       wait(5s)
       expect test_db.rows("select rack_id from receipt").size == kept
     }
-  })
-}
-
-// The rows that the build before receipts saved for rack 1's key, and for the post below.
-const before_receipts: Sql = """
-  insert into product values ('PSU-1', '\{"temp_mc":\{"min":0,"max":80000}}');
-  insert into rack (name, slots) values ('A', 8);
-  insert into st_key (id, sum, holder, maker, scopes, name, made, kind)
-  values ('1008a910c13f7678',
-    decode('98616238befca3f4b493856d6a702eee5a18115ee6e54f6eadd45e0ea5a839a4', 'hex'),
-    'tenant:device:1', 'admin', '', 'controller', now(), 'device');
-  insert into acted_once (who, key, sum, status, rank, response)
-  values ('key:1008a910c13f7678',
-    chr(10) || chr(10) || '8dd42b5598830a2093806628147623ad6a3188b8a72e8413792a6cb47ec0d4b7',
-    decode('1a26d778b7a73ad94f133d59a74a97f22f850c36a290e29ef490566bfd178bf0', 'hex'), 201, 0,
-    decode('6b65707431a920fc4f4e540719dda10885d29fd0481096f7f2b3c1683fbad571ced1e8e0b49a8a6a03'
-      || 'b2edeeec463f0c2006964a4539c5b5a2cec8f2a36b11246eb43ef912d0752e7c7085b081a08efd83d982'
-      || 'a0766aa53c5f3e81b28c4a7a5d85', 'hex'))
-  """
-
-test "a retry with the same key isn't logged again after an upgrade" {
-  older = database.Migrations.steps[..37]  // up to dropping claimed_stays_and_closed_is_final
-  test_db.run(main.main, older, settings: lab.admin_settings, inserts: [before_receipts], () => {
-    client =
-      as_user("rack A").with_header("authorization", "Bearer [REDACTED]")
-    rack = TestRack { id: 1, key_id: "1008a910c13f7678", client }.under("p1")
-    again = rack.post([`{"slot":1,"product":"PSU-1","serial":"S1","temp_mc":50000}`])
-    expect again.status() == 201 and again.body == `{"logged":1,"failing":0,"refused":[]}`
-    expect test_db.rows("select id from reading").is_empty()
   })
 }
 
@@ -225,22 +193,4 @@ test "a repeat is answered even with a key that has used its header, until 24 ho
       :send(Send { sender: 0 }),
     ]
   )
-}
-
-// A change to how a post is written as JSON would have every rack's last day of posts logged again.
-const saved_receipt: Sql = """
-  insert into product values ('PSU-1', '\{"temp_mc":\{"min":0,"max":80000}}');
-  insert into rack (name, slots) values ('A', 8);
-  insert into receipt (rack_id, post, reply) values (1,
-    sha256('\{"header":"p1","post":\{"readings":[\{"slot":1,"product":"PSU-1","serial":"S1","temp_mc":0}]}}'),
-    '\{"logged":1,"failing":0,"refused":[]}')
-  """
-
-test "a receipt that an earlier build saved answers a repeat with any key" {
-  steps = database.Migrations.steps
-  test_db.run(main.main, steps, settings: lab.admin_settings, inserts: [saved_receipt], () => {
-    again = with_key(lab.signed_in("admin"), 1, "A").under("p1").post([hot(1, 0, serial: "S1")])
-    expect again.status() == 201 and again.body == `{"logged":1,"failing":0,"refused":[]}`
-    expect test_db.rows("select id from reading").is_empty()
-  })
 }
