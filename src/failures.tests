@@ -235,3 +235,13 @@ test "any close that would otherwise succeed is refused exactly if it names anot
     expect admin.post("/failures/2/close", unchecked).status() == 200
   })
 }
+
+test "a close whose version is misspelled or in quotes is refused, and doesn't go unchecked" {
+  with_lab((admin, rack) => {
+    for temp_mc in [120_000, -273_150] { _ = rack.post([hot(1, temp_mc, serial: "S1")]) }
+    misspelled = admin.post("/failures/1/close", `{"verdict": "pass", "Version": 1}`)
+    expect misspelled.status() == 400 and misspelled.text_at("field") == "Version"
+    expect admin.post("/failures/1/close", `{"verdict": "pass", "version": "2"}`).status() == 400
+    expect admin.get("/failures/1").text_at("status") == "open" and board_status(admin) == "held"
+  })
+}

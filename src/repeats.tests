@@ -92,6 +92,19 @@ test "a product with no band costs only its own readings, and a repeat gets the 
   })
 }
 
+test "a post that was refused for having no band can be sent again under the same header" {
+  with_lab((admin, rack) => {
+    late = hot(4, 50_000, "LATE", "S3")
+    expect rack.under("p1").post([late]).status() == 400
+    expect admin.put("/products/LATE", `{"temp_mc":{"min":0,"max":80000}}`).status() == 204
+    first = rack.under("p1").post([late])
+    expect first.status() == 201 and first.int_at("logged") == 1
+
+    again = with_key(admin, rack.id, "A").under("p1").post([late])
+    expect again.status() == 201 and again.body == first.body and readings_of(admin, "S3") == 1
+  })
+}
+
 test "a retry logs nothing twice, even if a reply is lost" {
   set_time_limit(5m)
   with_lab((admin, rack) => {

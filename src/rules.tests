@@ -1,6 +1,8 @@
 import keys
-import server/scenarios
-import ./lab { rule_json, signed_in, with_server }
+import server/scenarios { wait }
+import ./lab {
+  Sent, default_queue, hot_rule, rule_json, send, shown, signed_in, thermal, with_server,
+}
 
 with scenarios
 with keys.Keys, keys.KeyChecks = lab.database_keys()
@@ -54,5 +56,27 @@ test "there's room for 200 rules, not counting those that were deleted" {
     expect admin.post("/rules", rule_json("true", 0, 1)).status() == 409
     expect admin.delete("/rules/{last}").status() == 204
     expect admin.post("/rules", rule_json("true", 0, 1)).status() == 201
+  })
+}
+
+// No foreign key keeps a rule for the failures that name it, so only this does.
+test "a deleted rule can still be read by the id in a claimed or a closed failure" {
+  lab.with_supplies((lead, rack) => {
+    send(rack, Sent { slot: 5, serial: "S4", temp_mc: 90_000 })
+    send(rack, Sent { slot: 6, serial: "S5", temp_mc: 90_000 })
+    expect lead.post("/failures/1/claim", "").status() == 200
+    expect lab.close_as(lead, 2, "pass").status() == 200
+    expect lead.delete("/rules/{hot_rule}").status() == 204
+    wait(5s)  // for re-routing
+
+    for id in 1..=2 {
+      expect shown(lead, id, ["queue_id", "rule_id"]) == "{thermal} {hot_rule}"
+      named = lead.get("/rules/{shown(lead, id, ["rule_id"])}")
+      expect named.status() == 200 and named.json_at("deleted") == "true"
+    }
+
+    expect lead.get("/rules").json_at("items") == "[]"
+    expect lab.reopen(lead, 2).status() == 200
+    expect shown(lead, 2, ["queue_id", "rule_id"]) == "{default_queue} null"
   })
 }

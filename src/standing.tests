@@ -51,3 +51,16 @@ test "a scrapped board stays scrapped, though its readings still open failures" 
     expect board_status(lead) == "scrapped" and repair(lead).status() == 409
   })
 }
+
+test "a clear board stays so through a mislabeled failure and a tighter band, until it fails itself" {
+  with_supplies((lead, rack) => {
+    send(rack, Sent { slot: 2, serial: "S2", temp_mc: 70_000 })
+    send(rack, Sent { slot: 2, serial: "s2", temp_mc: 95_000 })
+    expect board_status(lead, "S2") == "clear" and board_status(lead, "s2") == "held"
+
+    lab.set_supply_band(lead, 0, 60_000)
+    expect board_status(lead, "S2") == "clear"
+    send(rack, Sent { slot: 3, serial: "S2", temp_mc: 70_000 })
+    expect board_status(lead, "S2") == "held"
+  })
+}

@@ -93,6 +93,19 @@ test "readings without a serial share a failure, which is no board's" {
   })
 }
 
+test "a severe failure waits behind a mild one, and its version counts what it read meanwhile" {
+  with_supplies((lead, rack) => {
+    send(rack, Sent { slot: 7, serial: "S6", temp_mc: 81_000 })
+    for temp_mc in [150_000, 160_000] { send(rack, Sent { slot: 7, serial: "S7", temp_mc }) }
+    expect board_status(lead, "S7") == "held" and close_as(lead, 2, "scrap", 2).status() == 404
+
+    expect close_as(lead, 1, "pass").status() == 200
+    stale = close_as(lead, 2, "scrap", 1)
+    expect stale.status() == 409 and stale.text_at("code") == "changed"
+    expect close_as(lead, 2, "scrap", 2).status() == 200
+  })
+}
+
 // ## Reopening
 
 fn thermal_reviewer(name: Str) -> lab.Colleague {

@@ -70,6 +70,16 @@ test "a value that's as far outside on the other side doesn't replace the failur
   })
 }
 
+test "a sensor's glitch far outside the band replaces a real worst value, and moves the failure" {
+  lab.with_supplies((lead, rack) => {
+    fields: [Str] = ["temp_mc", "queue_id", "rule_id", "version"]
+    send(rack, Sent { temp_mc: 120_000 })
+    expect shown(lead, 1, fields) == "120000 {thermal} {hot_rule} 1"
+    send(rack, Sent { temp_mc: -273_150 })
+    expect shown(lead, 1, fields) == "-273150 {default_queue} null 2"
+  })
+}
+
 test "a failing reading fills in a missing measure, which lets a rule decide" {
   with_power_rule((lead, rack) => {
     fields: [Str] = ["temp_mc", "current_ma", "cycles", "queue_id", "undecided_rule_ids"]
