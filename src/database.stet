@@ -1,4 +1,68 @@
 // The tables. Every statement in the program is checked against them when it's tested.
+//
+// The steps below are a history, in which later ones replace parts of earlier ones. This is what
+// they leave in force today. A test compares these lists with the database, so change them with any
+// step that adds or drops a trigger, an index or a named check.
+//
+// ## failure
+// A board's time out of band in one slot, with its worst values, its route and its review. Its
+// `rule_id` has no foreign key, since checking one made a post read the rules. A rule is only ever
+// marked as deleted, so the id can still be looked up.
+//
+// Its place in its slot:
+// - `failure_is_in_its_rack`, a trigger: the slot is one that the rack has.
+// - `one_failure_per_board`, a unique index: a slot has one unclosed failure for each product and
+//   serial, where none equals none.
+// - `one_failure_per_slot`, a unique index: only one of those is in a queue, and the rest wait.
+// - `waiting_failure_has_one_ahead`, a trigger at commit: if any are waiting, one is in a queue.
+// - `waiting_failure_is_open`, a check: one that's waiting can't be claimed or closed.
+//
+// Its review:
+// - `only_open_has_no_reviewer`, a check: it has a reviewer exactly if it's claimed or closed.
+// - `claim_keeps_its_reviewer`, a trigger: it never goes straight from one reviewer to another.
+// - `only_an_open_failure_is_routed`, a trigger: its route is only written while it stays open.
+// - `only_closed_has_verdict`, a check: it has no verdict until it's closed.
+// - `closed_serial_has_verdict`, a check: with a serial, it needs one to be closed.
+// - `closed_failure_is_only_reopened`, a trigger: once closed, it can only be reopened as it was,
+//   and not after a `rework` or `scrap` verdict.
+//
+// Its facts and values:
+// - `failure_keeps_its_facts`, a trigger: its rack, slot, product and `opened_at` never change.
+// - `failure_keeps_its_serial`, a trigger: nor does its serial.
+// - `closed_failure_keeps_its_values`, a trigger: its values can't change as it's closed, or after.
+// - `changed_failure_gets_a_version`, a trigger: `version` goes up with new values or a reopen.
+// - `failure_version_is_never_set`, a trigger: no statement can set it.
+//
+// Its other indexes:
+// - `failure_by_queue`: a queue's failures, for a search.
+// - `backlog_by_queue`: those of them that aren't closed.
+// - `claim_by_reviewer`: a person's claims, to release them.
+// - `open_failure_by_version`: those that are behind the rules, for the re-routing job.
+// - `failure_by_serial`: a board's failures. Postgres is told that serials are distinct, so that it
+//   uses this even when thousands of failures share one.
+//
+// ## reading
+// The log, which only grows.
+// - `reading_is_in_its_rack`, a trigger: the slot is one that the rack has.
+// - `failing_reading_has_failure`, a check: it has a `failure_id` exactly if it's out of band.
+// - `new_reading_joins_its_slots_failure`, a trigger: that's the unclosed failure with its own
+//   rack, slot, product and serial.
+// - `reading_keeps_its_facts`, a trigger: its place, product, measures and time never change.
+// - `reading_keeps_its_serial`, a trigger: nor does its serial.
+// - `reading_keeps_its_failure`, a trigger: nor does its failure.
+// - `reading_by_rack`, `reading_by_slot`, `reading_by_failure`, `reading_by_serial`: an index for
+//   each of the log's filters.
+//
+// ## The rest
+// `board` has a row for each product and serial, with its full pass and its repairs. `receipt` has
+// the reply to each post that its rack may repeat. `rulebook` has one row, which counts the changes
+// to `rule`. The others are `product`, `rack`, `queue` and `queue_reviewer`. The server library has
+// its own tables for people, sessions, keys, jobs and used Idempotency-Keys.
+// - `rack_keeps_its_slots`, a trigger at commit: a rack never loses a slot.
+// - `board_by_product`, an index: a product's boards, for its list and its yield.
+// - `receipt_by_age`, an index: the receipts to sweep away.
+// - `queue_reviewer_by_person`, an index: the queues that a person is on.
+
 import server/api_keys_sql
 import server/db
 import server/db_rules
@@ -10,7 +74,7 @@ import server/session_sql
 pub type Migrations {}
 
 // At startup the server runs any of these that it hasn't run before. To change a table, add a step
-// at the end, and never edit one that has run.
+// at the end, and never edit one that has run. A comment here says why its step was added.
 pub Migrations is db.Schema {
   steps = [
     // Another app has another id, so neither starts on the other's database.
@@ -71,8 +135,8 @@ pub Migrations is db.Schema {
           deleted boolean not null default false)
         """,
     ),
-    // A failure has one queue, and a slot has at most one failure that isn't closed. Every reading
-    // that's out of band belongs to a failure.
+    // At first a slot could only have one unclosed failure. `add_failure_is_waiting` replaces that
+    // index, and `drop_failure_rule_key` drops the key on `rule_id`.
     db.step(
       "create_failure",
       """
@@ -110,6 +174,7 @@ pub Migrations is db.Schema {
           add constraint only_open_has_no_reviewer check ((reviewer_id is null) = (status = 'open'))
         """,
     ),
+    // This was dropped when closed failures could first be reopened.
     db_rules.on_update(
       "claimed_stays_and_closed_is_final",
       "failure",
@@ -166,6 +231,7 @@ pub Migrations is db.Schema {
           on reading execute function refuse()
         """,
     ),
+    // At first a failure's values were fixed too. `let_unclosed_failures_get_worse` frees them.
     db.step(
       "guard_failure_facts",
       """
@@ -179,7 +245,8 @@ pub Migrations is db.Schema {
     ),
     db_rules.on_update("rack_keeps_its_slots", "rack", "new.slots >= old.slots"),
     // Without the setting, a plan that was made while there were few failures could go on scanning
-    // them all for each reading.
+    // them all for each reading. `add_failure_serial` has the function's present form, and
+    // `keep_readings_with_their_product` drops the second trigger.
     db.step(
       "guard_failures_of_readings",
       """
@@ -211,8 +278,9 @@ pub Migrations is db.Schema {
           when (old.status <> 'open' or new.status <> 'open') execute function refuse()
         """,
     ),
-    // A slot has an unclosed failure for each product that has failed in it, and all but one of
-    // them wait. An older build would show those in their queues.
+    // This gave a slot an unclosed failure for each product, with all but one waiting. An older
+    // build would show those in their queues. `add_failure_serial` replaces the index by product,
+    // and `check_slot_by_its_queued_failure` replaces the function.
     db.step(
       "add_failure_is_waiting",
       """
@@ -237,8 +305,8 @@ pub Migrations is db.Schema {
           when (new.is_waiting or new.status = 'closed') execute function check_slot_is_queued()
         """,
     ).block_rollback(),
-    // A reading joins its own product's failure, and stays there. Those that had joined another
-    // product's get a waiting one, which is routed when its turn comes.
+    // This made a reading join its own product's failure, and stay there. Those that had joined
+    // another product's got a waiting one. `add_failure_serial` replaces the function.
     db.step(
       "keep_readings_with_their_product",
       """

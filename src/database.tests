@@ -268,3 +268,31 @@ test "a closed failure can only be reopened, and not if its verdict was rework o
     }
   })
 }
+
+// ## The lists at the top of database.stet
+
+const source: Str = embed "database.stet"
+
+// The names that begin each item, up to where it says what they are.
+fn names_listed() -> List<Text> {
+  source.lines().filter_map(line => line.strip_prefix("// - ")).flat_map(item => {
+    parts = item.cut(':').0.split_text(", ")
+    parts.filter_map(part => Text(try (try part.strip_prefix("`")).strip_suffix("`")))
+  })
+}
+
+test "database.stet lists the triggers, indexes and named checks that are in force" {
+  lab.with_server(() => {
+    // This leaves out the library's tables, and whatever Postgres named by itself.
+    in_force = test_db.rows("""
+      select regexp_replace(name, '^st_rule_(.*)_1$', '\\1') from (
+        select tgname, tgrelid from pg_trigger where not tgisinternal
+        union select indexrelid::regclass::name, indrelid from pg_index
+        union select conname, conrelid from pg_constraint where contype = 'c'
+      ) found (name, table_id) join pg_class on pg_class.oid = table_id
+      where relnamespace = 'public'::regnamespace and relname !~ '^(st_|acted_once)'
+        and name !~ '_(pkey|key|check)$'
+      """)
+    expect names_listed().sorted() == in_force.filter_map(row => row[0]).sorted()
+  })
+}
