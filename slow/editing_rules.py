@@ -17,23 +17,16 @@ import lab
 
 RACKS, PERIOD, EDITS = map(int, sys.argv[1:] or [30, 10, 4])
 SLOTS, TEMPS = 1000, range(81000, 81600, 100)
-port = int(os.environ["PORT"])
 
-with lab.server(port) as admin:
-    admin.call("PUT", "/products/PSU", lab.BAND)
-    thermal = admin.call("POST", "/queues", {"name": "thermal"})["id"]
-    rule = {"name": "hot", "condition": "temp_mc > 85000", "priority": 0, "queue_id": thermal}
-    admin.call("POST", "/rules", rule)
-    racks = [admin.add_rack(f"rack {at}", SLOTS) for at in range(RACKS)]
+with lab.server() as admin:
+    thermal = admin.add_queue("thermal")
+    rule = admin.add_rule(lab.HOT, thermal)
+    racks = admin.add_racks(RACKS, SLOTS)
 
     def post(rack, temp_mc, delay=0):
         time.sleep(delay)
-        path, key = racks[rack]
-        reading = {"product": "PSU", "temp_mc": temp_mc}
-        readings = [reading | {"slot": at + 1, "serial": f"R{rack}-{at}"} for at in range(SLOTS)]
-        began = time.monotonic()
-        status, _ = lab.Client(port, key).send("POST", path, {"readings": readings})
-        return status, time.monotonic() - began
+        readings = lab.whole_rack([f"R{rack}-{at}" for at in range(SLOTS)], temp_mc)
+        return lab.timed(lambda: racks[rack].try_post(readings))
 
     for rack in range(RACKS):
         assert post(rack, TEMPS[0])[0] == 201
@@ -45,12 +38,12 @@ with lab.server(port) as admin:
             for rack in range(RACKS)
         ]
         for edit in range(EDITS):
-            admin.call("PUT", "/rules/1", rule | {"condition": f"temp_mc > {80500 - edit}"})
+            rule.edit(condition=f"temp_mc > {80500 - edit}")
             time.sleep(PERIOD)
 
     statuses, seconds = zip(*(post.result() for post in posts))
     print(f"{statuses.count(201)} of {len(posts)} posts got 201, and the slowest took {max(seconds):.1f} s")
     assert set(statuses) == {201}
     assert sum(1 for _ in admin.items("/readings?limit=500")) == RACKS * SLOTS * len(TEMPS)
-    assert admin.backlog(1) == []
+    assert admin.backlog(lab.DEFAULT_QUEUE) == []
     assert [int(row["temp_mc"]) for row in admin.backlog(thermal)] == [TEMPS[-1]] * RACKS * SLOTS

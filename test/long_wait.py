@@ -1,36 +1,30 @@
 #!/usr/bin/env python3
 """A failure is closed after its slot's next product has failed for three days, and still does."""
-import os
 import time
 from concurrent.futures import ThreadPoolExecutor
 
 import lab
 
-port = int(os.environ["PORT"])
-
-with lab.server(port) as admin:
-    for product in ["PSU", "FAN"]:
-        admin.call("PUT", f"/products/{product}", lab.BAND)
-    fans = admin.call("POST", "/queues", {"name": "fans"})["id"]
-    rule = {"name": "fans", "condition": "product = 'FAN'", "priority": 0, "queue_id": fans}
-    admin.call("POST", "/rules", rule)
-    path, key = admin.add_rack("A", 1)
+with lab.server() as admin:
+    admin.add_product("FAN")
+    fans = admin.add_queue("fans")
+    admin.add_rule("product = 'FAN'", fans)
+    rack = admin.add_rack("A", 1)
 
     def post(product, count):
-        readings = [{"slot": 1, "product": product, "temp_mc": 90000}] * count
-        lab.Client(port, key).call("POST", path, {"readings": readings})
+        rack.post([lab.reading(1, 90000, product)] * count)
 
     post("PSU", 1)
     for _ in range(260):  # a reading a second
         post("FAN", 1000)
 
-    [supply] = admin.backlog(1)
+    [supply] = admin.backlog(lab.DEFAULT_QUEUE)
     with ThreadPoolExecutor(1) as pool:
-        closing = pool.submit(admin.call, "POST", f"/failures/{supply['id']}/close", {})
+        closing = pool.submit(admin.close, supply["id"])
         while not closing.done():
             post("FAN", 1)
             time.sleep(0.2)
         closing.result()
 
-    assert admin.backlog(1) == []
+    assert admin.backlog(lab.DEFAULT_QUEUE) == []
     assert [row["product"] for row in admin.backlog(fans)] == ["FAN"]

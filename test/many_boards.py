@@ -4,7 +4,6 @@
 Nothing may be refused, and each board has to end up with the right status.
 """
 import itertools
-import os
 import random
 import threading
 from concurrent.futures import ThreadPoolExecutor
@@ -13,20 +12,14 @@ import lab
 
 RACKS, LOTS, BUSY_LOTS, FAILING = 4, 100, 12, 50
 STATUSES = ["scrapped", "held", "rework", "untested", "clear"]
-port = int(os.environ["PORT"])
 
-with lab.server(port) as admin:
-    admin.call("PUT", "/products/PSU", lab.BAND)
-    racks = [admin.add_rack(f"rack {at}", 1000) for at in range(RACKS)]
+with lab.server() as admin:
+    racks = admin.add_racks(RACKS, 1000)
 
     def post(rack, lot, failing=0):
         """Posts a lot's boards in any order. The first `failing` of them are too hot."""
-        path, key = racks[rack]
-        readings = [
-            {"slot": at + 1, "product": "PSU", "serial": f"L{lot}-{at}", "temp_mc": 90000 * (at < failing)}
-            for at in random.sample(range(1000), 1000)
-        ]
-        lab.Client(port, key).call("POST", path, {"readings": readings})
+        order = random.sample(range(1000), 1000)
+        racks[rack].post(lab.reading(at + 1, 90000 * (at < failing), serial=f"L{lot}-{at}") for at in order)
 
     def boards(filters):
         return admin.items(f"/boards?limit=500&{filters}")
@@ -50,7 +43,7 @@ with lab.server(port) as admin:
 
     def repair_one():
         for failure in admin.call("GET", "/queues/1/failures?limit=1")["items"]:
-            admin.call("POST", f"/failures/{failure['id']}/close", {"verdict": "rework"})
+            admin.close(failure["id"], verdict="rework")
             [board] = boards(f"serial={failure['serial']}")
             assert admin.call("POST", f"/boards/{board['id']}/repair")["status"] == "untested"
             repaired.append(board["serial"])

@@ -4,34 +4,27 @@
 No post may be refused, and the failures have to follow the last edit while a rack keeps posting.
 """
 import itertools
-import os
 import threading
 from concurrent.futures import ThreadPoolExecutor
 
 import lab
 
 RACKS, SLOTS, TEMPS = 20, 1000, [90000, 91000]
-port = int(os.environ["PORT"])
 
-with lab.server(port) as admin:
-    admin.call("PUT", "/products/PSU", lab.BAND)
-    thermal = admin.call("POST", "/queues", {"name": "thermal"})["id"]
-    rule = {"name": "hot", "condition": "temp_mc > 85000", "priority": 1, "queue_id": 1}
-    admin.call("POST", "/rules", rule)
+with lab.server() as admin:
+    thermal = admin.add_queue("thermal")
+    rule = admin.add_rule(lab.HOT, lab.DEFAULT_QUEUE, priority=1)
     for at in range(41):
-        admin.call("POST", "/rules", rule | {"condition": f"product like '%X{at}'", "priority": 0})
-    racks = [admin.add_rack(f"rack {at}", SLOTS) for at in range(RACKS)]
+        admin.add_rule(f"product like '%X{at}'", lab.DEFAULT_QUEUE)
+    racks = admin.add_racks(RACKS, SLOTS)
     is_over = threading.Event()
 
     def post(rack, temp_mc):
-        path, key = racks[rack]
-        reading = {"product": "PSU", "temp_mc": temp_mc}
-        readings = [reading | {"slot": at + 1, "serial": f"R{rack}-{at}"} for at in range(SLOTS)]
-        return lab.Client(port, key).send("POST", path, {"readings": readings})[0]
+        return racks[rack].try_post(lab.whole_rack([f"R{rack}-{at}" for at in range(SLOTS)], temp_mc))
 
     def keep_editing():
         for limit in itertools.count(85000, -1):
-            admin.call("PUT", "/rules/1", rule | {"condition": f"temp_mc > {limit}"})
+            rule.edit(condition=f"temp_mc > {limit}")
             if is_over.wait(0.3):
                 return
 
@@ -56,7 +49,7 @@ with lab.server(port) as admin:
     with ThreadPoolExecutor(2) as pool:
         posting = [pool.submit(keep_posting) for _ in range(2)]
         try:
-            admin.call("PUT", "/rules/1", rule | {"queue_id": thermal})
+            rule.edit(condition=lab.HOT, queue_id=thermal)
             lab.wait_until(100, lambda: admin.call("GET", "/queues/1/failures?limit=1")["items"] == [])
         finally:
             is_over.set()

@@ -4,28 +4,23 @@
 Whether the database sees such a conflict hangs on which indexes it reads, so this needs real tables.
 """
 import json
-import os
 import time
 from concurrent.futures import ThreadPoolExecutor
 
 import lab
 
 SLOTS = 200
-port = int(os.environ["PORT"])
 
-with lab.server(port) as admin:
-    admin.call("PUT", "/products/PSU", lab.BAND)
-    path, key = admin.add_rack("A", 1000)
+with lab.server() as admin:
+    rack = admin.add_rack("A", 1000)
 
     def post(lot, slots):
-        reading = {"product": "PSU", "temp_mc": 90000}
-        readings = [reading | {"slot": slot, "serial": f"{lot}{slot}"} for slot in slots]
-        lab.Client(port, key).call("POST", path, {"readings": readings})
+        rack.post(lab.reading(slot, 90000, serial=f"{lot}{slot}") for slot in slots)
 
     post("X", range(1, 1001))
-    ids = {int(row["slot"]): row["id"] for row in admin.backlog(1)}
+    ids = {int(row["slot"]): row["id"] for row in admin.backlog(lab.DEFAULT_QUEUE)}
     for slot in range(1, SLOTS + 1):
-        admin.call("POST", f"/failures/{ids[slot]}/close", {"verdict": "pass"})
+        admin.close(ids[slot], verdict="pass")
 
     # The same board fails again in the odd slots, and another in the even ones.
     with ThreadPoolExecutor(1) as pool:
@@ -43,4 +38,4 @@ with lab.server(port) as admin:
             else:
                 assert (status, len(board["failure_ids"])) == (200, 1), (slot, reply, board)
 
-    assert sorted(int(row["slot"]) for row in admin.backlog(1)) == list(range(1, 1001))
+    assert sorted(int(row["slot"]) for row in admin.backlog(lab.DEFAULT_QUEUE)) == list(range(1, 1001))

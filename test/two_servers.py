@@ -1,29 +1,25 @@
 #!/usr/bin/env python3
 """Racks, a lead and a reviewer all work at once, through two copies of the server."""
-import os
 from concurrent.futures import ThreadPoolExecutor
 
 import lab
 
 RACKS, SLOTS, POSTS = 12, 100, 20
-port = int(os.environ["PORT"])
 
-with lab.server(port) as admin, lab.server(port + 1) as other:
-    admin.call("PUT", "/products/PSU", lab.BAND)
+with lab.server() as admin, lab.server(lab.PORT + 1) as other:
     for name in ["even edits", "odd edits"]:
-        admin.call("POST", "/queues", {"name": name})
-    rule = {"name": "hot", "condition": "temp_mc > 85000", "priority": 0, "queue_id": 2}
-    admin.call("POST", "/rules", rule)
-    racks = [admin.add_rack(f"rack {at}", SLOTS) for at in range(RACKS)]
+        admin.add_queue(name)
+    rule = admin.add_rule(lab.HOT, 2)
+    racks = admin.add_racks(RACKS, SLOTS)
 
     # Five more slots fail with each post. The odd ones are hot enough for the rule.
-    def run_rack(path, key):
+    def run_rack(rack):
         for post in range(1, POSTS + 1):
             readings = [
-                {"slot": slot, "product": "PSU", "temp_mc": 85000 + slot % 2 if slot <= post * 5 else 80000}
+                lab.reading(slot, 85000 + slot % 2 if slot <= post * 5 else 80000)
                 for slot in range(1, SLOTS + 1)
             ]
-            lab.Client(port + post % 2, key).call("POST", path, {"readings": readings})
+            rack.through(lab.PORT + post % 2).post(readings)
 
     claimed = {}
 
@@ -33,11 +29,10 @@ with lab.server(port) as admin, lab.server(port + 1) as other:
             claimed[reply["id"]] = reply["queue_id"]
 
     def edit_rule():
-        rule["queue_id"] = 5 - rule["queue_id"]
-        admin.call("PUT", "/rules/1", rule)
+        rule.edit(queue_id=5 - rule.fields["queue_id"])
 
     with ThreadPoolExecutor(RACKS + 2) as pool:
-        posting = [pool.submit(run_rack, *rack) for rack in racks]
+        posting = [pool.submit(run_rack, rack) for rack in racks]
         while not all(rack.done() for rack in posting):
             for work in [pool.submit(claim_some), pool.submit(edit_rule)]:
                 work.result()
@@ -45,7 +40,7 @@ with lab.server(port) as admin, lab.server(port + 1) as other:
             rack.result()
 
     def expected_queue(row):
-        return claimed.get(int(row["id"]), rule["queue_id"] if int(row["slot"]) % 2 else 1)
+        return claimed.get(int(row["id"]), rule.fields["queue_id"] if int(row["slot"]) % 2 else 1)
 
     def is_settled():
         rows = [(queue, row) for queue in [1, 2, 3] for row in admin.backlog(queue)]
