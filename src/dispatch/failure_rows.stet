@@ -1,16 +1,25 @@
-// The statements that load unclosed failures, add new ones, and save their values and routes.
+// The statements that load failures, add new ones, and save new values and routes for many at once.
 import sql { Row }
 import server/db { Tx }
+import server/row
 import ../access
 import ./rulebooks { Routed }
-import ./worsening { Breach, Occupant, Opener, Unclosed }
+import ./worsening { Breach, Occupant, Opener, StoredFailure }
 
-// Those of these breaches' occupants, and the one that each of their slots has in a queue. Any
-// number of other serials may be waiting for those slots, so they're left out.
-internal fn unclosed_in(edit tx: Tx, rack_id: Int, breaches: [Breach]) -> Map<Occupant, Unclosed> {
+internal fn load_failure(edit tx: Tx, id: Int) -> StoredFailure {
+  row.required(tx.find<StoredFailure>(access.failures_for_dispatch(), id))
+}
+
+// The unclosed failures of these breaches' occupants, and the one that each of their slots has in a
+// queue. Any number of other serials may be waiting for those slots, so they're left out.
+internal fn unclosed_in(
+  edit tx: Tx,
+  rack_id: Int,
+  breaches: [Breach],
+) -> Map<Occupant, StoredFailure> {
   slots = breaches.map(breach => breach.facts.slot)
   serials = breaches.filter_map(breach => breach.facts.serial)
-  found = tx.all<Unclosed>("""
+  found = tx.all<StoredFailure>("""
     select * from {access.failures_for_dispatch()}
     where rack_id = {rack_id} and slot = any({slots}) and status <> 'closed'
       and (not is_waiting or serial is null or serial in (select unnest({serials}::text[])))
@@ -42,7 +51,7 @@ const take_route: Sql = """
   """
 
 // A claimed failure only takes its new values, and an open one its new route too.
-internal fn save_worsened(edit tx: Tx, worsened: [Unclosed]) {
+internal fn save_worsened(edit tx: Tx, worsened: [StoredFailure]) {
   failures = access.failures_for_dispatch()
   claimed = worsened.filter(failure => failure.status == :claimed)
   open = worsened.filter(failure => failure.status == :open)
@@ -50,13 +59,8 @@ internal fn save_worsened(edit tx: Tx, worsened: [Unclosed]) {
   _ = tx.insert_all(failures, open, on_conflict: "(id) do update set {take_values}, {take_route}")
 }
 
-internal fn save_route(edit tx: Tx, failure: Unclosed) {
-  failures = access.failures_for_dispatch()
-  _ = tx.insert_all(failures, [failure], on_conflict: "(id) do update set {take_route}")
-}
-
 // Leaves out any failure that has been claimed, closed, routed or made worse since it was read.
-internal fn save_routes_of_unchanged(edit tx: Tx, rerouted: [Unclosed]) {
+internal fn save_routes_of_unchanged(edit tx: Tx, rerouted: [StoredFailure]) {
   _ = tx.insert_all(access.failures_for_dispatch(), rerouted, on_conflict: """
     (id) do update set {take_route}
     where failure.status = 'open' and failure.rules_version < excluded.rules_version

@@ -9,7 +9,7 @@ import ../routing
 import ./failure_rows { NewFailure, save_new, save_worsened, unclosed_in }
 import ./rerouting { hold_off_job, request_rerouting }
 import ./rulebooks { ParsedRules, Routed, Rulebook, load_rulebook, not_routed, route_all }
-import ./worsening { Breach, Occupant, Opener, Unclosed, changes_for }
+import ./worsening { Breach, Occupant, Opener, StoredFailure, changes_for }
 
 // Where the failures that a post is about to open or make worse should go, and by which rules.
 pub type Routes { rulebook: Rulebook = Rulebook {}, by_facts: Map<Facts, Routed> = Map() }
@@ -75,11 +75,11 @@ fn open_failures(edit tx: Tx, openers: [Opener], ahead: Routes, rules: ParsedRul
 // A claimed failure keeps its route. Routing the open ones here could take seconds, so after
 // `routing_time`, any that weren't routed ahead are left to the job.
 fn with_new_routes(
-  take worsened: List<Unclosed>,
+  take worsened: List<StoredFailure>,
   ahead: Routes,
   rules: ParsedRules,
   routing_time: Duration,
-) -> List<Unclosed> {
+) -> List<StoredFailure> {
   deadline = Clock.monotonic() + routing_time
   for edit failure in worsened {
     if failure.status != :open { continue }
@@ -93,6 +93,6 @@ fn with_new_routes(
   worsened
 }
 
-fn ids_of(failures: Map<Occupant, Unclosed>) -> Map<Occupant, Int> {
+fn ids_of(failures: Map<Occupant, StoredFailure>) -> Map<Occupant, Int> {
   Map.of_pairs(failures.map((occupant, failure) => (occupant, failure.id)))
 }

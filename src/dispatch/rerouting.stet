@@ -12,7 +12,7 @@ import server/jobs_sql
 import ../access { Failures }
 import ./failure_rows
 import ./rulebooks { Rulebook, current_version, load_rulebook, not_routed, route_all }
-import ./worsening { Unclosed }
+import ./worsening { StoredFailure }
 
 // ## Asking for the job
 
@@ -78,7 +78,7 @@ fn reroute() {
   fail jobs.again_in(0s)
 }
 
-data Turn { rack_id: Int, stale: List<Unclosed>, rulebook: Rulebook }
+data Turn { rack_id: Int, stale: List<StoredFailure>, rulebook: Rulebook }
 
 // The turn of whichever other rack has the open failure that's furthest behind the rules.
 fn next_turn(edit tx: Tx, done_rack_ids: [Int]) -> Turn? {
@@ -88,7 +88,7 @@ fn next_turn(edit tx: Tx, done_rack_ids: [Int]) -> Turn? {
     select rack_id from {behind} where rack_id <> all({done_rack_ids})
     order by rules_version, id limit 1
     """)
-  stale = tx.all<Unclosed>("""
+  stale = tx.all<StoredFailure>("""
     select * from {behind} where rack_id = {rack_id}
     order by rules_version, id limit {failures_per_turn}
     """)
@@ -98,7 +98,10 @@ fn next_turn(edit tx: Tx, done_rack_ids: [Int]) -> Turn? {
 fn take_turn(turn: Turn) {
   routes = route_all(turn.rulebook, turn.stale.map(failure => failure.shown.facts))
   rerouted = turn.stale.map(failure => {
-    Unclosed { ..failure, routed: routes.get(failure.shown.facts) else panic("each was routed") }
+    StoredFailure {
+      ..failure,
+      routed: routes.get(failure.shown.facts) else panic("each was routed"),
+    }
   })
 
   // If this were serializable, it would conflict with what any rack's post had read.

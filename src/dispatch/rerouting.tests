@@ -87,7 +87,7 @@ test "the job only saves a route for a failure that's still as it was read" {
         condition: "true",
       }
 
-      stale = db.all<Unclosed>("select * from failure order by id")
+      stale = db.all<StoredFailure>("select * from failure order by id")
 
       _ = rack.post([
         hot(2, 91_000),

@@ -25,8 +25,8 @@ internal fn Breach.occupant(self) -> Occupant {
 // already has a failure, another board's waits until that's closed.
 internal data Opener is Row { breach: Breach, is_waiting: Bool }
 
-// A failure that's open, waiting or claimed.
-internal data Unclosed is Row {
+// The parts of a failure's row that a post or the rules bear on.
+internal data StoredFailure is Row {
   id: Int,
   status: Status,
   reviewer_id: Text?,  // The database refuses a claimed row without it, even one that's a rewrite.
@@ -35,11 +35,11 @@ internal data Unclosed is Row {
 }
 
 // What a post does to its rack's failures. Each has the values that it ends up with.
-internal data Changes { opened: List<Opener>, worsened: List<Unclosed> }
+internal data Changes { opened: List<Opener>, worsened: List<StoredFailure> }
 
 internal fn changes_for(
   breaches: [Breach],
-  existing: Map<Occupant, Unclosed>,
+  existing: Map<Occupant, StoredFailure>,
   bands_by_product: Map<Text, Band>,
 ) -> Changes {
   // Each failure that's written has its own occupant's values after the post.
@@ -74,7 +74,7 @@ internal fn changes_for(
     Opener { ..opener, breach: worst.get(opener.breach.occupant()) else panic("it has a breach") }
   })
 
-  var worsened = List<Unclosed>()
+  var worsened = List<StoredFailure>()
   for occupant, failure in existing {
     invariant every done, before in existing {
       if not _rest.has(done) and worst.get(done) is some(after) and after != before.shown {
@@ -83,7 +83,7 @@ internal fn changes_for(
     }
 
     if worst.get(occupant) is some(shown) and shown != failure.shown {
-      worsened.push(Unclosed { ..failure, shown })
+      worsened.push(StoredFailure { ..failure, shown })
     }
   }
 
@@ -94,7 +94,7 @@ internal fn changes_for(
 spec fn values_after(
   occupant: Occupant,
   breaches: [Breach],
-  existing: Map<Occupant, Unclosed>,
+  existing: Map<Occupant, StoredFailure>,
   bands_by_product: Map<Text, Band>,
 ) -> Measures {
   last = breaches.last() else return existing.get(occupant)?.shown.facts.measures else Measures {}
@@ -107,7 +107,7 @@ spec fn shows_worst(
   shown: Breach,
   occupant: Occupant,
   breaches: [Breach],
-  existing: Map<Occupant, Unclosed>,
+  existing: Map<Occupant, StoredFailure>,
   bands_by_product: Map<Text, Band>,
 ) -> Bool {
   shown.facts.measures == values_after(occupant, breaches, existing, bands_by_product)
@@ -123,7 +123,7 @@ spec fn shows_worst(
 // What each occupant's failure shows once these breaches have been counted, in order.
 fn worst_by_occupant(
   breaches: [Breach],
-  existing: Map<Occupant, Unclosed>,
+  existing: Map<Occupant, StoredFailure>,
   bands_by_product: Map<Text, Band>,
 ) -> Map<Occupant, Breach> {
   claim every breach in breaches { result.has(breach.occupant()) }
@@ -166,13 +166,13 @@ spec fn is_same_occupant(a: Breach, b: Breach) -> Bool {
     and a.facts.serial == b.facts.serial
 }
 
-spec fn has_failure(slot: Int, existing: Map<Occupant, Unclosed>, opened: [Opener]) -> Bool {
+spec fn has_failure(slot: Int, existing: Map<Occupant, StoredFailure>, opened: [Opener]) -> Bool {
   (any occupant in existing.keys() { occupant.slot == slot })
     or any opener in opened { opener.breach.facts.slot == slot }
 }
 
 // The breaches that open a failure. `existing` has the occupants that already have one.
-internal fn openers(breaches: [Breach], existing: Map<Occupant, Unclosed>) -> List<Opener> {
+internal fn openers(breaches: [Breach], existing: Map<Occupant, StoredFailure>) -> List<Opener> {
   // The harms: a failing board reaches nobody, or is reviewed twice over.
   claim every breach in breaches {
     existing.has(breach.occupant())
