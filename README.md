@@ -83,16 +83,16 @@ A rule's condition can name the measures, `product`, `serial`, `rack`, `rack_id`
 `=`, `!=`, `<`, `<=`, `>`, `>=`, `in (…)`, `contains`, `starts_with`, `like`, `and`, `or`, `not` and
 parentheses. A rule that can't decide because a measure or the serial is missing never takes the
 failure. A failure's `rule_id` is the rule that took it, and its `undecided_rule_ids` are all of those
-that couldn't decide.
+that couldn't decide. A rule that's been deleted can still be read by its id.
 
 A search is written like a condition. It can also name `id`, `status`, `rule_id`, `reviewer_id`, `note`,
 `verdict`, `opened_at` and `closed_at`, and say `cycles = null` or `reviewer_id = $me`. A sort is a list
 of those fields, as in `-temp_mc,slot`.
 
 ## Reviewing a failure
-A failure stays until someone closes it, with or without a claim, even if its slot recovers. The slot's
-next failing reading after that opens a new one. A failure with a serial needs a verdict to be closed,
-and one without doesn't.
+A failure stays until someone closes it, even if its slot recovers, and the slot's next failing reading
+after that opens a new one. A close needs no claim first, but it needs a verdict if the failure has a
+serial. Only its reviewer can close a claimed failure, and they or a lead can release it.
 
 A slot has one failure in a queue at a time. If another product or serial fails there meanwhile, it gets
 a failure of its own, which waits. When the slot's failure is closed, the oldest that's waiting is routed
@@ -107,9 +107,10 @@ the present one, the close gets 409 with the code `changed`, and changes nothing
 
 ### Reopening a failure
 A lead can take back a close whose verdict was `pass`, or that had none. The failure keeps its id,
-values and readings, loses its review, and is routed by the present rules. It holds its board until
-it's closed again. If another board's failure now has its slot, it waits for that to be closed, so it's
-in no queue yet and `GET /failures/:id` gets 404. A reopen that can't be done gets 409 and a `code`:
+values and readings, loses its `reviewer_id`, `closed_at`, `note` and `verdict`, and is routed at once by
+the present rules. It holds its board until it's closed again. If another board's failure now has its
+slot, it waits for that to be closed, so it's in no queue yet and `GET /failures/:id` gets 404. A reopen
+that can't be done gets 409 and a `code`:
 
 | Code | When |
 |-|-|
